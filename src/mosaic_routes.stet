@@ -1,0 +1,26 @@
+// The routes for mosaics, which are the maps that scenes and editions belong to.
+import json { Json }
+import server/http { Created, Reply, Request, Response }
+import server/verbs { Verbs }
+import ./access { Editor }
+import ./grid { Grid, Side }
+import ./state { database, Mosaic, MosaicName }
+
+pub fn add_routes(edit router: http.Router<Text>) { router.write("POST /mosaics", create) }
+
+data MosaicView is Json { id: Text, name: Text, width: Int, height: Int }
+
+fn view(id: Str, mosaic: Mosaic) -> MosaicView {
+  MosaicView { id, name: mosaic.name, width: mosaic.grid.width, height: mosaic.grid.height }
+}
+
+data NewMosaic is Json { name: MosaicName, width: Side, height: Side }
+
+fn create(editor: Editor, request: Request, new: NewMosaic) -> Response {
+  database.write(request, editor.caller, (state, tx) => {
+    id = tx.new_id()
+    mosaic = Mosaic { name: new.name, grid: Grid { width: new.width, height: new.height } }
+    state.mosaics.insert(id, mosaic)
+    Created(view(id, mosaic)).respond()
+  })
+}

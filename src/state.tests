@@ -1,0 +1,28 @@
+// These tests break each rule in `State.rules` on purpose. The routes never do, so nothing else
+// would notice if a rule were weakened or removed.
+
+fn allows(before: State, make_edit: fn(edit State)) -> Bool {
+  var after = copy before, tx = saved_state.fake_tx("eve", Moment.epoch())
+  make_edit(edit after)
+  saved_state.run_rules(before, after, edit tx)
+  tx.broken_rule is none
+}
+
+fn with_mosaic() -> State {
+  var state = State {}
+  state.mosaics.insert("m", Mosaic { name: "Strip", grid: Grid { width: 6, height: 1 } })
+  state
+}
+
+test "a mosaic keeps its grid" {
+  before = with_mosaic()
+  expect allows(before, state => {
+    _ = state.mosaics.update("m", it => { it.name = "Band" })
+  })
+
+  expect not allows(before, state => {
+    _ = state.mosaics.update("m", it => { it.grid.width = 7 })
+  })
+
+  expect not allows(before, state => state.mosaics.remove("m"))
+}
