@@ -1,4 +1,5 @@
 // Helpers for the tests that run the real server on a simulated network, disk and clock.
+import json
 import server/scenarios { TestClient, anonymous, as_user }
 import ./main
 
@@ -10,7 +11,17 @@ pub fn sign_up(name: Str) -> TestClient {
   as_user(name).with_login(anonymous().post("/join", "name={name}&password={name}+password", :form))
 }
 
-pub fn log_in(name: Str) -> TestClient {
+pub fn logged_in(name: Str) -> TestClient {
   as_user(name)
     .with_login(anonymous().post("/login", "name={name}&password={name}+password", :form))
+}
+
+pub fn id_of(client: TestClient) -> Text { client.get("/me").text_at("id") }
+
+// Signs someone up, and has the admin give them a role.
+pub fn hire(name: Str, role: Str) -> TestClient {
+  client = sign_up(name)
+  body = json.object().put("role", role).finish()
+  expect logged_in("root").put("/members/{id_of(client)}/role", body).status() == 204
+  client
 }

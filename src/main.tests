@@ -1,0 +1,30 @@
+// Tests of the whole server, which find each route by themselves.
+import server/access_test { Customer }
+import server/request_search
+import server/scenarios
+import ./clients { hire, logged_in, sign_up, with_server }
+
+// Makes one customer, and sends each route that can't be guessed a request that works.
+fn set_up_customer(name: Str) -> Customer {
+  (customer, spare) = (sign_up(name), logged_in(name))
+  editor = hire("{name}_editor", "editor")
+  _ = editor.post("/mosaics", `{"name":"Alps","width":4,"height":3}`)
+
+  Customer {
+    people: [customer],
+    staff: [logged_in("root"), editor],
+    staff_only: ["/members/*", "/mosaics/*"],
+    leavers: [(spare, spare.new_request("POST", "/logout", ""))],
+  }
+}
+
+test "each route keeps customers apart" with scenarios {
+  set_time_limit(5m)
+  access_test.run(with_server, set_up_customer)
+}
+
+// This sends thousands of generated requests, and fails if one breaks a rule in state.stet, causes
+// a panic or gets a 500.
+test "no sequence of requests breaks a rule" (seed: request_search.Seed) with scenarios {
+  request_search.run(with_server, seed, set_up_customer)
+}
