@@ -1,8 +1,95 @@
-// A mosaic's grid of cells.
+// A mosaic's grid, and sets of its cells. Callers name cells by rectangles. Inside the server, a
+// cell is its number, counting along each row from the top left.
 import json { Json }
+import server/store
 
 pub const max_side = 512
 
 pub type Side = Int where 1 <= it <= max_side
+pub type Coordinate = Int where 0 <= it < max_side
 
-pub data Grid is Json { width: Side, height: Side }
+pub data Grid { width: Side, height: Side }
+
+// A rectangle whose top left cell is (x, y). With no width or height, it's just that cell.
+pub data Area is Json { x: Coordinate, y: Coordinate, width: Side = 1, height: Side = 1 }
+
+pub fn Grid.size(self) -> Size { @width * @height }
+
+pub fn Grid.contains(self, area: Area) -> Bool {
+  area.x + area.width <= @width and area.y + area.height <= @height
+}
+
+// Returns whether each cell is in any of the areas. They may overlap, so this marks their edges and
+// then adds those up, where filling each one could take as long as the whole grid.
+pub fn Grid.mask(self, areas: [Area]) -> List<Bool> {
+  require areas.all(area => @contains(area))
+
+  stride = @width + 1
+  var corners = List.filled(stride * (@height + 1), 0)
+  for Area { x, y, width, height } in areas {
+    corners[y * stride + x] += 1
+    corners[y * stride + x + width] -= 1
+    corners[(y + height) * stride + x] -= 1
+    corners[(y + height) * stride + x + width] += 1
+  }
+
+  var mask = List<Bool>(), columns = List.filled(@width, 0)
+  for y in 0..@height {
+    var depth = 0
+    for x in 0..@width {
+      columns[x] += corners[y * stride + x]
+      depth += columns[x]
+      mask.push(depth > 0)
+    }
+  }
+
+  mask
+}
+
+// Describes a set as rectangles that don't overlap: each row's runs, with equal runs stacked.
+pub fn Grid.areas(self, set: CellSet) -> List<Area> {
+  var runs = List<Area>()
+  for cell in set.cells {
+    (x, y) = (Int(cell) % @width, Int(cell) / @width)
+    if runs.last() is some(run) and run.y == y and run.x + run.width == x {
+      runs[runs.size - 1].width += 1
+    } else {
+      runs.push(Area { x, y })
+    }
+  }
+
+  var areas = List<Area>(), lowest = Map<(Int, Int), Int>()  // by x and width
+  for run in runs {
+    if lowest.get((run.x, run.width)) is some(at) and areas[at].y + areas[at].height == run.y {
+      areas[at].height += 1
+    } else {
+      lowest[(run.x, run.width)] = areas.size
+      areas.push(run)
+    }
+  }
+
+  areas
+}
+
+pub type CellSet { pub readonly cells: List<u32> }
+  claim @cells.is_sorted()
+
+pub CellSet is store.Row, Equal
+
+pub fn Grid.cells_where(self, is_wanted: fn(Size) -> Bool) -> CellSet {
+  var cells = List<u32>()
+  for cell in 0..@size() {
+    if is_wanted(cell) { cells.push(u32(cell)) }
+  }
+
+  CellSet { cells }
+}
+
+pub fn CellSet.size(self) -> Size { @cells.size }
+
+pub fn CellSet.has(self, cell: Int) -> Bool {
+  claim result == any member in @cells { member == cell }
+
+  at = @cells.partition_point(member => member < cell)
+  at < @cells.size and @cells[at] == cell
+}
