@@ -12,11 +12,13 @@ import server/saved_state
 import ./access { Role }
 import ./accounts
 import ./mosaic_routes
+import ./scene_routes
 import ./state { database }
 
 fn add_routes(edit router: http.Router<Text>) {
   accounts.add_routes(edit router)
   mosaic_routes.add_routes(edit router)
+  scene_routes.add_routes(edit router)
   router.health("/healthz", () => true)
 }
 

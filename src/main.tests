@@ -2,17 +2,17 @@
 import server/access_test { Customer }
 import server/request_search
 import server/scenarios
-import ./clients { hire, logged_in, sign_up, with_server }
+import ./clients { logged_in, open_studio, sign_up, with_server }
 
 // Makes one customer, and sends each route that can't be guessed a request that works.
 fn set_up_customer(name: Str) -> Customer {
   (customer, spare) = (sign_up(name), logged_in(name))
-  editor = hire("{name}_editor", "editor")
-  _ = editor.post("/mosaics", `{"name":"Alps","width":4,"height":3}`)
+  studio = open_studio(4, 1, name)
+  studio.add("a", 1, "##~.")
 
   Customer {
     people: [customer],
-    staff: [logged_in("root"), editor],
+    staff: [logged_in("root"), studio.editor, studio.analyst],
     staff_only: ["/members/*", "/mosaics/*"],
     leavers: [(spare, spare.new_request("POST", "/logout", ""))],
   }

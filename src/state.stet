@@ -1,17 +1,59 @@
 // The stored data, and the rules that it follows. Rows are kept in memory, and each change is
 // synced to a log on disk before its response is sent.
+import error
 import server/saved_state { Tx }
 import server/store
 import ./grid { Grid }
+import ./scene { Scene }
 
 pub type MosaicName = Text where 1 <= it.size <= 200
 
 pub data Mosaic { name: MosaicName, grid: Grid }
 
-pub type State { pub mosaics: store.Table<Text, Mosaic> = store.Table() }
+// A draft has to weigh all of a mosaic's scenes, so these quotas bound its time.
+const max_scenes = 5_000
+const max_covered_cells = 20_000_000
+
+pub data SceneIndexes { name: store.Index<(Text, Text)> }
+
+pub SceneIndexes is store.Indexes<(Text, Int), Scene> {
+  fn add_keys(edit self, key: (Text, Int), scene: Scene) { @name.add_unique((key.0, scene.name)) }
+}
+
+pub type State {
+  pub mosaics: store.Table<Text, Mosaic> = store.Table(),
+
+  // By mosaic and number. A mosaic's scenes are numbered from 0, in the order that they came.
+  pub scenes: store.Table<(Text, Int), Scene, store.InMemory, SceneIndexes> = store.Table(),
+}
+
 pub State is store.Tables
 
 pub const database = saved_state.Database<State>.new()
+
+pub fn State.mosaic(self, id: Str) -> Mosaic { error.found(@mosaics.get(id)) }
+
+// A scene's number is its position in this list.
+pub fn State.scenes_of(self, mosaic: Str) -> List<Scene> { @scenes.all().under(mosaic).values() }
+
+pub fn State.find_scene(self, mosaic: Str, name: Str) -> (Int, Scene)? {
+  ((_, number), scene) = try @scenes.find(it => it.name, (mosaic, name))
+  (number, scene)
+}
+
+pub fn State.add_scene(edit self, mosaic: Str, scene: Scene) {
+  if @find_scene(mosaic, scene.name) is not none {
+    fail error.conflict("This mosaic already has a scene with that name.", code: "name_taken")
+  }
+
+  earlier = @scenes_of(mosaic)
+  covered_cells = earlier.sum(other => other.covered_cells()) + scene.covered_cells()
+  if earlier.size >= max_scenes or covered_cells > max_covered_cells {
+    fail error.conflict("This mosaic has no room for that scene.", code: "over_quota")
+  }
+
+  @scenes.insert((mosaic, earlier.size), scene)
+}
 
 pub State is saved_state.Stored {
   keeps_members = true
@@ -19,7 +61,7 @@ pub State is saved_state.Stored {
   // This runs after every change, whichever route or job made it. If a rule is broken, nothing is
   // saved.
   fn rules(before: State, after: State, edit tx: Tx) {
-    State { mosaics } = after  // A new table won't compile until it's listed here.
+    State { mosaics, scenes } = after  // A new table won't compile until it's listed here.
 
     // Cells are stored by number, so they would move if their grid did.
     grids_are_fixed = mosaics.all_changes(before.mosaics, (_, was, now) => {
@@ -27,5 +69,8 @@ pub State is saved_state.Stored {
     })
 
     tx.guard_rule("a mosaic keeps its grid", grids_are_fixed)
+
+    // Plans rely on what their scenes were when they were drafted.
+    tx.guard_rule("a scene never changes", scenes.all_old_rows(before.scenes, _ => false))
   }
 }

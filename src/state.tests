@@ -1,5 +1,6 @@
 // These tests break each rule in `State.rules` on purpose. The routes never do, so nothing else
 // would notice if a rule were weakened or removed.
+import ./drawing { drawn }
 
 fn allows(before: State, make_edit: fn(edit State)) -> Bool {
   var after = copy before, tx = saved_state.fake_tx("eve", Moment.epoch())
@@ -25,4 +26,22 @@ test "a mosaic keeps its grid" {
   })
 
   expect not allows(before, state => state.mosaics.remove("m"))
+}
+
+test "a scene never changes" {
+  var before = with_mosaic()
+  before.add_scene("m", drawn("a", 1, "###~~~"))
+  expect allows(before, state => state.scenes.put(("m", 1), drawn("b", 1, "######")))
+  expect not allows(before, state => state.scenes.put(("m", 0), drawn("a", 1, "######")))
+  expect not allows(before, state => state.scenes.remove(("m", 0)))
+}
+
+test "a mosaic has at most 5,000 scenes" {
+  var state = with_mosaic()
+  for number in 0..4_999 {
+    state.scenes.put(("m", number), drawn("s{number}", 1, "#....."))
+  }
+
+  state.add_scene("m", drawn("last", 1, "#....."))
+  expect state.add_scene("m", drawn("extra", 1, "#.....")) fails error.Error { status: 409, .. }
 }

@@ -1,0 +1,31 @@
+// A satellite scene, and who may use it.
+import json { Json }
+import time
+import ./grid { CellSet }
+
+const name_characters = ascii_set_where(c => c.is_letter() or c.is_digit() or c is '_' | '-' | '.')
+
+// A name goes in a path as it is.
+pub type SceneName = Text
+  where 1 <= it.size <= 100 and it[0] != '.' and it.bytes.all(c => name_characters.has(c)),
+    "must be 1 to 100 letters, digits, dots, hyphens or underscores, and not begin with a dot"
+
+// `customer` is a member's id.
+pub data Exclusivity is Json { customer: Text, until: Moment }
+
+// The cells that a scene covers are either clear or cloudy. They're shared, since every read of a
+// scene would otherwise copy them.
+pub data Scene {
+  name: SceneName,
+  taken: time.Date,
+  clear: Frozen<CellSet>,
+  cloudy: Frozen<CellSet>,
+  exclusive: Exclusivity? = none,
+}
+
+pub fn Scene.covered_cells(self) -> Int { @clear.size() + @cloudy.size() }
+
+// The share of its coverage that's cloudy, rounded down.
+pub fn Scene.cloud_percent(self) -> Int {
+  if @cloudy.size() == 0 { 0 } else { 100 * @cloudy.size() / @covered_cells() }
+}
