@@ -1,5 +1,6 @@
 // Helpers that let a test draw scenes and plans as text, with a space between rows.
 import time
+import ./brief { Brief, Settings, Source }
 import ./grid { Grid }
 import ./scene { Scene }
 
@@ -19,4 +20,27 @@ pub fn drawn(name: Str, days_old: Int, picture: Str) -> Scene {
     clear: Frozen.of(grid.cells_where(cell => cells[cell] == '#')),
     cloudy: Frozen.of(grid.cells_where(cell => cells[cell] == '~')),
   }
+}
+
+// A brief for Ann, as today begins.
+pub fn brief_for(
+  width: Int,
+  height: Int,
+  scenes: [Scene],
+  settings: Settings = Settings {},
+) -> Brief {
+  Brief {
+    grid: Grid { width, height },
+    scenes,
+    customer: "ann",
+    now: today.start_of_day(),
+    settings,
+  }
+}
+
+// Shows each cell as its scene's name, and a gap as a dot.
+pub fn picture_of(brief: Brief, cells: [Source]) -> Text {
+  names =
+    cells.map(source => if source is some(number) { copy brief.scenes[number].name } else { "." })
+  names.chunks(brief.grid.width).map(row => row.join("")).join(" ")
 }

@@ -29,3 +29,8 @@ pub fn Scene.covered_cells(self) -> Int { @clear.size() + @cloudy.size() }
 pub fn Scene.cloud_percent(self) -> Int {
   if @cloudy.size() == 0 { 0 } else { 100 * @cloudy.size() / @covered_cells() }
 }
+
+pub fn Scene.is_available(self, customer: Str, now: Moment) -> Bool {
+  exclusive = @exclusive else return true
+  exclusive.customer == customer or exclusive.until <= now
+}

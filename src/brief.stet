@@ -1,0 +1,59 @@
+// What a plan is drafted from: the scenes, who it's for, and what its editor cares about.
+import json { Json }
+import time
+import ./grid { Grid }
+import ./scene { Scene }
+
+// The number of the scene that supplies a cell, or none for a gap.
+pub type Source = u16?
+
+pub type Weight = Int where 0 <= it <= 10_000
+
+pub data Settings is Json {
+  age_weight: Weight = 1,    // what a cell costs for each day of its scene's age
+  cloud_weight: Weight = 1,  // what it costs for each percent of its scene that's cloudy
+}
+
+pub data Brief { grid: Grid, scenes: List<Scene>, customer: Text, now: Moment, settings: Settings }
+
+// The rule for a cell, as the spec words it. It calls none of the code that it judges.
+pub spec fn Brief.supplies(self, number: Int, cell: Int) -> Bool {
+  scene = @scenes.get(number) else return false
+  is_reserved = scene.exclusive is some(held) and held.customer != @customer and @now < held.until
+  not is_reserved and any clear in scene.clear.cells { clear == cell }
+}
+
+pub fn Brief.may_use(self, number: u16, cell: Int) -> Bool {
+  claim result == @supplies(number, cell)
+
+  @scenes.get(number) is some(scene)
+    and scene.is_available(@customer, @now)
+    and scene.clear.has(cell)
+}
+
+// What one cell of each scene costs.
+pub fn Brief.prices(self) -> List<Int> {
+  today = time.date(@now)
+  @scenes.map(scene => {
+    days_old = time.days_between(scene.taken, today)
+    @settings.age_weight * days_old + @settings.cloud_weight * scene.cloud_percent()
+  })
+}
+
+// The scenes that the customer may have, cheapest first. Ties go to the newer one, and then to the
+// one that was registered first.
+pub fn Brief.ranking(self) -> List<u16> {
+  claim every number in result {
+    number < @scenes.size and @scenes[number].is_available(@customer, @now)
+  }
+
+  claim every number in 0..@scenes.size {
+    if @scenes[number].is_available(@customer, @now) { result.has(u16(number)) }
+  }
+
+  prices = @prices()
+  List
+    .filled_by(@scenes.size, number => u16(number))
+    .filter(number => @scenes[number].is_available(@customer, @now))
+    .sorted_by(number => (prices[number], -@scenes[number].taken.day_number()))
+}
