@@ -44,3 +44,8 @@ pub fn picture_of(brief: Brief, cells: [Source]) -> Text {
     cells.map(source => if source is some(number) { copy brief.scenes[number].name } else { "." })
   names.chunks(brief.grid.width).map(row => row.join("")).join(" ")
 }
+
+// The reverse, for scenes that are named a, b, c and so on.
+pub fn cells_of(picture: Str) -> List<Source> {
+  picture.replace(" ", "").bytes.map(c => if c == '.' { none } else { some(u16(c - 'a')) })
+}

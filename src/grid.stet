@@ -15,6 +15,11 @@ pub data Area is Json { x: Coordinate, y: Coordinate, width: Side = 1, height: S
 
 pub fn Grid.size(self) -> Size { @width * @height }
 
+pub fn Grid.cell(self, x: Int, y: Int) -> Int { y * @width + x }
+
+// The x and y of a cell.
+pub fn Grid.position(self, cell: Int) -> (Int, Int) { (cell % @width, cell / @width) }
+
 pub fn Grid.contains(self, area: Area) -> Bool {
   area.x + area.width <= @width and area.y + area.height <= @height
 }
@@ -50,7 +55,7 @@ pub fn Grid.mask(self, areas: [Area]) -> List<Bool> {
 pub fn Grid.areas(self, set: CellSet) -> List<Area> {
   var runs = List<Area>()
   for cell in set.cells {
-    (x, y) = (Int(cell) % @width, Int(cell) / @width)
+    (x, y) = @position(cell)
     if runs.last() is some(run) and run.y == y and run.x + run.width == x {
       runs[runs.size - 1].width += 1
     } else {

@@ -1,35 +1,59 @@
 // Chooses a source for each cell.
 import ./brief { Brief, Source }
+import ./pins { BadPin }
 
-// Chooses sources for the cells of `zone`, and leaves the others as they are in `start`.
-pub fn arrange(brief: Brief, start: [Source], zone: [Bool]) -> List<Source> {
-  require start.size == zone.size
-  claim result.size == start.size
-
-  // Nothing changes outside the zone.
-  claim every cell in 0..start.size { zone[cell] or result[cell] == start[cell] }
-
-  // Inside it, a cell names a scene that's clear there and permitted.
-  claim every cell in 0..start.size {
-    if zone[cell] and result[cell] is some(number) { brief.supplies(number, cell) }
+// Chooses sources for the cells of `zone`, and leaves the others as they are in `start`. Fails with
+// a BadPin if it can't honor a pin.
+pub fn arrange(brief: Brief, start: [Source], zone: [Bool], pinned: [Source]) -> List<Source> {
+  require start.size == zone.size == pinned.size
+  claim succeeds == every cell in 0..start.size {
+    if pinned[cell] is some(number) {
+      if zone[cell] { brief.supplies(number, cell) } else { start[cell] == pinned[cell] }
+    }
   }
 
-  // It's a gap only if there's no such scene.
-  claim every cell in 0..start.size {
-    if zone[cell] and result[cell] is none { is_bare(brief, cell) }
+  claim if succeeds {
+    result.size == start.size and every cell in 0..start.size {
+      is_sound(brief, cell, result[cell], start[cell], zone[cell], pinned[cell])
+    }
   }
 
+  check_pins(brief, start, zone, pinned)
+  is_free = List.filled_by(start.size, cell => zone[cell] and pinned[cell] is none)
   var cells = List.filled_by(start.size, cell => {
     is_lost = zone[cell] and start[cell] is some(number) and not brief.may_use(number, cell)
-    if is_lost { none } else { start[cell] }
+    if is_lost { pinned[cell] } else { pinned[cell] else start[cell] }
   })
 
-  fill_gaps(brief, zone, edit cells)
+  fill_gaps(brief, is_free, edit cells)
   cells
+}
+
+// What `arrange` promises of the source that it has chosen for one cell.
+pub spec fn is_sound(
+  brief: Brief,
+  cell: Int,
+  chosen: Source,
+  was: Source,
+  is_in_zone: Bool,
+  pin: Source,
+) -> Bool {
+  if pin is not none and chosen != pin { return false }
+  if not is_in_zone { return chosen == was }
+  if chosen is some(number) { brief.supplies(number, cell) } else { is_bare(brief, cell) }
 }
 
 pub spec fn is_bare(brief: Brief, cell: Int) -> Bool {
   every number in 0..brief.scenes.size { not brief.supplies(number, cell) }
+}
+
+fn check_pins(brief: Brief, start: [Source], zone: [Bool], pinned: [Source]) {
+  for cell, pin in pinned {
+    number = pin else continue
+    (x, y) = brief.grid.position(cell)
+    if zone[cell] and not brief.may_use(number, cell) { fail BadPin { fault: :unusable, x, y } }
+    if not zone[cell] and start[cell] != pin { fail BadPin { fault: :outside_repair, x, y } }
+  }
 }
 
 // What each stage may do: give free cells to scenes that can supply them.

@@ -1,10 +1,11 @@
 import ./brief { Settings }
-import ./drawing { brief_for, drawn, picture_of, today }
+import ./drawing { brief_for, cells_of, drawn, picture_of, today }
 import ./scene { Exclusivity, Scene }
 
-fn drafted(brief: Brief) -> Text {
+fn drafted(brief: Brief, pinned: Str = "") -> Text {
   size = brief.grid.size()
-  picture_of(brief, arrange(brief, List.filled(size, none), List.filled(size, true)))
+  pin_cells = if pinned.is_empty() { List<Source>.filled(size, none) } else { cells_of(pinned) }
+  picture_of(brief, arrange(brief, List.filled(size, none), List.filled(size, true), pin_cells))
 }
 
 test "a cell takes the newest scene that's clear there, or is a gap" {
@@ -31,4 +32,24 @@ test "an exclusive scene is only for its customer, until the moment that its per
   expect drafted(Brief { ..brief, customer: "bo" }) == "b"
   expect drafted(Brief { ..brief, now: until - 1ms }) == "a"
   expect drafted(Brief { ..brief, now: until }) == "b"
+}
+
+test "a pin beats a cheaper scene, but not a cloud or another customer's period" {
+  exclusive = Exclusivity { customer: "bo", until: today.start_of_day() + 1h }
+  reserved = Scene { ..drawn("c", 1, "###"), exclusive }
+  brief = brief_for(3, 1, [drawn("a", 1, "###"), drawn("b", 900, "#~."), reserved])
+  expect drafted(brief, "b..") == "baa"
+  expect drafted(brief, ".b.") fails BadPin { fault: :unusable, x: 1, y: 0 }
+  expect drafted(brief, "..b") fails BadPin { fault: :unusable, x: 2, y: 0 }
+  expect drafted(brief, "c..") fails BadPin { fault: :unusable, x: 0, y: 0 }
+}
+
+test "a pin outside the zone has to agree with what's there" {
+  brief = brief_for(2, 1, [drawn("a", 1, "##"), drawn("b", 9, "##")])
+  expect arrange(brief, cells_of("b."), [false, true], cells_of("bb")) == cells_of("bb")
+  expect arrange(brief, cells_of("b."), [false, true], cells_of("a.")) fails BadPin {
+    fault: :outside_repair,
+    x: 0,
+    y: 0,
+  }
 }

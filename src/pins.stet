@@ -1,0 +1,26 @@
+// An editor's pins, each of which chooses the scene for an area.
+import ./brief { Source }
+import ./grid { Area, Grid }
+
+pub data Pin { area: Area, scene: u16 }
+
+pub type PinFault = outside_grid | overlapping | unusable | outside_repair
+
+// (x, y) is a cell at which a pin can't be honored.
+pub data BadPin { fault: PinFault, x: Int, y: Int }
+
+// Returns the scene that each cell is pinned to, if any.
+pub fn by_cell(grid: Grid, pins: [Pin]) -> List<Source> {
+  var pinned = List<Source>.filled(grid.size(), none)
+  for Pin { area, scene } in pins {
+    if not grid.contains(area) { fail BadPin { fault: :outside_grid, x: area.x, y: area.y } }
+    for y in area.y..area.y + area.height {
+      for x in area.x..area.x + area.width {
+        if pinned[grid.cell(x, y)] is not none { fail BadPin { fault: :overlapping, x, y } }
+        pinned[grid.cell(x, y)] = scene
+      }
+    }
+  }
+
+  pinned
+}
