@@ -12,6 +12,7 @@ pub type Weight = Int where 0 <= it <= 10_000
 pub data Settings is Json {
   age_weight: Weight = 1,    // what a cell costs for each day of its scene's age
   cloud_weight: Weight = 1,  // what it costs for each percent of its scene that's cloudy
+  seam_weight: Weight = 20,  // what each edge between cells of two scenes costs
 }
 
 pub data Brief { grid: Grid, scenes: List<Scene>, customer: Text, now: Moment, settings: Settings }
@@ -21,6 +22,14 @@ pub spec fn Brief.supplies(self, number: Int, cell: Int) -> Bool {
   scene = @scenes.get(number) else return false
   is_reserved = scene.exclusive is some(held) and held.customer != @customer and @now < held.until
   not is_reserved and any clear in scene.clear.cells { clear == cell }
+}
+
+// What each stage of planning may do: give free cells to scenes that can supply them.
+pub spec fn Brief.allows(self, is_free: [Bool], before: [Source], after: [Source]) -> Bool {
+  before.size == after.size == is_free.size and every cell in 0..after.size {
+    after[cell] == before[cell]
+      or (is_free[cell] and after[cell] is some(number) and @supplies(number, cell))
+  }
 }
 
 pub fn Brief.may_use(self, number: u16, cell: Int) -> Bool {

@@ -20,6 +20,17 @@ pub fn Grid.cell(self, x: Int, y: Int) -> Int { y * @width + x }
 // The x and y of a cell.
 pub fn Grid.position(self, cell: Int) -> (Int, Int) { (cell % @width, cell / @width) }
 
+// The cells to the left, to the right, above and below.
+pub fn Grid.neighbors(self, cell: Size) -> [Size?; 4] {
+  x = cell % @width
+  [
+    if x > 0 { some(cell - 1) } else { none },
+    if x + 1 < @width { some(cell + 1) } else { none },
+    if cell >= @width { some(cell - @width) } else { none },
+    if cell + @width < @size() { some(cell + @width) } else { none },
+  ]
+}
+
 pub fn Grid.contains(self, area: Area) -> Bool {
   area.x + area.width <= @width and area.y + area.height <= @height
 }

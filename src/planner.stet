@@ -1,6 +1,7 @@
 // Chooses a source for each cell.
 import ./brief { Brief, Source }
 import ./pins { BadPin }
+import ./seams
 
 // Chooses sources for the cells of `zone`, and leaves the others as they are in `start`. Fails with
 // a BadPin if it can't honor a pin.
@@ -26,6 +27,7 @@ pub fn arrange(brief: Brief, start: [Source], zone: [Bool], pinned: [Source]) ->
   })
 
   fill_gaps(brief, is_free, edit cells)
+  seams.reduce(brief, is_free, edit cells)
   cells
 }
 
@@ -56,25 +58,17 @@ fn check_pins(brief: Brief, start: [Source], zone: [Bool], pinned: [Source]) {
   }
 }
 
-// What each stage may do: give free cells to scenes that can supply them.
-spec fn follows(brief: Brief, is_free: [Bool], before: [Source], after: [Source]) -> Bool {
-  before.size == after.size == is_free.size and every cell in 0..after.size {
-    after[cell] == before[cell]
-      or (is_free[cell] and after[cell] is some(number) and brief.supplies(number, cell))
-  }
-}
-
 // Gives each free gap to the cheapest scene that can supply it.
 fn fill_gaps(brief: Brief, is_free: [Bool], edit cells: List<Source>) {
   require is_free.size == cells.size
-  claim follows(brief, is_free, old cells, cells)
+  claim brief.allows(is_free, old cells, cells)
   claim every cell in 0..cells.size {
     if is_free[cell] and cells[cell] is none { is_bare(brief, cell) }
   }
 
   ranking = brief.ranking()
   for done, number in ranking {
-    invariant follows(brief, is_free, old cells, cells)
+    invariant brief.allows(is_free, old cells, cells)
     invariant every cell in 0..cells.size {
       if is_free[cell] and cells[cell] is none {
         every tried in ranking[..done] { not brief.supplies(tried, cell) }
@@ -89,7 +83,7 @@ fn fill_from(brief: Brief, number: u16, is_free: [Bool], edit cells: List<Source
   require is_free.size == cells.size
   proved require number < brief.scenes.size
     and brief.scenes[number].is_available(brief.customer, brief.now)
-  claim follows(brief, is_free, old cells, cells)
+  claim brief.allows(is_free, old cells, cells)
   claim every cell in 0..cells.size {
     if is_free[cell] and cells[cell] is none { not brief.supplies(number, cell) }
   }

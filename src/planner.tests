@@ -22,7 +22,7 @@ test "the weights decide between an older scene and a cloudier one" {
 
 test "a tie goes to the newer scene, and then to the one that was registered first" {
   scenes = [drawn("a", 2, "##"), drawn("b", 1, "#."), drawn("c", 1, "#.")]
-  expect drafted(brief_for(2, 1, scenes, Settings { age_weight: 0 })) == "ba"
+  expect drafted(brief_for(2, 1, scenes, Settings { age_weight: 0, seam_weight: 0 })) == "ba"
 }
 
 test "an exclusive scene is only for its customer, until the moment that its period ends" {

@@ -1,0 +1,83 @@
+// Small generated drafting problems, and slow, plain ways to judge their plans.
+import ./brief { Brief, Settings, Source }
+import ./drawing { brief_for, drawn }
+
+pub const width = 5
+pub const size = 20
+
+pub type Sky = clear | also_clear | cloudy | uncovered
+pub type Few = Int where 0 <= it <= 12
+pub data SampleScene { days_old: Few, sky: [Sky; size] }
+
+pub data Sample {
+  scenes: [SampleScene; 4],
+  age_weight: Few,
+  is_cloud_weighed: Bool,
+  seam_weight: Few,
+}
+
+pub fn Sample.brief(self) -> Brief {
+  scenes = @scenes.map(scene => {
+    marks = scene.sky.map(sky => match sky {
+      :cloudy => "~"
+      :uncovered => "."
+      else => "#"
+    })
+
+    drawn("s", scene.days_old, marks.chunks(width).map(row => row.join("")).join(" "))
+  })
+
+  settings = Settings {
+    age_weight: @age_weight,
+    cloud_weight: if @is_cloud_weighed { 1 } else { 0 },
+    seam_weight: @seam_weight,
+  }
+
+  brief_for(width, size / width, scenes, settings)
+}
+
+pub fn Sample.is_clear(self, number: Int, cell: Int) -> Bool {
+  @scenes[number].sky[cell] is :clear | :also_clear
+}
+
+pub fn touch(a: Int, b: Int) -> Bool {
+  (a % width - b % width).abs() + (a / width - b / width).abs() == 1
+}
+
+// The cells that join up with `start`, through those that belong.
+pub fn joined(start: Int, belongs: fn(Int) -> Bool) -> List<Int> {
+  var found: List<Int> = [start]
+  for _ in 0..size {
+    for cell in 0..size {
+      if belongs(cell) and found.any(other => touch(cell, other)) { found.push_unique(cell) }
+    }
+  }
+
+  found
+}
+
+// A plan's cost, as README.md gives it.
+pub fn Sample.cost(self, plan: [Source]) -> Int {
+  var total = 0
+  for cell, source in plan {
+    scene = @scenes[source else continue]
+    total += @age_weight * scene.days_old
+    if @is_cloud_weighed {
+      total += 100 * scene.sky.count(sky => sky is :cloudy)
+        / scene.sky.count(sky => sky is not :uncovered)
+    }
+
+    for other in 0..cell {
+      if touch(cell, other) and plan[other] is not none and plan[other] != source {
+        total += @seam_weight
+      }
+    }
+  }
+
+  total
+}
+
+// Gives each cell the first scene that's clear there, however dear.
+pub fn Sample.first_fit(self) -> List<Source> {
+  List.filled_by(size, cell => [0, 1, 2, 3].first_where(n => @is_clear(n, cell)).map(n => u16(n)))
+}
