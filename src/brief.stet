@@ -8,11 +8,13 @@ import ./scene { Scene }
 pub type Source = u16?
 
 pub type Weight = Int where 0 <= it <= 10_000
+pub type PatchSize = Int where 1 <= it <= 1_000
 
 pub data Settings is Json {
   age_weight: Weight = 1,    // what a cell costs for each day of its scene's age
   cloud_weight: Weight = 1,  // what it costs for each percent of its scene that's cloudy
   seam_weight: Weight = 20,  // what each edge between cells of two scenes costs
+  min_patch: PatchSize = 4,  // A patch with fewer cells is smoothed away, if it can be.
 }
 
 pub data Brief { grid: Grid, scenes: List<Scene>, customer: Text, now: Moment, settings: Settings }

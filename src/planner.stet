@@ -2,6 +2,7 @@
 import ./brief { Brief, Source }
 import ./pins { BadPin }
 import ./seams
+import ./smoothing
 
 // Chooses sources for the cells of `zone`, and leaves the others as they are in `start`. Fails with
 // a BadPin if it can't honor a pin.
@@ -28,6 +29,7 @@ pub fn arrange(brief: Brief, start: [Source], zone: [Bool], pinned: [Source]) ->
 
   fill_gaps(brief, is_free, edit cells)
   seams.reduce(brief, is_free, edit cells)
+  smoothing.absorb_small_patches(brief, is_free, edit cells)
   cells
 }
 

@@ -10,19 +10,20 @@ fn drafted(brief: Brief, pinned: Str = "") -> Text {
 
 test "a cell takes the newest scene that's clear there, or is a gap" {
   scenes = [drawn("a", 90, "###~ ###."), drawn("b", 1, ".#~~ .##.")]
-  expect drafted(brief_for(4, 2, scenes)) == "aba. abb."
+  expect drafted(brief_for(4, 2, scenes, Settings { min_patch: 1 })) == "aba. abb."
   expect drafted(brief_for(4, 2, [])) == ".... ...."
 }
 
 test "the weights decide between an older scene and a cloudier one" {
   scenes = [drawn("a", 30, "####"), drawn("b", 10, "##~~")]
   expect drafted(brief_for(4, 1, scenes)) == "aaaa"
-  expect drafted(brief_for(4, 1, scenes, Settings { age_weight: 10 })) == "bbaa"
+  expect drafted(brief_for(4, 1, scenes, Settings { age_weight: 10, min_patch: 1 })) == "bbaa"
 }
 
 test "a tie goes to the newer scene, and then to the one that was registered first" {
   scenes = [drawn("a", 2, "##"), drawn("b", 1, "#."), drawn("c", 1, "#.")]
-  expect drafted(brief_for(2, 1, scenes, Settings { age_weight: 0, seam_weight: 0 })) == "ba"
+  expect drafted(brief_for(2, 1, scenes, Settings { age_weight: 0, seam_weight: 0, min_patch: 1 }))
+    == "ba"
 }
 
 test "an exclusive scene is only for its customer, until the moment that its period ends" {
@@ -52,4 +53,9 @@ test "a pin outside the zone has to agree with what's there" {
     x: 0,
     y: 0,
   }
+}
+
+test "a pinned patch is kept however small it is, and an unpinned one is smoothed away" {
+  scenes = [drawn("a", 900, "##### #####"), drawn("b", 1, ".#.#. .....")]
+  expect drafted(brief_for(5, 2, scenes), "...b. .....") == "aaaba aaaaa"
 }
