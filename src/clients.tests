@@ -1,6 +1,6 @@
 // Helpers for the tests that run the real server on a simulated network, disk and clock.
 import json
-import server/scenarios { TestClient, anonymous, as_user }
+import server/scenarios { Reply, TestClient, anonymous, as_user }
 import ./drawing { drawn, grid_of }
 import ./main
 import ./scene { Exclusivity }
@@ -49,4 +49,32 @@ pub fn Studio.add(self, name: Str, days_old: Int, picture: Str, exclusive: Exclu
     .put("cloudy", grid.areas(scene.cloudy))
     .put("exclusive", exclusive)
   expect @analyst.post(@scenes(), body.finish()).status() == 201
+}
+
+// `fields` is more of the request's JSON, such as what `pin` returns.
+pub fn Studio.try_draft(self, customer: Str, fields: Str = `"pins":[]`) -> Reply {
+  @editor.post("/mosaics/{@mosaic}/editions", "\{\"customer\":\"{customer}\",{fields}}")
+}
+
+pub fn Studio.draft(self, customer: Str, fields: Str = `"pins":[]`) -> Text {
+  @try_draft(customer, fields).text_at("id")
+}
+
+pub fn pin(scene: Str, x: Int, y: Int) -> Text {
+  area = json.object().put("x", x).put("y", y)
+  "\"pins\":[{json.object().put("scene", scene).object("area", area).finish()}]"
+}
+
+pub fn Studio.picture(self, id: Str) -> Text { plan_in(@editor.get("/editions/{id}")) }
+
+// Draws the plan in a reply, with each cell as its scene's name and a gap as a dot.
+pub fn plan_in(reply: Reply) -> Text {
+  rows = json.decode<List<List<Int?>>>(reply.json_at("plan.rows")) catch _ { panic("bad rows") }
+  rows
+    .map(row => {
+      row
+        .map(cell => if cell is some(at) { reply.text_at("plan.scenes.{at}.name") } else { "." })
+        .join("")
+    })
+    .join(" ")
 }

@@ -11,6 +11,7 @@ import server/members
 import server/saved_state
 import ./access { Role }
 import ./accounts
+import ./edition_routes
 import ./mosaic_routes
 import ./scene_routes
 import ./state { database }
@@ -19,6 +20,7 @@ fn add_routes(edit router: http.Router<Text>) {
   accounts.add_routes(edit router)
   mosaic_routes.add_routes(edit router)
   scene_routes.add_routes(edit router)
+  edition_routes.add_routes(edit router)
   router.health("/healthz", () => true)
 }
 

@@ -2,18 +2,19 @@
 import server/access_test { Customer }
 import server/request_search
 import server/scenarios
-import ./clients { logged_in, open_studio, sign_up, with_server }
+import ./clients { id_of, logged_in, open_studio, pin, sign_up, with_server }
 
 // Makes one customer, and sends each route that can't be guessed a request that works.
 fn set_up_customer(name: Str) -> Customer {
   (customer, spare) = (sign_up(name), logged_in(name))
   studio = open_studio(4, 1, name)
   studio.add("a", 1, "##~.")
+  _ = studio.draft(id_of(customer), pin("a", 0, 0))
 
   Customer {
     people: [customer],
     staff: [logged_in("root"), studio.editor, studio.analyst],
-    staff_only: ["/members/*", "/mosaics/*"],
+    staff_only: ["/members/*", "/mosaics/*", "/editions/*"],
     leavers: [(spare, spare.new_request("POST", "/logout", ""))],
   }
 }

@@ -94,7 +94,7 @@ fn show(_: Analyst, request: Request, id: Str, name: Str) -> Details {
     grid = state.mosaic(id).grid
     (_, scene) = error.found(state.find_scene(id, name))
     Details {
-      scene: format.Flat { value: summary(scene) },
+      scene: format.Flat(summary(scene)),
       clear: grid.areas(scene.clear),
       cloudy: grid.areas(scene.cloudy),
     }

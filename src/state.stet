@@ -3,6 +3,8 @@
 import error
 import server/saved_state { Tx }
 import server/store
+import ./brief { Brief, Settings }
+import ./edition { Edition }
 import ./grid { Grid }
 import ./scene { Scene }
 
@@ -25,6 +27,7 @@ pub type State {
 
   // By mosaic and number. A mosaic's scenes are numbered from 0, in the order that they came.
   pub scenes: store.Table<(Text, Int), Scene, store.InMemory, SceneIndexes> = store.Table(),
+  pub editions: store.Table<Text, Edition> = store.Table(),
 }
 
 pub State is store.Tables
@@ -35,6 +38,10 @@ pub fn State.mosaic(self, id: Str) -> Mosaic { error.found(@mosaics.get(id)) }
 
 // A scene's number is its position in this list.
 pub fn State.scenes_of(self, mosaic: Str) -> List<Scene> { @scenes.all().under(mosaic).values() }
+
+pub fn State.scene(self, mosaic: Str, number: Int) -> Scene {
+  @scenes.get((mosaic, number)) else panic("a scene is never removed")
+}
 
 pub fn State.find_scene(self, mosaic: Str, name: Str) -> (Int, Scene)? {
   ((_, number), scene) = try @scenes.find(it => it.name, (mosaic, name))
@@ -55,13 +62,39 @@ pub fn State.add_scene(edit self, mosaic: Str, scene: Scene) {
   @scenes.insert((mosaic, earlier.size), scene)
 }
 
+pub fn State.brief(self, mosaic: Str, customer: Str, settings: Settings, now: Moment) -> Brief {
+  Brief { grid: @mosaic(mosaic).grid, scenes: @scenes_of(mosaic), customer, now, settings }
+}
+
+pub fn State.edition(self, id: Str) -> Edition { error.found(@editions.get(id)) }
+
+pub fn State.add_draft(edit self, id: Str, draft: Edition, now: Moment) {
+  @check_scenes(draft, now)
+  @editions.insert(id, draft)
+}
+
+// Fails if a scene that was available when the edition was planned no longer is.
+fn State.check_scenes(self, edition: Edition, now: Moment) {
+  for number in edition.plan.scenes {
+    if not @scene(edition.mosaic, number).is_available(edition.customer, now) {
+      fail error.conflict("The plan has a scene that isn't available now.", code: "stale_plan")
+    }
+  }
+}
+
+fn State.has_valid_plan(self, edition: Edition, now: Moment) -> Bool {
+  brief = @brief(edition.mosaic, edition.customer, edition.settings, now) catch _ { return false }
+  edition.plan.is_valid(brief)
+}
+
 pub State is saved_state.Stored {
   keeps_members = true
 
   // This runs after every change, whichever route or job made it. If a rule is broken, nothing is
   // saved.
   fn rules(before: State, after: State, edit tx: Tx) {
-    State { mosaics, scenes } = after  // A new table won't compile until it's listed here.
+    // A new table won't compile until it's listed here.
+    State { mosaics, scenes, editions } = after
 
     // Cells are stored by number, so they would move if their grid did.
     grids_are_fixed = mosaics.all_changes(before.mosaics, (_, was, now) => {
@@ -72,5 +105,11 @@ pub State is saved_state.Stored {
 
     // Plans rely on what their scenes were when they were drafted.
     tx.guard_rule("a scene never changes", scenes.all_old_rows(before.scenes, _ => false))
+
+    plans_are_valid = editions.all_changes(before.editions, (_, _, now) => {
+      now is none or (now is some(edition) and after.has_valid_plan(edition, tx.now))
+    })
+
+    tx.guard_rule("every cell names a clear, permitted scene or is a gap", plans_are_valid)
   }
 }

@@ -1,6 +1,8 @@
 // These tests break each rule in `State.rules` on purpose. The routes never do, so nothing else
 // would notice if a rule were weakened or removed.
-import ./drawing { drawn }
+import ./drawing { cells_of, drawn }
+import ./plan { Plan }
+import ./scene { Exclusivity }
 
 fn allows(before: State, make_edit: fn(edit State)) -> Bool {
   var after = copy before, tx = saved_state.fake_tx("eve", Moment.epoch())
@@ -44,4 +46,26 @@ test "a mosaic has at most 5,000 scenes" {
 
   state.add_scene("m", drawn("last", 1, "#....."))
   expect state.add_scene("m", drawn("extra", 1, "#.....")) fails error.Error { status: 409, .. }
+}
+
+// Scene c is Bo's for an hour.
+fn with_scenes() -> State {
+  var state = with_mosaic()
+  exclusive = Exclusivity { customer: "bo", until: Moment.epoch() + 1h }
+  state.add_scene("m", drawn("a", 1, "####~."))
+  state.add_scene("m", drawn("b", 1, "######"))
+  state.add_scene("m", Scene { ..drawn("c", 1, "######"), exclusive })
+  state
+}
+
+fn edition_of(picture: Str, customer: Str = "ann") -> Edition {
+  Edition { mosaic: "m", customer, settings: Settings {}, pins: [], plan: Plan(cells_of(picture)) }
+}
+
+test "every cell names a clear, permitted scene or is a gap" {
+  before = with_scenes()
+  expect allows(before, state => state.editions.put("e", edition_of("aaaab.")))
+  expect allows(before, state => state.editions.put("e", edition_of("aaaacc", "bo")))
+  wrong = each("aaaaa.", "aaaaba", "aaaacc", "aaaabd", "aaaab")
+  expect not allows(before, state => state.editions.put("e", edition_of(wrong)))
 }

@@ -1,0 +1,32 @@
+// An edition, which is one customer's plan for a mosaic, and how it's drafted.
+import ./brief { Brief, Settings, Source }
+import ./pins { Pin }
+import ./plan { Plan }
+import ./planner
+
+// `revision` goes up each time that the edition is planned again.
+pub data Edition {
+  mosaic: Text,
+  customer: Text,
+  settings: Settings,
+  pins: List<Pin>,
+  plan: Plan,
+  revision: Int = 1,
+}
+
+// Plans the whole grid.
+pub fn fresh_plan(brief: Brief, chosen: [Pin]) -> Plan {
+  claim if succeeds {
+    result.cells.size == brief.grid.size() and every cell in 0..result.cells.size {
+      if result.cells[cell] is some(number) {
+        brief.supplies(number, cell)
+      } else {
+        planner.is_bare(brief, cell)
+      }
+    }
+  }
+
+  size = brief.grid.size()
+  (blank, everywhere) = (List<Source>.filled(size, none), List.filled(size, true))
+  Plan(planner.arrange(brief, blank, everywhere, pins.by_cell(brief.grid, chosen)))
+}

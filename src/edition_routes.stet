@@ -1,0 +1,98 @@
+// The routes with which editors draft editions.
+import error
+import format
+import json { Json }
+import server/http { Created, Reply, Request, Response }
+import server/verbs { Verbs }
+import ./access { Analyst, Editor }
+import ./brief { Settings }
+import ./edition { Edition, fresh_plan }
+import ./grid { Area }
+import ./pins { BadPin, Pin }
+import ./state { database, State }
+import ./views { PlanView, Summary }
+
+pub fn add_routes(edit router: http.Router<Text>) {
+  // Planning the largest mosaic takes several seconds.
+  router.with(http.Options { max_body: 1 << 20, time_limit: 2m }, group => {
+    group.write("POST /mosaics/:id/editions", draft)
+  })
+
+  router.read("GET /editions/:id", show)
+}
+
+data NamedPin is Json { scene: Text, area: Area }
+
+fn numbered(state: State, mosaic: Str, named: [NamedPin]) -> List<Pin> {
+  named.map(pin => {
+    (number, _) = state.find_scene(mosaic, pin.scene)
+      else fail error.bad_request("A pin names a scene that this mosaic doesn't have.")
+    Pin { area: pin.area, scene: u16(number) }
+  })
+}
+
+fn named(state: State, mosaic: Str, pins: [Pin]) -> List<NamedPin> {
+  pins.map(pin => NamedPin { scene: state.scene(mosaic, pin.scene).name, area: pin.area })
+}
+
+fn refusal(bad: BadPin) -> error.Error {
+  BadPin { fault, x, y } = bad
+  match fault {
+    :outside_grid => error.bad_request("The pin at ({x}, {y}) goes outside the grid.")
+    :overlapping => error.bad_request("Two pins overlap at ({x}, {y}).")
+    :unusable => error.conflict(
+      "The scene that's pinned at ({x}, {y}) isn't clear there, or isn't permitted.",
+      code: "unusable_pin",
+    )
+    :outside_repair => error.conflict(
+      "The pin at ({x}, {y}) would change a cell outside the repair.",
+      code: "outside_repair",
+    )
+  }
+}
+
+data NewDraft is Json {
+  customer: Text,
+  settings: Settings = Settings {},
+  pins: List<NamedPin> = [],
+}
+
+// Planning is too slow to hold up other writers, so it's done first, and saving checks that the
+// plan is still good. A refusal waits for the write too, so that a repeat gets its first response.
+fn draft(editor: Editor, request: Request, id: Str, new: NewDraft) -> Response {
+  now = Clock.now()
+  drafted = database.read(request, state => {
+    brief = state.brief(id, new.customer, new.settings, now)
+    pins = numbered(state, id, new.pins)
+    plan = fresh_plan(brief, pins) catch bad { fail refusal(bad) }
+    Edition { mosaic: id, customer: new.customer, settings: new.settings, pins, plan }
+  }) catch e {
+    return database.write(request, editor.caller, (_, _) => fail e)
+  }
+
+  database.write(request, editor.caller, (state, tx) => {
+    error.check(tx.members.get(new.customer) is not none, "There's no such customer.")
+    edition_id = tx.new_id()
+    state.add_draft(edition_id, drafted, tx.now)
+    Created(views.summary(edition_id, drafted)).respond()
+  })
+}
+
+data Details is Json {
+  edition: format.Flat<Summary>,
+  settings: Settings,
+  pins: List<NamedPin>,
+  plan: PlanView,
+}
+
+fn show(_: Analyst, request: Request, id: Str) -> Details {
+  database.read(request, state => {
+    edition = state.edition(id)
+    Details {
+      edition: format.Flat(views.summary(id, edition)),
+      settings: edition.settings,
+      pins: named(state, edition.mosaic, edition.pins),
+      plan: views.plan(state, edition),
+    }
+  })
+}

@@ -1,0 +1,37 @@
+import server/scenarios
+import ./clients { id_of, open_studio, pin, plan_in, sign_up, with_server }
+
+const unsmoothed = `"settings":{"seam_weight":0,"min_patch":1}`
+
+test "a draft names a scene for each cell, and lists its gaps" with scenarios {
+  with_server(() => {
+    (studio, ann) = (open_studio(4, 2), id_of(sign_up("ann")))
+    studio.add("x", 500, "#... ....")
+    studio.add("a", 90, "###~ ###.")
+    studio.add("b", 1, ".#~~ .##.")
+    drafted = studio.try_draft(ann, unsmoothed)
+    expect drafted.status() == 201 and drafted.int_at("gap_cells") == 2
+
+    shown = studio.analyst.get("/editions/{drafted.text_at("id")}")
+    expect shown.json_at("plan.rows") == "[[0,1,0,null],[0,1,1,null]]"
+    expect shown.json_at("plan.gaps") == `[{"x":3,"y":0,"width":1,"height":2}]`
+    expect plan_in(shown) == "aba. abb." and not shown.contains(`"name":"x"`)
+    expect studio.try_draft("nobody").status() == 400
+  })
+}
+
+test "a draft honors its pins, or says which it can't" with scenarios {
+  with_server(() => {
+    (studio, ann) = (open_studio(4, 1), id_of(sign_up("ann")))
+    studio.add("a", 1, "####")
+    studio.add("b", 90, "##~.")
+    id = studio.draft(ann, pin("b", 0, 0))
+    expect studio.picture(id) == "baaa"
+    expect studio.editor.get("/editions/{id}").text_at("pins.0.scene") == "b"
+
+    cloudy = studio.try_draft(ann, pin("b", 2, 0))
+    expect cloudy.text_at("error") == "unusable_pin" and cloudy.contains("(2, 0)")
+    expect studio.try_draft(ann, pin("b", 4, 0)).status() == 400
+    expect studio.try_draft(ann, pin("c", 0, 0)).status() == 400
+  })
+}

@@ -1,0 +1,36 @@
+// An assembly plan: the source of every cell of a grid.
+import server/store
+import ./brief { Brief, Source }
+
+// `scenes` and `gap_count` sum up the cells, so that lists and withdrawals needn't read them all.
+pub type Plan {
+  pub readonly cells: Frozen<List<Source>>,
+  pub readonly scenes: List<u16>,
+  pub readonly gap_count: Size,
+}
+
+pub Plan is store.Row, Equal
+
+pub fn Plan.new(take cells: List<Source>) -> Plan {
+  claim result.cells.value == old cells
+  claim every source in result.cells.value {
+    if source is some(number) { result.scenes.has(number) }
+  }
+
+  scenes = Set.of(cells.filter_map(source => source)).keys().sorted()
+  gap_count = cells.count(source => source is none)
+  Plan { cells: Frozen.of(cells), scenes, gap_count }
+}
+
+pub fn Plan.is_valid(self, brief: Brief) -> Bool {
+  claim result
+    == (@cells.size == brief.grid.size() and every cell in 0..@cells.size {
+      if @cells[cell] is some(number) { brief.supplies(number, cell) }
+    })
+
+  for cell, source in @cells.value {
+    if source is some(number) and not brief.may_use(number, cell) { return false }
+  }
+
+  @cells.size == brief.grid.size()
+}

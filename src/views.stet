@@ -1,0 +1,40 @@
+// How editions are shown. A plan names only its own scenes, by their places in its own list, so it
+// says nothing about the mosaic's others.
+import json { Json }
+import time
+import ./edition { Edition }
+import ./grid { Area }
+import ./state { State }
+
+pub data Summary is Json { id: Text, mosaic: Text, customer: Text, revision: Int, gap_cells: Int }
+
+pub fn summary(id: Str, edition: Edition) -> Summary {
+  Summary {
+    id,
+    mosaic: edition.mosaic,
+    customer: edition.customer,
+    revision: edition.revision,
+    gap_cells: edition.plan.gap_count,
+  }
+}
+
+pub data SourceView is Json { name: Text, taken: time.Date }
+
+// `rows[y][x]` is a position in `scenes`, or null for a gap.
+pub data PlanView is Json { scenes: List<SourceView>, rows: List<List<Int?>>, gaps: List<Area> }
+
+pub fn plan(state: State, edition: Edition) -> PlanView {
+  (grid, cells) = (state.mosaic(edition.mosaic).grid, edition.plan.cells)
+  var scenes = List<SourceView>(), positions = Map<u16, Int>()
+  for number in edition.plan.scenes {
+    scene = state.scene(edition.mosaic, number)
+    positions[number] = scenes.size
+    scenes.push(SourceView { name: scene.name, taken: scene.taken })
+  }
+
+  rows = cells.value.chunks(grid.width).map(row => row.map(source => source.map(number => {
+    positions.get(number) else panic("a plan lists each scene that it uses")
+  })))
+
+  PlanView { scenes, rows, gaps: grid.areas(grid.cells_where(cell => cells[cell] is none)) }
+}
