@@ -60,6 +60,12 @@ pub fn Studio.draft(self, customer: Str, fields: Str = `"pins":[]`) -> Text {
   @try_draft(customer, fields).text_at("id")
 }
 
+pub fn Studio.redraft(self, id: Str, revision: Int, pins: Str = `"pins":[]`) -> Reply {
+  @editor.put("/editions/{id}", "\{\"revision\":{revision},\"settings\":\{},{pins}}")
+}
+
+pub fn Studio.editions(self) -> Reply { @editor.get("/mosaics/{@mosaic}/editions") }
+
 pub fn pin(scene: Str, x: Int, y: Int) -> Text {
   area = json.object().put("x", x).put("y", y)
   "\"pins\":[{json.object().put("scene", scene).object("area", area).finish()}]"

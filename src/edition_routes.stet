@@ -8,6 +8,7 @@ import ./access { Analyst, Editor }
 import ./brief { Settings }
 import ./edition { Edition, fresh_plan }
 import ./grid { Area }
+import ./paging { Page, Wanted }
 import ./pins { BadPin, Pin }
 import ./state { database, State }
 import ./views { PlanView, Summary }
@@ -16,9 +17,12 @@ pub fn add_routes(edit router: http.Router<Text>) {
   // Planning the largest mosaic takes several seconds.
   router.with(http.Options { max_body: 1 << 20, time_limit: 2m }, group => {
     group.write("POST /mosaics/:id/editions", draft)
+    group.write("PUT /editions/:id", redraft)
   })
 
   router.read("GET /editions/:id", show)
+  router.read("GET /mosaics/:id/editions", list)
+  router.write("DELETE /editions/:id", discard)
 }
 
 data NamedPin is Json { scene: Text, area: Area }
@@ -75,6 +79,43 @@ fn draft(editor: Editor, request: Request, id: Str, new: NewDraft) -> Response {
     edition_id = tx.new_id()
     state.add_draft(edition_id, drafted, tx.now)
     Created(views.summary(edition_id, drafted)).respond()
+  })
+}
+
+// Nothing here has a default, so that leaving a field out can't drop an editor's choices.
+data Redraft is Json { revision: Int, settings: Settings, pins: List<NamedPin> }
+
+fn redraft(editor: Editor, request: Request, id: Str, new: Redraft) -> Response {
+  now = Clock.now()
+  revised = database.read(request, state => {
+    current = state.draft_at(id, new.revision)
+    brief = state.brief(current.mosaic, current.customer, new.settings, now)
+    pins = numbered(state, current.mosaic, new.pins)
+    plan = fresh_plan(brief, pins) catch bad { fail refusal(bad) }
+    Edition { ..current, settings: new.settings, pins, plan, revision: current.revision + 1 }
+  }) catch e {
+    return database.write(request, editor.caller, (_, _) => fail e)
+  }
+
+  database.write(request, editor.caller, (state, tx) => {
+    state.revise_draft(id, revised, tx.now)
+    http.json_of(200, views.summary(id, revised))
+  })
+}
+
+fn discard(editor: Editor, request: Request, id: Str) -> Response {
+  database.write(request, editor.caller, (state, _) => {
+    state.discard_draft(id)
+    http.empty(204)
+  })
+}
+
+fn list(_: Analyst, request: Request, id: Str, wanted: Wanted) -> Page<Summary> {
+  database.read(request, state => {
+    _ = state.mosaic(id)
+    rows = state.editions.all_with_key(it => it.mosaic, id)
+    page = rows.page(wanted.from, wanted.limit, (key, edition) => views.summary(key, edition))
+    Page { items: page.items, next: page.next }
   })
 }
 

@@ -1,3 +1,4 @@
+import tasks
 import server/scenarios
 import ./clients { id_of, open_studio, pin, plan_in, sign_up, with_server }
 
@@ -33,5 +34,48 @@ test "a draft honors its pins, or says which it can't" with scenarios {
     expect cloudy.text_at("error") == "unusable_pin" and cloudy.contains("(2, 0)")
     expect studio.try_draft(ann, pin("b", 4, 0)).status() == 400
     expect studio.try_draft(ann, pin("c", 0, 0)).status() == 400
+  })
+}
+
+test "a draft changes only when it's drafted again, and can be discarded" with scenarios {
+  with_server(() => {
+    (studio, ann) = (open_studio(5, 1), id_of(sign_up("ann")))
+    studio.add("a", 90, "#####")
+    id = studio.draft(ann)
+    studio.add("b", 1, "#####")
+    expect studio.picture(id) == "aaaaa"
+
+    expect studio.redraft(id, 1, pin("a", 4, 0)).int_at("revision") == 2
+    expect studio.redraft(id, 1).text_at("error") == "wrong_revision"
+    expect studio.picture(id) == "bbbba"
+    expect studio.editions().text_at("items.0.id") == id
+
+    expect studio.analyst.delete("/editions/{id}").status() == 403
+    expect studio.editor.delete("/editions/{id}").status() == 204
+    expect studio.editions().int_at("items.size") == 0
+  })
+}
+
+test "a repeated request gets its first response, though the revision has moved on" with scenarios {
+  with_server(() => {
+    var studio = open_studio(5, 1)
+    id = studio.draft(id_of(sign_up("ann")))
+    studio.editor = studio.editor.with_header("idempotency-key", "k")
+    for _ in 0..2 { expect studio.redraft(id, 1).int_at("revision") == 2 }
+  })
+}
+
+test "when two editors pin one revision at once, one wins and the other is told" with scenarios {
+  with_server(() => {
+    studio = open_studio(5, 1)
+    studio.add("a", 1, "#####")
+    studio.add("b", 90, "#####")
+    id = studio.draft(id_of(sign_up("ann")))
+    statuses = simulate(only: [], () => {
+      tasks.map_index(2, i => studio.redraft(id, 1, pin("b", i * 4, 0)).status())
+    })
+
+    expect statuses.sorted() == [200, 409]
+    expect studio.picture(id) == if statuses[0] == 200 { "baaaa" } else { "aaaab" }
   })
 }

@@ -16,10 +16,18 @@ pub data Mosaic { name: MosaicName, grid: Grid }
 const max_scenes = 5_000
 const max_covered_cells = 20_000_000
 
+const max_editions = 2_000  // for each mosaic
+
 pub data SceneIndexes { name: store.Index<(Text, Text)> }
 
 pub SceneIndexes is store.Indexes<(Text, Int), Scene> {
   fn add_keys(edit self, key: (Text, Int), scene: Scene) { @name.add_unique((key.0, scene.name)) }
+}
+
+pub data EditionIndexes { mosaic: store.Index<Text> }
+
+pub EditionIndexes is store.Indexes<Text, Edition> {
+  fn add_keys(edit self, _id: Text, edition: Edition) { @mosaic.add(edition.mosaic) }
 }
 
 pub type State {
@@ -27,7 +35,7 @@ pub type State {
 
   // By mosaic and number. A mosaic's scenes are numbered from 0, in the order that they came.
   pub scenes: store.Table<(Text, Int), Scene, store.InMemory, SceneIndexes> = store.Table(),
-  pub editions: store.Table<Text, Edition> = store.Table(),
+  pub editions: store.Table<Text, Edition, store.InMemory, EditionIndexes> = store.Table(),
 }
 
 pub State is store.Tables
@@ -69,8 +77,34 @@ pub fn State.brief(self, mosaic: Str, customer: Str, settings: Settings, now: Mo
 pub fn State.edition(self, id: Str) -> Edition { error.found(@editions.get(id)) }
 
 pub fn State.add_draft(edit self, id: Str, draft: Edition, now: Moment) {
+  if @editions.count_by(it => it.mosaic, draft.mosaic) >= max_editions {
+    fail error.conflict("This mosaic has no room for another edition.", code: "over_quota")
+  }
+
   @check_scenes(draft, now)
   @editions.insert(id, draft)
+}
+
+// Returns a draft, if it's still the revision that someone last saw.
+pub fn State.draft_at(self, id: Str, revision: Int) -> Edition {
+  draft = @edition(id)
+  if draft.revision != revision {
+    fail error.conflict("The draft is at revision {draft.revision}.", code: "wrong_revision")
+  }
+
+  draft
+}
+
+// Saves a draft's next revision, unless it has had another since this one was planned.
+pub fn State.revise_draft(edit self, id: Str, revised: Edition, now: Moment) {
+  _ = @draft_at(id, revised.revision - 1)
+  @check_scenes(revised, now)
+  @editions.put(id, revised)
+}
+
+pub fn State.discard_draft(edit self, id: Str) {
+  _ = @edition(id)
+  @editions.remove(id)
 }
 
 // Fails if a scene that was available when the edition was planned no longer is.

@@ -69,3 +69,15 @@ test "every cell names a clear, permitted scene or is a gap" {
   wrong = each("aaaaa.", "aaaaba", "aaaacc", "aaaabd", "aaaab")
   expect not allows(before, state => state.editions.put("e", edition_of(wrong)))
 }
+
+test "a mosaic has at most 2,000 editions" {
+  var state = with_scenes()
+  for number in 0..2_000 {
+    state.add_draft("{number}", edition_of("bbbbbb"), Moment.epoch())
+  }
+
+  expect state.add_draft("extra", edition_of("bbbbbb"), Moment.epoch()) fails error.Error {
+    status: 409,
+    ..,
+  }
+}
