@@ -64,6 +64,10 @@ pub fn Studio.redraft(self, id: Str, revision: Int, pins: Str = `"pins":[]`) -> 
   @editor.put("/editions/{id}", "\{\"revision\":{revision},\"settings\":\{},{pins}}")
 }
 
+pub fn Studio.release(self, id: Str, revision: Int = 1) -> Reply {
+  @editor.post("/editions/{id}/release", json.object().put("revision", revision).finish())
+}
+
 pub fn Studio.editions(self) -> Reply { @editor.get("/mosaics/{@mosaic}/editions") }
 
 pub fn pin(scene: Str, x: Int, y: Int) -> Text {

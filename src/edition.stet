@@ -12,7 +12,10 @@ pub data Edition {
   pins: List<Pin>,
   plan: Plan,
   revision: Int = 1,
+  released_at: Moment? = none,
 }
+
+pub fn Edition.is_released(self) -> Bool { @released_at is not none }
 
 // Plans the whole grid.
 pub fn fresh_plan(brief: Brief, chosen: [Pin]) -> Plan {

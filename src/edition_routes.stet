@@ -1,4 +1,4 @@
-// The routes with which editors draft editions.
+// The routes with which editors draft and release editions.
 import error
 import format
 import json { Json }
@@ -23,6 +23,7 @@ pub fn add_routes(edit router: http.Router<Text>) {
   router.read("GET /editions/:id", show)
   router.read("GET /mosaics/:id/editions", list)
   router.write("DELETE /editions/:id", discard)
+  router.write("POST /editions/:id/release", release)
 }
 
 data NamedPin is Json { scene: Text, area: Area }
@@ -107,6 +108,15 @@ fn discard(editor: Editor, request: Request, id: Str) -> Response {
   database.write(request, editor.caller, (state, _) => {
     state.discard_draft(id)
     http.empty(204)
+  })
+}
+
+data Approval is Json { revision: Int }
+
+fn release(editor: Editor, request: Request, id: Str, approval: Approval) -> Response {
+  database.write(request, editor.caller, (state, tx) => {
+    state.release(id, approval.revision, tx.now)
+    http.json_of(200, views.summary(id, state.edition(id)))
   })
 }
 

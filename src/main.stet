@@ -13,6 +13,7 @@ import ./access { Role }
 import ./accounts
 import ./edition_routes
 import ./mosaic_routes
+import ./release_routes
 import ./scene_routes
 import ./state { database }
 
@@ -21,6 +22,7 @@ fn add_routes(edit router: http.Router<Text>) {
   mosaic_routes.add_routes(edit router)
   scene_routes.add_routes(edit router)
   edition_routes.add_routes(edit router)
+  release_routes.add_routes(edit router)
   router.health("/healthz", () => true)
 }
 

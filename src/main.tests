@@ -9,7 +9,8 @@ fn set_up_customer(name: Str) -> Customer {
   (customer, spare) = (sign_up(name), logged_in(name))
   studio = open_studio(4, 1, name)
   studio.add("a", 1, "##~.")
-  _ = studio.draft(id_of(customer), pin("a", 0, 0))
+  _ = studio.release(studio.draft(id_of(customer), pin("a", 0, 0)))
+  _ = studio.redraft(studio.draft(id_of(customer)), 1, pin("a", 1, 0))
 
   Customer {
     people: [customer],

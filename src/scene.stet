@@ -30,7 +30,10 @@ pub fn Scene.cloud_percent(self) -> Int {
   if @cloudy.size() == 0 { 0 } else { 100 * @cloudy.size() / @covered_cells() }
 }
 
-pub fn Scene.is_available(self, customer: Str, now: Moment) -> Bool {
+pub fn Scene.is_permitted(self, customer: Str, now: Moment) -> Bool {
   exclusive = @exclusive else return true
   exclusive.customer == customer or exclusive.until <= now
 }
+
+// Whether it may go into a plan for this customer.
+pub fn Scene.is_available(self, customer: Str, now: Moment) -> Bool { @is_permitted(customer, now) }

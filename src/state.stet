@@ -24,10 +24,13 @@ pub SceneIndexes is store.Indexes<(Text, Int), Scene> {
   fn add_keys(edit self, key: (Text, Int), scene: Scene) { @name.add_unique((key.0, scene.name)) }
 }
 
-pub data EditionIndexes { mosaic: store.Index<Text> }
+pub data EditionIndexes { mosaic: store.Index<Text>, released_to: store.Index<Text> }
 
 pub EditionIndexes is store.Indexes<Text, Edition> {
-  fn add_keys(edit self, _id: Text, edition: Edition) { @mosaic.add(edition.mosaic) }
+  fn add_keys(edit self, _id: Text, edition: Edition) {
+    @mosaic.add(edition.mosaic)
+    if edition.is_released() { @released_to.add(edition.customer) }
+  }
 }
 
 pub type State {
@@ -85,9 +88,18 @@ pub fn State.add_draft(edit self, id: Str, draft: Edition, now: Moment) {
   @editions.insert(id, draft)
 }
 
+fn State.draft(self, id: Str) -> Edition {
+  draft = @edition(id)
+  if draft.is_released() {
+    fail error.conflict("The edition has been released.", code: "released")
+  }
+
+  draft
+}
+
 // Returns a draft, if it's still the revision that someone last saw.
 pub fn State.draft_at(self, id: Str, revision: Int) -> Edition {
-  draft = @edition(id)
+  draft = @draft(id)
   if draft.revision != revision {
     fail error.conflict("The draft is at revision {draft.revision}.", code: "wrong_revision")
   }
@@ -103,8 +115,21 @@ pub fn State.revise_draft(edit self, id: Str, revised: Edition, now: Moment) {
 }
 
 pub fn State.discard_draft(edit self, id: Str) {
-  _ = @edition(id)
+  _ = @draft(id)
   @editions.remove(id)
+}
+
+pub fn State.release(edit self, id: Str, revision: Int, now: Moment) {
+  // What's released is the revision that the editor named, just as it was.
+  claim if succeeds {
+    (old @editions).row(id) is some(approved)
+      and approved.revision == revision
+      and @editions.row(id) == Edition { ..approved, released_at: now }
+  }
+
+  draft = @draft_at(id, revision)
+  @check_scenes(draft, now)
+  @editions.put(id, Edition { ..draft, released_at: now })
 }
 
 // Fails if a scene that was available when the edition was planned no longer is.
@@ -145,5 +170,9 @@ pub State is saved_state.Stored {
     })
 
     tx.guard_rule("every cell names a clear, permitted scene or is a gap", plans_are_valid)
+
+    releases_are_fixed = editions.all_old_rows(before.editions, it => it.released_at is none)
+    kept_releases = tx.keeps_rule("a released edition never changes", releases_are_fixed)
+    proved require kept_releases
   }
 }

@@ -81,3 +81,12 @@ test "a mosaic has at most 2,000 editions" {
     ..,
   }
 }
+
+test "a released edition never changes" {
+  var before = with_scenes()
+  before.editions.put("e", edition_of("aaaabb"))
+  expect allows(before, state => state.editions.put("e", edition_of("bbbbbb")))
+  before.release("e", 1, Moment.epoch())
+  expect not allows(before, state => state.editions.put("e", edition_of("aaaabb")))
+  expect not allows(before, state => state.editions.remove("e"))
+}

@@ -6,15 +6,27 @@ import ./edition { Edition }
 import ./grid { Area }
 import ./state { State }
 
-pub data Summary is Json { id: Text, mosaic: Text, customer: Text, revision: Int, gap_cells: Int }
+pub type Status = draft | released
+
+pub data Summary is Json {
+  id: Text,
+  mosaic: Text,
+  customer: Text,
+  status: Status,
+  revision: Int,
+  gap_cells: Int,
+  released_at: Moment?,
+}
 
 pub fn summary(id: Str, edition: Edition) -> Summary {
   Summary {
     id,
     mosaic: edition.mosaic,
     customer: edition.customer,
+    status: if edition.is_released() { :released } else { :draft },
     revision: edition.revision,
     gap_cells: edition.plan.gap_count,
+    released_at: edition.released_at,
   }
 }
 
