@@ -23,7 +23,7 @@ pub data Brief { grid: Grid, scenes: List<Scene>, customer: Text, now: Moment, s
 pub spec fn Brief.supplies(self, number: Int, cell: Int) -> Bool {
   scene = @scenes.get(number) else return false
   is_reserved = scene.exclusive is some(held) and held.customer != @customer and @now < held.until
-  not is_reserved and any clear in scene.clear.cells { clear == cell }
+  scene.withdrawal is none and not is_reserved and any clear in scene.clear.cells { clear == cell }
 }
 
 // What each stage of planning may do: give free cells to scenes that can supply them.

@@ -2,7 +2,7 @@
 import time
 import ./brief { Brief, Settings, Source }
 import ./grid { Grid }
-import ./scene { Scene }
+import ./scene { Scene, Withdrawal }
 
 pub const today = time.Date { year: 2027, month: 3, day: 1 }
 
@@ -20,6 +20,10 @@ pub fn drawn(name: Str, days_old: Int, picture: Str) -> Scene {
     clear: Frozen.of(grid.cells_where(cell => cells[cell] == '#')),
     cloudy: Frozen.of(grid.cells_where(cell => cells[cell] == '~')),
   }
+}
+
+pub fn withdrawn(scene: Scene, margin: Int) -> Scene {
+  Scene { ..scene, withdrawal: Withdrawal { reason: "striped", margin } }
 }
 
 // A brief for Ann, as today begins.

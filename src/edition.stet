@@ -21,11 +21,7 @@ pub fn Edition.is_released(self) -> Bool { @released_at is not none }
 pub fn fresh_plan(brief: Brief, chosen: [Pin]) -> Plan {
   claim if succeeds {
     result.cells.size == brief.grid.size() and every cell in 0..result.cells.size {
-      if result.cells[cell] is some(number) {
-        brief.supplies(number, cell)
-      } else {
-        planner.is_bare(brief, cell)
-      }
+      planner.is_supplied(brief, cell, result.cells[cell])
     }
   }
 

@@ -44,10 +44,15 @@ pub spec fn is_sound(
 ) -> Bool {
   if pin is not none and chosen != pin { return false }
   if not is_in_zone { return chosen == was }
+  is_supplied(brief, cell, chosen)
+}
+
+// A cell names a scene that can supply it, or is a gap because none can.
+pub spec fn is_supplied(brief: Brief, cell: Int, chosen: Source) -> Bool {
   if chosen is some(number) { brief.supplies(number, cell) } else { is_bare(brief, cell) }
 }
 
-pub spec fn is_bare(brief: Brief, cell: Int) -> Bool {
+spec fn is_bare(brief: Brief, cell: Int) -> Bool {
   every number in 0..brief.scenes.size { not brief.supplies(number, cell) }
 }
 

@@ -1,7 +1,7 @@
 // A satellite scene, and who may use it.
 import json { Json }
 import time
-import ./grid { CellSet }
+import ./grid { CellSet, max_side }
 
 const name_characters = ascii_set_where(c => c.is_letter() or c.is_digit() or c is '_' | '-' | '.')
 
@@ -13,6 +13,12 @@ pub type SceneName = Text
 // `customer` is a member's id.
 pub data Exclusivity is Json { customer: Text, until: Moment }
 
+pub type Margin = Int where 0 <= it < max_side
+pub type Reason = Text where 1 <= it.size <= 2_000
+
+// A repair may also change cells that are up to `margin` away from the scene's, diagonals included.
+pub data Withdrawal is Json { reason: Reason, margin: Margin }
+
 // The cells that a scene covers are either clear or cloudy. They're shared, since every read of a
 // scene would otherwise copy them.
 pub data Scene {
@@ -21,6 +27,7 @@ pub data Scene {
   clear: Frozen<CellSet>,
   cloudy: Frozen<CellSet>,
   exclusive: Exclusivity? = none,
+  withdrawal: Withdrawal? = none,
 }
 
 pub fn Scene.covered_cells(self) -> Int { @clear.size() + @cloudy.size() }
@@ -36,4 +43,6 @@ pub fn Scene.is_permitted(self, customer: Str, now: Moment) -> Bool {
 }
 
 // Whether it may go into a plan for this customer.
-pub fn Scene.is_available(self, customer: Str, now: Moment) -> Bool { @is_permitted(customer, now) }
+pub fn Scene.is_available(self, customer: Str, now: Moment) -> Bool {
+  @withdrawal is none and @is_permitted(customer, now)
+}
