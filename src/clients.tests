@@ -68,6 +68,21 @@ pub fn Studio.release(self, id: Str, revision: Int = 1) -> Reply {
   @editor.post("/editions/{id}/release", json.object().put("revision", revision).finish())
 }
 
+pub fn Studio.withdraw(self, scene: Str, margin: Int) -> Reply {
+  body = json.object().put("reason", "striped").put("margin", margin).finish()
+  @analyst.post("{@scenes()}/{scene}/withdrawal", body)
+}
+
+data Listed is json.Json { withdrawn_scenes: List<Text> }
+
+// Waits until no edition is waiting to be repaired.
+pub fn Studio.wait_for_repairs(self) {
+  expect scenarios.becomes_true(1m, () => {
+    listed = json.decode<List<Listed>>(@editions().json_at("items")) catch _ { panic("bad list") }
+    listed.all(edition => edition.withdrawn_scenes.is_empty())
+  })
+}
+
 pub fn Studio.editions(self) -> Reply { @editor.get("/mosaics/{@mosaic}/editions") }
 
 pub fn pin(scene: Str, x: Int, y: Int) -> Text {

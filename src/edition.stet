@@ -3,6 +3,7 @@ import ./brief { Brief, Settings, Source }
 import ./pins { Pin }
 import ./plan { Plan }
 import ./planner
+import ./repair
 
 // `revision` goes up each time that the edition is planned again.
 pub data Edition {
@@ -10,6 +11,7 @@ pub data Edition {
   customer: Text,
   settings: Settings,
   pins: List<Pin>,
+  dropped_pins: List<Pin> = [],  // lost to withdrawals since an editor last set the pins
   plan: Plan,
   revision: Int = 1,
   released_at: Moment? = none,
@@ -28,4 +30,17 @@ pub fn fresh_plan(brief: Brief, chosen: [Pin]) -> Plan {
   size = brief.grid.size()
   (blank, everywhere) = (List<Source>.filled(size, none), List.filled(size, true))
   Plan(planner.arrange(brief, blank, everywhere, pins.by_cell(brief.grid, chosen)))
+}
+
+// The next revision, with its withdrawn scenes repaired. `original` is as for `repair.mend`.
+pub fn Edition.mended(self, brief: Brief, original: Plan) -> Edition {
+  kept = @pins.filter(pin => brief.scenes[pin.scene].withdrawal is none)
+  dropped = @pins.filter(pin => brief.scenes[pin.scene].withdrawal is not none)
+  Edition {
+    ..self,
+    pins: kept,
+    dropped_pins: @dropped_pins + dropped,
+    plan: repair.mend(brief, original, @plan, kept),
+    revision: @revision + 1,
+  }
 }

@@ -79,7 +79,7 @@ fn draft(editor: Editor, request: Request, id: Str, new: NewDraft) -> Response {
     error.check(tx.members.get(new.customer) is not none, "There's no such customer.")
     edition_id = tx.new_id()
     state.add_draft(edition_id, drafted, tx.now)
-    Created(views.summary(edition_id, drafted)).respond()
+    Created(views.summary(state, edition_id, drafted)).respond()
   })
 }
 
@@ -93,14 +93,21 @@ fn redraft(editor: Editor, request: Request, id: Str, new: Redraft) -> Response 
     brief = state.brief(current.mosaic, current.customer, new.settings, now)
     pins = numbered(state, current.mosaic, new.pins)
     plan = fresh_plan(brief, pins) catch bad { fail refusal(bad) }
-    Edition { ..current, settings: new.settings, pins, plan, revision: current.revision + 1 }
+    Edition {
+      ..current,
+      settings: new.settings,
+      pins,
+      dropped_pins: [],
+      plan,
+      revision: current.revision + 1,
+    }
   }) catch e {
     return database.write(request, editor.caller, (_, _) => fail e)
   }
 
   database.write(request, editor.caller, (state, tx) => {
     state.revise_draft(id, revised, tx.now)
-    http.json_of(200, views.summary(id, revised))
+    http.json_of(200, views.summary(state, id, revised))
   })
 }
 
@@ -116,7 +123,7 @@ data Approval is Json { revision: Int }
 fn release(editor: Editor, request: Request, id: Str, approval: Approval) -> Response {
   database.write(request, editor.caller, (state, tx) => {
     state.release(id, approval.revision, tx.now)
-    http.json_of(200, views.summary(id, state.edition(id)))
+    http.json_of(200, views.summary(state, id, state.edition(id)))
   })
 }
 
@@ -124,7 +131,8 @@ fn list(_: Analyst, request: Request, id: Str, wanted: Wanted) -> Page<Summary> 
   database.read(request, state => {
     _ = state.mosaic(id)
     rows = state.editions.all_with_key(it => it.mosaic, id)
-    page = rows.page(wanted.from, wanted.limit, (key, edition) => views.summary(key, edition))
+    page =
+      rows.page(wanted.from, wanted.limit, (key, edition) => views.summary(state, key, edition))
     Page { items: page.items, next: page.next }
   })
 }
@@ -133,6 +141,7 @@ data Details is Json {
   edition: format.Flat<Summary>,
   settings: Settings,
   pins: List<NamedPin>,
+  dropped_pins: List<NamedPin>,
   plan: PlanView,
 }
 
@@ -140,9 +149,10 @@ fn show(_: Analyst, request: Request, id: Str) -> Details {
   database.read(request, state => {
     edition = state.edition(id)
     Details {
-      edition: format.Flat(views.summary(id, edition)),
+      edition: format.Flat(views.summary(state, id, edition)),
       settings: edition.settings,
       pins: named(state, edition.mosaic, edition.pins),
+      dropped_pins: named(state, edition.mosaic, edition.dropped_pins),
       plan: views.plan(state, edition),
     }
   })

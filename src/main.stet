@@ -16,6 +16,7 @@ import ./mosaic_routes
 import ./release_routes
 import ./scene_routes
 import ./state { database }
+import ./withdrawals
 
 fn add_routes(edit router: http.Router<Text>) {
   accounts.add_routes(edit router)
@@ -23,6 +24,7 @@ fn add_routes(edit router: http.Router<Text>) {
   scene_routes.add_routes(edit router)
   edition_routes.add_routes(edit router)
   release_routes.add_routes(edit router)
+  withdrawals.add_repair_jobs(edit router)
   router.health("/healthz", () => true)
 }
 

@@ -16,7 +16,7 @@ pub fn add_routes(edit router: http.Router<Text>) {
 fn list(caller: SignedIn<Text>, request: Request, wanted: Wanted) -> Page<Summary> {
   database.read(request, state => {
     rows = state.editions.all_with_key(it => it.released_to, caller.id)
-    page = rows.page(wanted.from, wanted.limit, (id, edition) => views.summary(id, edition))
+    page = rows.page(wanted.from, wanted.limit, (id, edition) => views.summary(state, id, edition))
     Page { items: page.items, next: page.next }
   })
 }
@@ -27,6 +27,9 @@ fn show(caller: SignedIn<Text>, request: Request, id: Str) -> Release {
   now = Clock.now()
   database.read(request, state => {
     edition = access.release_for(state, caller.id, id, now)
-    Release { edition: format.Flat(views.summary(id, edition)), plan: views.plan(state, edition) }
+    Release {
+      edition: format.Flat(views.summary(state, id, edition)),
+      plan: views.plan(state, edition),
+    }
   })
 }

@@ -1,4 +1,4 @@
-// The routes with which analysts register scenes.
+// The routes with which analysts register and withdraw scenes.
 import error
 import format
 import json { Json }
@@ -8,8 +8,9 @@ import server/verbs { Verbs }
 import ./access { Analyst }
 import ./grid { Area, Grid }
 import ./paging { Page, Wanted }
-import ./scene { Exclusivity, Scene, SceneName }
+import ./scene { Exclusivity, Scene, SceneName, Withdrawal }
 import ./state { database }
+import ./withdrawals
 
 pub fn add_routes(edit router: http.Router<Text>) {
   // This is room to list every cell of the largest grid by itself.
@@ -19,6 +20,7 @@ pub fn add_routes(edit router: http.Router<Text>) {
 
   router.read("GET /mosaics/:id/scenes", list)
   router.read("GET /mosaics/:id/scenes/:name", show)
+  router.write("POST /mosaics/:id/scenes/:name/withdrawal", withdraw)
 }
 
 data Summary is Json {
@@ -27,6 +29,7 @@ data Summary is Json {
   covered_cells: Int,
   cloud_percent: Int,
   exclusive: Exclusivity?,
+  withdrawal: Withdrawal?,
 }
 
 fn summary(scene: Scene) -> Summary {
@@ -36,6 +39,7 @@ fn summary(scene: Scene) -> Summary {
     covered_cells: scene.covered_cells(),
     cloud_percent: scene.cloud_percent(),
     exclusive: scene.exclusive,
+    withdrawal: scene.withdrawal,
   }
 }
 
@@ -98,5 +102,15 @@ fn show(_: Analyst, request: Request, id: Str, name: Str) -> Details {
       clear: grid.areas(scene.clear),
       cloudy: grid.areas(scene.cloudy),
     }
+  })
+}
+
+data Withdrawn is Json { repairing: List<Text> }
+
+fn withdraw(analyst: Analyst, request: Request, id: Str, name: Str, why: Withdrawal) -> Response {
+  database.write(request, analyst.caller, (state, tx) => {
+    tx.allow_when_full()  // A faulty scene has to be stopped even if its repairs have to wait.
+    repairing = withdrawals.withdraw(edit state, edit tx, id, name, why)
+    http.json_of(202, Withdrawn { repairing })
   })
 }

@@ -79,6 +79,13 @@ pub fn State.brief(self, mosaic: Str, customer: Str, settings: Settings, now: Mo
 
 pub fn State.edition(self, id: Str) -> Edition { error.found(@editions.get(id)) }
 
+// The withdrawn scenes that an edition's plan names.
+pub fn State.withdrawn_scenes(self, edition: Edition) -> List<Scene> {
+  edition.plan.scenes
+    .map(number => @scene(edition.mosaic, number))
+    .filter(scene => scene.withdrawal is not none)
+}
+
 pub fn State.add_draft(edit self, id: Str, draft: Edition, now: Moment) {
   if @editions.count_by(it => it.mosaic, draft.mosaic) >= max_editions {
     fail error.conflict("This mosaic has no room for another edition.", code: "over_quota")
@@ -148,6 +155,7 @@ fn State.has_valid_plan(self, edition: Edition, now: Moment) -> Bool {
 
 pub State is saved_state.Stored {
   keeps_members = true
+  keeps_jobs = true
 
   // This runs after every change, whichever route or job made it. If a rule is broken, nothing is
   // saved.
@@ -163,7 +171,13 @@ pub State is saved_state.Stored {
     tx.guard_rule("a mosaic keeps its grid", grids_are_fixed)
 
     // Plans rely on what their scenes were when they were drafted.
-    tx.guard_rule("a scene never changes", scenes.all_old_rows(before.scenes, _ => false))
+    scenes_are_fixed = scenes.all_changes(before.scenes, (_, was, now) => {
+      scene = was else return true
+      scene.withdrawal is none and now == Scene { ..scene, withdrawal: now?.withdrawal }
+    })
+
+    kept_scenes = tx.keeps_rule("a scene only changes by being withdrawn", scenes_are_fixed)
+    proved require kept_scenes
 
     plans_are_valid = editions.all_changes(before.editions, (_, _, now) => {
       now is none or (now is some(edition) and after.has_valid_plan(edition, tx.now))

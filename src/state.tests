@@ -1,6 +1,6 @@
 // These tests break each rule in `State.rules` on purpose. The routes never do, so nothing else
 // would notice if a rule were weakened or removed.
-import ./drawing { cells_of, drawn }
+import ./drawing { cells_of, drawn, withdrawn }
 import ./plan { Plan }
 import ./scene { Exclusivity }
 
@@ -30,12 +30,18 @@ test "a mosaic keeps its grid" {
   expect not allows(before, state => state.mosaics.remove("m"))
 }
 
-test "a scene never changes" {
+test "a scene only changes by being withdrawn" {
   var before = with_mosaic()
   before.add_scene("m", drawn("a", 1, "###~~~"))
   expect allows(before, state => state.scenes.put(("m", 1), drawn("b", 1, "######")))
   expect not allows(before, state => state.scenes.put(("m", 0), drawn("a", 1, "######")))
   expect not allows(before, state => state.scenes.remove(("m", 0)))
+
+  scene = before.scene("m", 0)
+  expect allows(before, state => state.scenes.put(("m", 0), withdrawn(scene, 1)))
+  before.scenes.put(("m", 0), withdrawn(scene, 1))
+  expect not allows(before, state => state.scenes.put(("m", 0), withdrawn(scene, 2)))
+  expect not allows(before, state => state.scenes.put(("m", 0), scene))
 }
 
 test "a mosaic has at most 5,000 scenes" {
@@ -89,4 +95,14 @@ test "a released edition never changes" {
   before.release("e", 1, Moment.epoch())
   expect not allows(before, state => state.editions.put("e", edition_of("aaaabb")))
   expect not allows(before, state => state.editions.remove("e"))
+}
+
+test "a plan can't be saved or released once one of its scenes is withdrawn" {
+  var before = with_scenes()
+  draft = edition_of("aaaabb")
+  before.editions.put("e", draft)
+  before.scenes.put(("m", 1), withdrawn(before.scene("m", 1), 0))
+  expect not allows(before, state => state.editions.put("f", draft))
+  expect before.add_draft("f", draft, Moment.epoch()) fails error.Error { status: 409, .. }
+  expect before.release("e", 1, Moment.epoch()) fails error.Error { status: 409, .. }
 }

@@ -15,10 +15,11 @@ pub data Summary is Json {
   status: Status,
   revision: Int,
   gap_cells: Int,
+  withdrawn_scenes: List<Text>,
   released_at: Moment?,
 }
 
-pub fn summary(id: Str, edition: Edition) -> Summary {
+pub fn summary(state: State, id: Str, edition: Edition) -> Summary {
   Summary {
     id,
     mosaic: edition.mosaic,
@@ -26,6 +27,7 @@ pub fn summary(id: Str, edition: Edition) -> Summary {
     status: if edition.is_released() { :released } else { :draft },
     revision: edition.revision,
     gap_cells: edition.plan.gap_count,
+    withdrawn_scenes: state.withdrawn_scenes(edition).map(scene => copy scene.name),
     released_at: edition.released_at,
   }
 }
