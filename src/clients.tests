@@ -73,14 +73,19 @@ pub fn Studio.withdraw(self, scene: Str, margin: Int) -> Reply {
   @analyst.post("{@scenes()}/{scene}/withdrawal", body)
 }
 
-data Listed is json.Json { withdrawn_scenes: List<Text> }
+data Listed is json.Json { withdrawn_scenes: List<Text>, repaired_by: Text? = none }
 
 // Waits until no edition is waiting to be repaired.
 pub fn Studio.wait_for_repairs(self) {
   expect scenarios.becomes_true(1m, () => {
     listed = json.decode<List<Listed>>(@editions().json_at("items")) catch _ { panic("bad list") }
-    listed.all(edition => edition.withdrawn_scenes.is_empty())
+    listed.all(edition => edition.withdrawn_scenes.is_empty() or edition.repaired_by is not none)
   })
+}
+
+pub fn Studio.repair_of(self, id: Str) -> Text {
+  @wait_for_repairs()
+  @editor.get("/editions/{id}").text_at("repaired_by")
 }
 
 pub fn Studio.editions(self) -> Reply { @editor.get("/mosaics/{@mosaic}/editions") }

@@ -15,6 +15,7 @@ pub data Edition {
   plan: Plan,
   revision: Int = 1,
   released_at: Moment? = none,
+  repairs: Text? = none,  // the id of the released edition that this is a repair of
 }
 
 pub fn Edition.is_released(self) -> Bool { @released_at is not none }
@@ -41,6 +42,30 @@ pub fn Edition.mended(self, brief: Brief, original: Plan) -> Edition {
     pins: kept,
     dropped_pins: @dropped_pins + dropped,
     plan: repair.mend(brief, original, @plan, kept),
+    revision: @revision + 1,
+  }
+}
+
+// The first draft of a released edition's repair.
+pub fn Edition.first_repair(self, id: Str, brief: Brief) -> Edition {
+  unreleased = Edition { ..self, dropped_pins: [], released_at: none, repairs: id }
+  Edition { ..unreleased.mended(brief, @plan), revision: 1 }
+}
+
+// The next revision, with the brief's settings and these pins. A repair starts again from the
+// `original` plan, and stays within its margins.
+pub fn Edition.redrafted(self, brief: Brief, original: Plan?, chosen: [Pin]) -> Edition {
+  plan = match original {
+    some(released) => repair.mend(brief, released, released, chosen)
+    none => fresh_plan(brief, chosen)
+  }
+
+  Edition {
+    ..self,
+    settings: brief.settings,
+    pins: chosen,
+    dropped_pins: [],
+    plan,
     revision: @revision + 1,
   }
 }

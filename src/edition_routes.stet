@@ -11,7 +11,7 @@ import ./grid { Area }
 import ./paging { Page, Wanted }
 import ./pins { BadPin, Pin }
 import ./state { database, State }
-import ./views { PlanView, Summary }
+import ./views { Changes, PlanView, Summary }
 
 pub fn add_routes(edit router: http.Router<Text>) {
   // Planning the largest mosaic takes several seconds.
@@ -92,15 +92,7 @@ fn redraft(editor: Editor, request: Request, id: Str, new: Redraft) -> Response 
     current = state.draft_at(id, new.revision)
     brief = state.brief(current.mosaic, current.customer, new.settings, now)
     pins = numbered(state, current.mosaic, new.pins)
-    plan = fresh_plan(brief, pins) catch bad { fail refusal(bad) }
-    Edition {
-      ..current,
-      settings: new.settings,
-      pins,
-      dropped_pins: [],
-      plan,
-      revision: current.revision + 1,
-    }
+    current.redrafted(brief, state.original_plan(current), pins) catch bad { fail refusal(bad) }
   }) catch e {
     return database.write(request, editor.caller, (_, _) => fail e)
   }
@@ -143,6 +135,7 @@ data Details is Json {
   pins: List<NamedPin>,
   dropped_pins: List<NamedPin>,
   plan: PlanView,
+  changes: Changes?,
 }
 
 fn show(_: Analyst, request: Request, id: Str) -> Details {
@@ -154,6 +147,7 @@ fn show(_: Analyst, request: Request, id: Str) -> Details {
       pins: named(state, edition.mosaic, edition.pins),
       dropped_pins: named(state, edition.mosaic, edition.dropped_pins),
       plan: views.plan(state, edition),
+      changes: views.changes(state, edition),
     }
   })
 }

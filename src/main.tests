@@ -10,7 +10,13 @@ fn set_up_customer(name: Str) -> Customer {
   studio = open_studio(4, 1, name)
   studio.add("a", 1, "##~.")
   _ = studio.release(studio.draft(id_of(customer), pin("a", 0, 0)))
-  _ = studio.redraft(studio.draft(id_of(customer)), 1, pin("a", 1, 0))
+  studio.add("b", 9, "####")
+  settings = `"settings":{"age_weight":1,"cloud_weight":1,"seam_weight":1,"min_patch":1}`
+  pins = `"pins":[{"scene":"b","area":{"x":0,"y":0,"width":1,"height":1}}]`
+  draft = studio.draft(id_of(customer), "{settings},{pins}")
+  _ = studio.editor.put("/editions/{draft}", "\{\"revision\":1,{settings},{pins}}")
+  _ = studio.withdraw("a", 1)
+  studio.wait_for_repairs()
 
   Customer {
     people: [customer],
@@ -28,5 +34,6 @@ test "each route keeps customers apart" with scenarios {
 // This sends thousands of generated requests, and fails if one breaks a rule in state.stet, causes
 // a panic or gets a 500.
 test "no sequence of requests breaks a rule" (seed: request_search.Seed) with scenarios {
+  set_time_limit(5m)
   request_search.run(with_server, seed, set_up_customer)
 }

@@ -6,7 +6,7 @@ import server/verbs { Verbs }
 import ./access
 import ./paging { Page, Wanted }
 import ./state { database }
-import ./views { PlanView, Summary }
+import ./views { Changes, PlanView, Summary }
 
 pub fn add_routes(edit router: http.Router<Text>) {
   router.read("GET /releases", list)
@@ -16,20 +16,25 @@ pub fn add_routes(edit router: http.Router<Text>) {
 fn list(caller: SignedIn<Text>, request: Request, wanted: Wanted) -> Page<Summary> {
   database.read(request, state => {
     rows = state.editions.all_with_key(it => it.released_to, caller.id)
-    page = rows.page(wanted.from, wanted.limit, (id, edition) => views.summary(state, id, edition))
+    page = rows.page(
+      wanted.from,
+      wanted.limit,
+      (id, edition) => views.customer_summary(state, id, edition),
+    )
     Page { items: page.items, next: page.next }
   })
 }
 
-data Release is Json { edition: format.Flat<Summary>, plan: PlanView }
+data Release is Json { edition: format.Flat<Summary>, plan: PlanView, changes: Changes? }
 
 fn show(caller: SignedIn<Text>, request: Request, id: Str) -> Release {
   now = Clock.now()
   database.read(request, state => {
     edition = access.release_for(state, caller.id, id, now)
     Release {
-      edition: format.Flat(views.summary(state, id, edition)),
+      edition: format.Flat(views.customer_summary(state, id, edition)),
       plan: views.plan(state, edition),
+      changes: views.changes(state, edition),
     }
   })
 }

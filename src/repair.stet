@@ -35,6 +35,17 @@ pub fn mend(brief: Brief, original: Plan, current: Plan, kept_pins: [Pin]) -> Pl
   Plan(planner.arrange(brief, current.cells, open, pins.by_cell(brief.grid, kept_pins)))
 }
 
+pub fn stays_local(brief: Brief, original: Plan, repaired: Plan) -> Bool {
+  claim if result { is_local(brief, original.cells, repaired.cells) }
+
+  if repaired.cells.size != original.cells.size { return false }
+  for cell, is_near in zone(brief, original.cells) {
+    if not is_near and repaired.cells[cell] != original.cells[cell] { return false }
+  }
+
+  true
+}
+
 spec fn is_lost(brief: Brief, source: Source) -> Bool {
   source is some(number) and brief.scenes.get(number)?.withdrawal is not none
 }
@@ -53,14 +64,14 @@ spec fn is_near_loss(brief: Brief, cells: [Source], cell: Int) -> Bool {
   any origin in 0..cells.size { reaches(brief, cells, origin, cell) }
 }
 
-pub spec fn is_local(brief: Brief, before: [Source], after: [Source]) -> Bool {
+spec fn is_local(brief: Brief, before: [Source], after: [Source]) -> Bool {
   before.size == after.size and every cell in 0..before.size {
     after[cell] == before[cell] or is_near_loss(brief, before, cell)
   }
 }
 
 // Returns whether each cell names a withdrawn scene, or is within the margin of one that does.
-pub fn zone(brief: Brief, cells: [Source]) -> List<Bool> {
+fn zone(brief: Brief, cells: [Source]) -> List<Bool> {
   require cells.size == brief.grid.size()
   claim result.size == cells.size
   claim every cell in 0..cells.size {

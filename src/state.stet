@@ -6,6 +6,8 @@ import server/store
 import ./brief { Brief, Settings }
 import ./edition { Edition }
 import ./grid { Grid }
+import ./plan { Plan }
+import ./repair
 import ./scene { Scene }
 
 pub type MosaicName = Text where 1 <= it.size <= 200
@@ -16,7 +18,7 @@ pub data Mosaic { name: MosaicName, grid: Grid }
 const max_scenes = 5_000
 const max_covered_cells = 20_000_000
 
-const max_editions = 2_000  // for each mosaic
+const max_editions = 2_000  // for each mosaic, though a repair is never refused
 
 pub data SceneIndexes { name: store.Index<(Text, Text)> }
 
@@ -24,12 +26,17 @@ pub SceneIndexes is store.Indexes<(Text, Int), Scene> {
   fn add_keys(edit self, key: (Text, Int), scene: Scene) { @name.add_unique((key.0, scene.name)) }
 }
 
-pub data EditionIndexes { mosaic: store.Index<Text>, released_to: store.Index<Text> }
+pub data EditionIndexes {
+  mosaic: store.Index<Text>,
+  released_to: store.Index<Text>,
+  repairs: store.Index<Text>,
+}
 
 pub EditionIndexes is store.Indexes<Text, Edition> {
   fn add_keys(edit self, _id: Text, edition: Edition) {
     @mosaic.add(edition.mosaic)
     if edition.is_released() { @released_to.add(edition.customer) }
+    if edition.repairs is some(original) { @repairs.add_unique(original) }
   }
 }
 
@@ -86,8 +93,17 @@ pub fn State.withdrawn_scenes(self, edition: Edition) -> List<Scene> {
     .filter(scene => scene.withdrawal is not none)
 }
 
+// The repair of a released edition, with its id.
+pub fn State.repair_of(self, id: Str) -> (Text, Edition)? { @editions.find(it => it.repairs, id) }
+
+// The plan that an edition is a repair of, if it's a repair.
+pub fn State.original_plan(self, edition: Edition) -> Plan? {
+  original = @editions.get(try edition.repairs) else panic("a released edition is never removed")
+  original.plan
+}
+
 pub fn State.add_draft(edit self, id: Str, draft: Edition, now: Moment) {
-  if @editions.count_by(it => it.mosaic, draft.mosaic) >= max_editions {
+  if draft.repairs is none and @editions.count_by(it => it.mosaic, draft.mosaic) >= max_editions {
     fail error.conflict("This mosaic has no room for another edition.", code: "over_quota")
   }
 
@@ -122,7 +138,10 @@ pub fn State.revise_draft(edit self, id: Str, revised: Edition, now: Moment) {
 }
 
 pub fn State.discard_draft(edit self, id: Str) {
-  _ = @draft(id)
+  if @draft(id).repairs is not none {
+    fail error.conflict("A repair can be redrafted, but not discarded.", code: "is_repair")
+  }
+
   @editions.remove(id)
 }
 
@@ -151,6 +170,19 @@ fn State.check_scenes(self, edition: Edition, now: Moment) {
 fn State.has_valid_plan(self, edition: Edition, now: Moment) -> Bool {
   brief = @brief(edition.mosaic, edition.customer, edition.settings, now) catch _ { return false }
   edition.plan.is_valid(brief)
+}
+
+fn State.is_local_repair(self, edition: Edition, now: Moment) -> Bool {
+  id = edition.repairs else return true
+  original = @editions.get(id) else return false
+  brief = @brief(original.mosaic, original.customer, original.settings, now) catch _ {
+    return false
+  }
+
+  original.is_released()
+    and edition.mosaic == original.mosaic
+    and edition.customer == original.customer
+    and repair.stays_local(brief, original.plan, edition.plan)
 }
 
 pub State is saved_state.Stored {
@@ -184,6 +216,12 @@ pub State is saved_state.Stored {
     })
 
     tx.guard_rule("every cell names a clear, permitted scene or is a gap", plans_are_valid)
+
+    repairs_are_local = editions.all_changes(before.editions, (_, _, now) => {
+      now is none or (now is some(edition) and after.is_local_repair(edition, tx.now))
+    })
+
+    tx.guard_rule("a repair changes only the affected cells and their margins", repairs_are_local)
 
     releases_are_fixed = editions.all_old_rows(before.editions, it => it.released_at is none)
     kept_releases = tx.keeps_rule("a released edition never changes", releases_are_fixed)

@@ -106,3 +106,18 @@ test "a plan can't be saved or released once one of its scenes is withdrawn" {
   expect before.add_draft("f", draft, Moment.epoch()) fails error.Error { status: 409, .. }
   expect before.release("e", 1, Moment.epoch()) fails error.Error { status: 409, .. }
 }
+
+test "a repair changes only the affected cells and their margins" {
+  var before = with_scenes()
+  before.editions.put("e", Edition { ..edition_of("aa...."), released_at: Moment.epoch() })
+  before.scenes.put(("m", 0), withdrawn(before.scene("m", 0), 1))
+  local = Edition { ..edition_of("bbb..."), repairs: "e" }
+  expect allows(before, state => state.editions.put("r", local))
+  wrong = each(
+    Edition { ..local, plan: Plan(cells_of("bbbb..")) },
+    Edition { ..local, customer: "bo" },
+    Edition { ..local, repairs: "missing" },
+  )
+
+  expect not allows(before, state => state.editions.put("r", wrong))
+}

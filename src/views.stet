@@ -17,6 +17,8 @@ pub data Summary is Json {
   gap_cells: Int,
   withdrawn_scenes: List<Text>,
   released_at: Moment?,
+  repairs: Text?,
+  repaired_by: Text?,
 }
 
 pub fn summary(state: State, id: Str, edition: Edition) -> Summary {
@@ -29,7 +31,19 @@ pub fn summary(state: State, id: Str, edition: Edition) -> Summary {
     gap_cells: edition.plan.gap_count,
     withdrawn_scenes: state.withdrawn_scenes(edition).map(scene => copy scene.name),
     released_at: edition.released_at,
+    repairs: edition.repairs,
+    repaired_by: state.repair_of(id).map(found => copy found.0),
   }
+}
+
+// A customer doesn't hear of a repair until it's released.
+pub fn customer_summary(state: State, id: Str, edition: Edition) -> Summary {
+  var shown = summary(state, id, edition)
+  if state.repair_of(id) is some((_, repair)) and not repair.is_released() {
+    shown.repaired_by = none
+  }
+
+  shown
 }
 
 pub data SourceView is Json { name: Text, taken: time.Date }
@@ -51,4 +65,16 @@ pub fn plan(state: State, edition: Edition) -> PlanView {
   })))
 
   PlanView { scenes, rows, gaps: grid.areas(grid.cells_where(cell => cells[cell] is none)) }
+}
+
+// How a repair differs from its original. The holes are those of its cells that are now gaps.
+pub data Changes is Json { cells: List<Area>, holes: List<Area> }
+
+pub fn changes(state: State, edition: Edition) -> Changes? {
+  original = state.original_plan(edition) else return none
+  (grid, was, now) = (state.mosaic(edition.mosaic).grid, original.cells, edition.plan.cells)
+  Changes {
+    cells: grid.areas(grid.cells_where(cell => now[cell] != was[cell])),
+    holes: grid.areas(grid.cells_where(cell => now[cell] != was[cell] and now[cell] is none)),
+  }
 }

@@ -14,7 +14,8 @@ import ./state { database, State }
 data Repairs {}
 Repairs is jobs.Queue { name = "repairs" }
 
-// Returns the ids of the editions that will be repaired.
+// Returns the ids of the editions that will be repaired. If one already has a repair, that's what
+// gets repaired in its place.
 pub fn withdraw(
   edit state: State,
   edit tx: Tx,
@@ -30,9 +31,9 @@ pub fn withdraw(
   state.scenes.put((mosaic, number), Scene { ..scene, withdrawal })
   var affected = List<Text>()
   for row in state.editions.all_with_key(it => it.mosaic, mosaic) {
-    edition = row.value()
-    if edition.plan.scenes.has(u16(number)) and not edition.is_released() {
-      affected.push(row.key())
+    id = row.key()
+    if row.value().plan.scenes.has(u16(number)) and state.repair_of(id) is none {
+      affected.push(id)
     }
   }
 
@@ -61,14 +62,25 @@ fn plan_repair(job: jobs.Job<Text>) -> Edition? {
 
 fn repair_for(state: State, id: Str, now: Moment) -> Edition? {
   current = try state.editions.get(id)
-  if state.withdrawn_scenes(current).is_empty() { return none }
+  if state.withdrawn_scenes(current).is_empty() or state.repair_of(id) is not none { return none }
 
   brief = state.brief(current.mosaic, current.customer, current.settings, now)
-  current.mended(brief, current.plan) catch bad {
+  {
+    if current.is_released() {
+      current.first_repair(id, brief)
+    } else {
+      current.mended(brief, state.original_plan(current) else current.plan)
+    }
+  } catch bad {
     fail error.other("the pin at ({bad.x}, {bad.y}) can't be kept")
   }
 }
 
 fn save_repair(edit state: State, edit tx: Tx, id: Text, planned: Edition?) {
-  if planned is some(revised) { state.revise_draft(id, revised, tx.now) }
+  draft = planned else return
+  if draft.repairs != id {
+    state.revise_draft(id, draft, tx.now)
+  } else if state.repair_of(id) is none {  // Another withdrawal's job may have drafted it.
+    state.add_draft(tx.new_id(), draft, tx.now)
+  }
 }

@@ -1,5 +1,5 @@
-import server/scenarios
-import ./clients { id_of, open_studio, pin, sign_up, with_server }
+import server/scenarios { TestClient }
+import ./clients { Studio, id_of, open_studio, pin, plan_in, sign_up, with_server }
 
 test "a withdrawn scene says why, and is left out of new drafts and pins" with scenarios {
   with_server(() => {
@@ -34,5 +34,67 @@ test "a draft is repaired where it is, and says which pins it dropped" with scen
     shown = studio.editor.get("/editions/{id}")
     expect shown.json_at("pins") == "[]" and shown.text_at("dropped_pins.0.scene") == "b"
     expect studio.release(id, 2).status() == 200
+  })
+}
+
+// Releases "bbaaaaaacc." to a customer, and then registers a better scene for all but its last two
+// cells.
+fn release_strip(customer: TestClient) -> (Studio, Text) {
+  studio = open_studio(11, 1)
+  studio.add("a", 300, ".########..")
+  studio.add("b", 100, "##.........")
+  studio.add("c", 100, "........##.")
+  id = studio.draft(id_of(customer), `"settings":{"min_patch":1}`)
+  expect studio.release(id).status() == 200 and studio.picture(id) == "bbaaaaaacc."
+  studio.add("d", 1, "#########..")
+  (studio, id)
+}
+
+test "a withdrawal drafts a repair of a released edition, and lists its holes" with scenarios {
+  with_server(() => {
+    ann = sign_up("ann")
+    (studio, id) = release_strip(ann)
+    _ = studio.withdraw("c", 1)
+    repair = studio.repair_of(id)
+    drafted = studio.editor.get("/editions/{repair}")
+    expect plan_in(drafted) == "bbaaaaadd.." and drafted.text_at("repairs") == id
+    expect drafted.json_at("changes.cells") == `[{"x":7,"y":0,"width":3,"height":1}]`
+    expect drafted.json_at("changes.holes") == `[{"x":9,"y":0,"width":1,"height":1}]`
+    expect studio.editor.delete("/editions/{repair}").text_at("error") == "is_repair"
+
+    flagged = ann.get("/releases/{id}")
+    expect plan_in(flagged) == "bbaaaaaacc." and flagged.json_at("withdrawn_scenes") == `["c"]`
+    expect not flagged.contains(repair) and ann.get("/releases/{repair}").status() == 404
+
+    expect studio.release(repair).status() == 200
+    expect ann.get("/releases/{id}").text_at("repaired_by") == repair
+    expect ann.get("/releases/{repair}").json_at("changes") == drafted.json_at("changes")
+  })
+}
+
+test "a second withdrawal extends an open repair, or repairs a released one" with scenarios {
+  is_released = each(false, true)
+  with_server(() => {
+    (studio, id) = release_strip(sign_up("ann"))
+    _ = studio.withdraw("c", 1)
+    first = studio.repair_of(id)
+    if is_released { _ = studio.release(first) }
+
+    expect studio.withdraw("b", 0).json_at("repairing") == "[\"{first}\"]"
+    studio.wait_for_repairs()
+    expect studio.picture(if is_released { studio.repair_of(first) } else { first })
+      == "ddaaaaadd.."
+    expect studio.editions().int_at("items.size") == if is_released { 3 } else { 2 }
+  })
+}
+
+test "an editor can pin a repair only within its margin" with scenarios {
+  with_server(() => {
+    (studio, id) = release_strip(sign_up("ann"))
+    _ = studio.withdraw("c", 1)
+    repair = studio.repair_of(id)
+    expect studio.redraft(repair, 1, pin("d", 6, 0)).text_at("error") == "outside_repair"
+    expect studio.redraft(repair, 1, pin("a", 7, 0)).status() == 200
+    expect studio.picture(repair) == "bbaaaaaaa.."
   })
 }
