@@ -1,3 +1,4 @@
+import tasks
 import server/scenarios { TestClient }
 import ./clients { Studio, id_of, open_studio, pin, plan_in, sign_up, with_server }
 
@@ -96,5 +97,70 @@ test "an editor can pin a repair only within its margin" with scenarios {
     expect studio.redraft(repair, 1, pin("d", 6, 0)).text_at("error") == "outside_repair"
     expect studio.redraft(repair, 1, pin("a", 7, 0)).status() == 200
     expect studio.picture(repair) == "bbaaaaaaa.."
+  })
+}
+
+test "withdrawals at the same time lead to one repair, which has neither scene" with scenarios {
+  set_time_limit(2m)
+  with_server(() => {
+    (studio, id) = release_strip(sign_up("ann"))
+    simulate(only: [], () => {
+      statuses =
+        tasks.map_index(2, i => studio.withdraw(if i == 0 { "b" } else { "c" }, 0).status())
+      expect statuses == [202, 202]
+      studio.wait_for_repairs()
+    })
+
+    expect studio.picture(studio.repair_of(id)) == "ddaaaaaad.."
+    expect studio.editions().int_at("items.size") == 2
+  })
+}
+
+test "a draft and a release that race with a withdrawal are refused or repaired" with scenarios {
+  set_time_limit(2m)
+  with_server(() => {
+    (studio, ann) = (open_studio(4, 1), id_of(sign_up("ann")))
+    studio.add("a", 90, "####")
+    studio.add("b", 1, "####")
+    id = studio.draft(ann)
+    (drafted, released, _) = simulate(only: [], () => {
+      tasks.all(
+        () => studio.try_draft(ann),
+        () => studio.release(id),
+        () => studio.withdraw("b", 0),
+      )
+    })
+
+    studio.wait_for_repairs()
+    if drafted.status() == 201 {
+      expect studio.picture(drafted.text_at("id")) == "aaaa"
+    } else {
+      expect drafted.text_at("error") == "stale_plan"
+    }
+
+    expect released.status() is 200 | 409
+    expect studio.picture(if released.status() == 200 { studio.repair_of(id) } else { id })
+      == "aaaa"
+  })
+}
+
+// This runs many times, with a crash, a power loss, a full disk or a failed sync at each write.
+test "whatever fails, an acknowledged withdrawal is kept and gets one repair" with scenarios {
+  set_time_limit(5m)
+  with_server(() => {
+    (studio, id) = release_strip(sign_up("ann"))
+    reply = simulate(() => {
+      first = studio.withdraw("c", 1)
+      scenarios.wait(2s)
+      first
+    })
+
+    retry = studio.withdraw("c", 1)
+    if reply.end is :status(202) or retry.status() != 202 {
+      expect retry.text_at("error") == "withdrawn"
+    }
+
+    expect studio.picture(studio.repair_of(id)) == "bbaaaaadd.."
+    expect studio.editions().int_at("items.size") == 2
   })
 }
