@@ -1,5 +1,10 @@
 import tasks
 import server/scenarios { TestClient }
+import ./edition { fresh_plan }
+import ./grid { Area }
+import ./pins { Pin }
+import ./samples { Sample, size, width }
+import ./state { Mosaic }
 import ./clients { Studio, id_of, open_studio, pin, plan_in, sign_up, with_server }
 
 test "a withdrawn scene says why, and is left out of new drafts and pins" with scenarios {
@@ -163,4 +168,75 @@ test "whatever fails, an acknowledged withdrawal is kept and gets one repair" wi
     expect studio.picture(studio.repair_of(id)) == "bbaaaaadd.."
     expect studio.editions().int_at("items.size") == 2
   })
+}
+
+type Number = Int where 0 <= it < 4
+type Narrow = Int where 0 <= it <= 2
+type Step = withdraw(Number, Narrow) | run_job(u8) | release
+
+// Whether a cell is within the margin of a cell of `plan` whose scene is in `margins`.
+fn is_in_margin(plan: [u16?], margins: Map<u16, Int>, cell: Int) -> Bool {
+  List.filled_by(size, it => it).any(origin => {
+    distance = max((origin % width - cell % width).abs(), (origin / width - cell / width).abs())
+    plan[origin] is some(number) and distance <= (margins.get(number) else -1)
+  })
+}
+
+test "in any order of withdrawals, jobs and releases, repairs are local and complete" (
+  sample: Sample,
+  pinned: Number,
+  steps: [Step; 8],
+) {
+  var brief = sample.brief(), state = State {}, tx = saved_state.fake_tx("eve", brief.now)
+  state.mosaics.insert("m", Mosaic { name: "Sample", grid: brief.grid })
+  for number, scene in brief.scenes { state.add_scene("m", Scene { ..scene, name: "{number}" }) }
+
+  chosen: List<Pin> = if sample.is_clear(pinned, 7) {
+    [Pin { area: Area { x: 2, y: 1 }, scene: u16(pinned) }]
+  } else {
+    []
+  }
+
+  plan = fresh_plan(brief, chosen)
+  first = Edition { mosaic: "m", customer: "ann", settings: brief.settings, pins: chosen, plan }
+  state.add_draft("first", first, tx.now)
+
+  var latest = "first", waiting = List<Text>(), margins = Map<u16, Int>()
+  for step in copy steps[..] + List.filled(4, Step.run_job(0)) {
+    (before, was) = (copy state, state.edition(latest).plan.cells)
+    match step {
+      :withdraw(number, margin) => if not margins.has(u16(number)) {
+        margins[u16(number)] = margin
+        waiting += withdraw(edit state, edit tx, "m", "{number}", Withdrawal {
+          reason: "x",
+          margin,
+        })
+      }
+      :run_job(at) => if not waiting.is_empty() {
+        id = waiting.remove(Int(at) % waiting.size)
+        save_repair(edit state, edit tx, id, repair_for(state, id, tx.now))
+      }
+      :release => state.release(latest, state.edition(latest).revision, tx.now) catch e {
+        expect e.status == 409
+      }
+    }
+
+    saved_state.run_rules(before, state, edit tx)
+    expect tx.broken_rule is none
+    if state.repair_of(latest) is some((id, _)) { latest = id }
+    for cell, source in state.edition(latest).plan.cells.value {
+      expect source == was[cell] or is_in_margin(was, margins, cell)
+    }
+  }
+
+  last = state.edition(latest)
+  for cell, source in last.plan.cells.value {
+    usable =
+      [0, 1, 2, 3].filter(number => sample.is_clear(number, cell) and not margins.has(u16(number)))
+    expect if source is some(number) { usable.has(number) } else { usable.is_empty() }
+  }
+
+  is_pin_lost = margins.has(u16(pinned))
+  expect last.pins == if is_pin_lost { [] } else { copy chosen }
+  if not last.pins.is_empty() { expect last.plan.cells[7] == u16(pinned) }
 }
