@@ -28,6 +28,10 @@ pub fn fresh_plan(brief: Brief, chosen: [Pin]) -> Plan {
     }
   }
 
+  claim if succeeds {
+    every pin in chosen { pin.is_held(brief.grid, result.cells) }
+  }
+
   size = brief.grid.size()
   (blank, everywhere) = (List<Source>.filled(size, none), List.filled(size, true))
   Plan(planner.arrange(brief, blank, everywhere, pins.by_cell(brief.grid, chosen)))

@@ -26,6 +26,10 @@ pub fn mend(brief: Brief, original: Plan, current: Plan, kept_pins: [Pin]) -> Pl
     }
   }
 
+  claim if succeeds {
+    every pin in kept_pins { pin.is_held(brief.grid, result.cells) }
+  }
+
   (near_current, near_original) = (zone(brief, current.cells), zone(brief, original.cells))
   open = List.filled_by(current.cells.size, cell => {
     margin_of(brief, current.cells[cell]) is not none

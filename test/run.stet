@@ -1,15 +1,21 @@
-// Tries the built server, for what a simulation can't show: real sockets and files, and speed.
-// It runs in an empty folder, with the program's path in PROGRAM and its address in URL.
+// Tries the built server at its largest sizes, on real sockets and files. It runs in an empty
+// folder, with the program's path in PROGRAM and its address in URL.
 import exec
 import json { Json }
+import random
 import settings
+import tasks
 import web
 
-data Login is Json { name: Text, password: Text }
+const side = 512
+
+data Area is Json { x: Int, y: Int, width: Int = 1, height: Int = 1 }
+data NewScene is Json { name: Text, taken: Text, coverage: List<Area>, cloudy: List<Area> }
 data Session is Json { token: Text }
 data Made is Json { id: Text }
-
-const admin = Login { name: "root", password: "a long password" }
+data Named is Json { name: Text }
+data Plan is Json { scenes: List<Named>, rows: List<List<Int?>> }
+data Edition is Json { plan: Plan, repaired_by: Text? = none }
 
 // Starts the server, and waits until it says that it's ready.
 fn start() -> exec.Child {
@@ -29,13 +35,66 @@ fn start() -> exec.Child {
   server
 }
 
+// Fills a mosaic's quota with scenes of the whole grid, and checks that one more is refused. The
+// first lists each cell by itself, which is the largest request.
+fn register_scenes(api: web.Client, mosaic: Str) {
+  var rng = random.new(1)
+  for number in 0..=76 {
+    coverage: List<Area> = if number == 0 {
+      List.filled_by(side * side, cell => Area { x: cell % side, y: cell / side })
+    } else {
+      [Area { x: 0, y: 0, width: side, height: side }]
+    }
+
+    cloudy = List.filled_by(5_000, _ => {
+      Area { x: rng.below(side - 4), y: rng.below(side - 4), width: 5, height: 5 }
+    })
+
+    scene = NewScene { name: "s{number}", taken: "2020-01-{10 + number % 20}", coverage, cloudy }
+    post = web.Request { method: "POST", body: :json(json.encode(scene)) }
+    status = api.send("/mosaics/{mosaic}/scenes", post).status()
+    if status != if number < 76 { 201 } else { 409 } {
+      panic("scene {number} got the wrong status")
+    }
+  }
+}
+
+fn wait_for_repair(api: web.Client, id: Str) -> Text {
+  for _ in 0..240 {
+    if api.get_json<Edition>("/editions/{id}").repaired_by is some(repair) { return repair }
+    _ = tasks.sleep(500ms)
+  }
+
+  panic("no repair was drafted")
+}
+
+fn Plan.names(self) -> List<Text> {
+  @rows.flat_map(row => row.map(cell => copy @scenes[cell else panic("there's a gap")].name))
+}
+
 fn main() {
   url = settings.url("URL") else panic("URL isn't set")
-  var api = web.Client { site: web.site(url) }
-  server = start()
-  token = api.post_json<Session>("/login", json.encode(admin)).token
+  var api = web.Client { site: web.site(url), timeout: 2m }, server = start()
+  token = api.post_json<Session>("/login", `{"name":"root","password":"a long password"}`).token
   api.auth = web.bearer_from_secret(copy token, url)
-  _ = api.post_json<Made>("/mosaics", `{"name":"Large","width":512,"height":512}`)
+  mosaic = api.post_json<Made>("/mosaics", `{"name":"Large","width":512,"height":512}`).id
+  register_scenes(api, mosaic)
+
+  draft = json.object().put("customer", api.get_json<Made>("/me").id).finish()
+  id = api.post_json<Made>("/mosaics/{mosaic}/editions", draft).id
+  _ = api.post("/editions/{id}/release", :json(`{"revision":1}`))
+  released = api.get_json<Edition>("/releases/{id}").plan.names()
+  faulty = released[0]
+  _ = api.post("/mosaics/{mosaic}/scenes/{faulty}/withdrawal", :json(`{"reason":"x","margin":0}`))
+
+  // The release and the withdrawal are really on the disk, and the repair goes on after a crash.
+  _ = exec.stop(server, :kill, 0s)
+  server = start()
+  repaired = api.get_json<Edition>("/editions/{wait_for_repair(api, id)}").plan.names()
+  if repaired.size != side * side { panic("the repair has the wrong size") }
+  for cell, name in released {
+    if (repaired[cell] != name) != (name == faulty) { panic("cell {cell} was repaired wrongly") }
+  }
 
   if exec.stop(server, :term, 10s) is not :exited(0) { panic("the server didn't stop cleanly") }
 }
