@@ -18,3 +18,29 @@
 5. No cell is left as a gap when a scene could have supplied it.
 6. A released plan never changes, and it's the very revision that the editor approved.
 7. A customer sees only the editions that were released to them.
+
+## Other rules
+- A scene can't be edited, and a withdrawal can't be undone. To correct a scene, withdraw it and
+  register it under a new name. A withdrawn scene still counts toward its mosaic's quotas.
+- A scene is refused if it's dated after today in UTC, or has a cloudy cell outside its coverage.
+- An exclusive scene is open to everyone from the very moment `until`.
+- Analysts and editors see every scene and edition, including exclusive ones.
+- A draft doesn't pick up new scenes, or ones whose period has ended, until it's planned again.
+- Between scenes of equal cost, the newer one is tried first, and then the one registered first.
+- Cells touch side by side for seams and patches. A margin counts diagonal steps too.
+- Weights go from 0 to 10,000, `min_patch` from 1 to 1,000, and a margin from 0 to 511.
+- Pins can't overlap. A draft with a pin that can't be honored is refused, and the reply names the cell.
+- Repairs are drafted in the background, just after the withdrawal. Meanwhile an edition shows the
+  scene in `withdrawn_scenes`, and can't be released.
+- A draft is repaired where it is, as its next revision, and its holes are among its `gaps`. Pins on
+  the withdrawn scene move to `dropped_pins`, until an editor plans it again.
+- A released edition has at most one repair, which can't be discarded. A later withdrawal mends that
+  repair if it's still a draft, and otherwise drafts a repair of it. Repairs aren't held to the quota.
+- Within its margin, a repair may take newer scenes and fill old gaps. An editor who plans it again
+  starts from the released edition, and can't pin a change outside the margin.
+- A customer sees which of their scenes were withdrawn, but not why, and hears of a repair only once
+  it's released.
+- If a scene is withdrawn while a draft is being planned with it, the request gets 409 `stale_plan`
+  and saves nothing.
+- If the clock is set back into an exclusive period, other customers' editions with that scene can't
+  be released, repaired or read by them until it ends.
