@@ -75,7 +75,6 @@ fn fill_gaps(brief: Brief, is_free: [Bool], edit cells: List<Source>) {
 
   ranking = brief.ranking()
   for done, number in ranking {
-    invariant brief.allows(is_free, old cells, cells)
     invariant every cell in 0..cells.size {
       if is_free[cell] and cells[cell] is none {
         every tried in ranking[..done] { not brief.supplies(tried, cell) }

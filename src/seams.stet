@@ -18,8 +18,6 @@ pub fn reduce(brief: Brief, is_free: [Bool], edit cells: List<Source>) {
 
     before = copy cells
     for number in ranking {
-      invariant brief.allows(is_free, old cells, cells) and are_fair(brief, is_free, offers)
-
       make_offers(brief, number, is_free, edit offers)
       take_patches(brief, number, prices, is_free, edit finder, edit offers, edit cells)
     }

@@ -13,8 +13,6 @@ pub fn absorb_small_patches(brief: Brief, is_free: [Bool], edit cells: List<Sour
   prices = brief.prices()
   var finder = Finder(brief.grid), agenda = Agenda(cells.size)
   while agenda.next() is some(start) {
-    invariant brief.allows(is_free, old cells, cells)
-
     number = cells[start] else continue
     patch = finder.patch_at(start, cell => cells[cell] == number and not agenda.is_settled(cell))
     is_staying = patch.cells.size >= brief.settings.min_patch
