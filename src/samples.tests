@@ -1,13 +1,27 @@
 // Small generated drafting problems, and slow, plain ways to judge their plans.
 import ./brief { Brief, Settings, Source }
-import ./drawing { brief_for, drawn }
+import ./drawing { brief_for, drawn, today }
+import ./scene { Exclusivity, Scene }
 
 pub const width = 5
 pub const size = 20
 
 pub type Sky = clear | also_clear | cloudy | uncovered
 pub type Few = Int where 0 <= it <= 12
-pub data SampleScene { days_old: Few, sky: [Sky; size] }
+
+// Whose exclusive period a scene is in. Plans are for Ann, as today begins.
+pub type Holder = nobody | ann | bo | bo_until_today
+
+fn Holder.exclusivity(self) -> Exclusivity? {
+  match self {
+    :nobody => none
+    :ann => Exclusivity { customer: "ann", until: today.start_of_day() + 24h }
+    :bo => Exclusivity { customer: "bo", until: today.start_of_day() + 24h }
+    :bo_until_today => Exclusivity { customer: "bo", until: today.start_of_day() }
+  }
+}
+
+pub data SampleScene { days_old: Few, sky: [Sky; size], holder: Holder }
 
 pub data Sample {
   scenes: [SampleScene; 4],
@@ -24,7 +38,8 @@ pub fn Sample.brief(self) -> Brief {
       else => "#"
     })
 
-    drawn("s", scene.days_old, marks.chunks(width).map(row => row.join("")).join(" "))
+    picture = marks.chunks(width).map(row => row.join("")).join(" ")
+    Scene { ..drawn("s", scene.days_old, picture), exclusive: scene.holder.exclusivity() }
   })
 
   settings = Settings {
@@ -38,6 +53,10 @@ pub fn Sample.brief(self) -> Brief {
 
 pub fn Sample.is_clear(self, number: Int, cell: Int) -> Bool {
   @scenes[number].sky[cell] is :clear | :also_clear
+}
+
+pub fn Sample.is_usable(self, number: Int, cell: Int) -> Bool {
+  @is_clear(number, cell) and @scenes[number].holder is not :bo
 }
 
 pub fn touch(a: Int, b: Int) -> Bool {
@@ -77,7 +96,7 @@ pub fn Sample.cost(self, plan: [Source]) -> Int {
   total
 }
 
-// Gives each cell the first scene that's clear there, however dear.
+// Gives each cell the first scene that's usable there, however dear.
 pub fn Sample.first_fit(self) -> List<Source> {
-  List.filled_by(size, cell => [0, 1, 2, 3].first_where(n => @is_clear(n, cell)).map(n => u16(n)))
+  List.filled_by(size, cell => [0, 1, 2, 3].first_where(n => @is_usable(n, cell)).map(n => u16(n)))
 }

@@ -36,9 +36,9 @@ test "the cost never rises, and ends where no takeover would lower it" (
 
   for number in 0..4 {
     for start in 0..size {
-      if is_fixed[start] or not sample.is_clear(number, start) { continue }
+      if is_fixed[start] or not sample.is_usable(number, start) { continue }
       part = joined(start, cell => {
-        not is_fixed[cell] and sample.is_clear(number, cell) and cells[cell] == cells[start]
+        not is_fixed[cell] and sample.is_usable(number, cell) and cells[cell] == cells[start]
       })
 
       var other = copy cells

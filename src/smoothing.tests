@@ -51,7 +51,7 @@ test "large patches stay, and no small one is left that a neighbor could take" (
     if cells[start] is none or patch.size > min_patch or patch.has(fixed) { continue }
     for beside in 0..size {
       if cells[beside] is some(heir) and not patch.has(beside) and touch(start, beside) {
-        expect not patch.all(cell => sample.is_clear(heir, cell))
+        expect not patch.all(cell => sample.is_usable(heir, cell))
       }
     }
   }

@@ -3,6 +3,8 @@ import server/scenarios { TestClient }
 import ./edition { fresh_plan }
 import ./grid { Area }
 import ./pins { Pin }
+import ./drawing { today }
+import ./scene { Exclusivity }
 import ./samples { Sample, size, width }
 import ./state { Mosaic }
 import ./clients { Studio, id_of, open_studio, pin, plan_in, sign_up, with_server }
@@ -105,6 +107,58 @@ test "an editor can pin a repair only within its margin" with scenarios {
   })
 }
 
+// The ways in which a repair comes to be planned.
+type Occasion = draft | release | open_repair | editors_redraft
+
+test "a repair uses an exclusive scene for its own customer, and does without it for another"
+    with scenarios {
+  occasion = each(Occasion.all)
+  with_server(() => {
+    (studio, ann, bo) = (open_studio(4, 1), id_of(sign_up("ann")), id_of(sign_up("bo")))
+    studio.add("a", 90, "###.")
+    studio.add("b", 9, "..##")
+    ids = [ann, bo].map(customer => studio.draft(customer, pin("b", 2, 0)))
+    if occasion is not :draft {
+      for id in ids { expect studio.release(id).status() == 200 }
+    }
+
+    if occasion is :open_repair { studio.add("c", 5, "..##") }
+    if occasion is :open_repair | :editors_redraft { _ = studio.withdraw("b", 0) }
+    studio.wait_for_repairs()
+
+    studio.add("x", 1, "####", Exclusivity { customer: bo, until: today.start_of_day() + 24h })
+    if occasion is :editors_redraft {
+      for id in ids {
+        expect studio.redraft(studio.repair_of(id), 1).status() == 200
+      }
+    } else {
+      expect studio.withdraw(if occasion is :open_repair { "c" } else { "b" }, 0).status() == 202
+      studio.wait_for_repairs()
+    }
+
+    repairs = ids.map(id => if occasion is :draft { copy id } else { studio.repair_of(id) })
+    expect repairs.map(id => studio.picture(id)) == ["aaa.", "aaxx"]
+    for id in repairs {
+      expect studio.release(id, if occasion is :release { 1 } else { 2 }).status() == 200
+    }
+  })
+}
+
+test "a repair may use another customer's scene once its period has ended" with scenarios {
+  with_server(() => {
+    (studio, ann, bo) = (open_studio(4, 1), id_of(sign_up("ann")), id_of(sign_up("bo")))
+    studio.add("a", 90, "##..")
+    studio.add("b", 9, "..##")
+    studio.add("x", 1, "####", Exclusivity { customer: bo, until: today.start_of_day() + 24h })
+    id = studio.draft(ann)
+    expect studio.release(id).status() == 200 and studio.picture(id) == "aabb"
+
+    scenarios.move_clock(24h)
+    _ = studio.withdraw("b", 0)
+    expect studio.picture(studio.repair_of(id)) == "aaxx"
+  })
+}
+
 test "withdrawals at the same time lead to one repair, which has neither scene" with scenarios {
   set_time_limit(2m)
   with_server(() => {
@@ -191,7 +245,7 @@ test "in any order of withdrawals, jobs and releases, repairs are local and comp
   state.mosaics.insert("m", Mosaic { name: "Sample", grid: brief.grid })
   for number, scene in brief.scenes { state.add_scene("m", Scene { ..scene, name: "{number}" }) }
 
-  chosen: List<Pin> = if sample.is_clear(pinned, 7) {
+  chosen: List<Pin> = if sample.is_usable(pinned, 7) {
     [Pin { area: Area { x: 2, y: 1 }, scene: u16(pinned) }]
   } else {
     []
@@ -232,7 +286,7 @@ test "in any order of withdrawals, jobs and releases, repairs are local and comp
   last = state.edition(latest)
   for cell, source in last.plan.cells.value {
     usable =
-      [0, 1, 2, 3].filter(number => sample.is_clear(number, cell) and not margins.has(u16(number)))
+      [0, 1, 2, 3].filter(number => sample.is_usable(number, cell) and not margins.has(u16(number)))
     expect if source is some(number) { usable.has(number) } else { usable.is_empty() }
   }
 
