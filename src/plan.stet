@@ -13,9 +13,16 @@ pub Plan is store.Row, Equal
 
 pub fn Plan.new(take cells: List<Source>) -> Plan {
   claim result.cells.value == old cells
+
+  // `scenes` has each scene that's in use, once, and no others.
   claim every source in result.cells.value {
     if source is some(number) { result.scenes.has(number) }
   }
+
+  claim every number in result.scenes { result.cells.value.has(some(number)) }
+  claim every at in 1..result.scenes.size { result.scenes[at - 1] < result.scenes[at] }
+
+  claim result.gap_count == result.cells.value.count_of(none)
 
   scenes = Set.of(cells.filter_map(source => source)).keys().sorted()
   gap_count = cells.count(source => source is none)
