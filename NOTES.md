@@ -15,7 +15,10 @@
 2. My exclusive scene never appears in another customer's edition before my period ends.
 3. Repairing a withdrawal changes nothing outside the affected cells and the chosen margin.
 4. A cell that I pinned gets the scene that I chose. If it can't, I'm told.
-5. No cell is left as a gap when a scene could have supplied it.
+5. When a cell is planned, it's left as a gap only if no scene could supply it at that moment. A
+   draft plans every cell, and a repair plans just the affected cells and their margins, within those
+   of the release that it repairs, if any. So an old gap outside them stays, and so does one that only
+   a later scene, or the end of a period, could fill, until that cell is next planned.
 6. A released plan never changes, and it's the very revision that the editor approved.
 7. A customer sees only the editions that were released to them.
 

@@ -1,5 +1,8 @@
 // Local repairs of a plan that names withdrawn scenes.
+part proofs/sweeps
+
 import ./brief { Brief, Source }
+import ./grid { Grid, Side }
 import ./pins { Pin }
 import ./plan { Plan }
 import ./planner
@@ -17,13 +20,8 @@ pub fn mend(brief: Brief, original: Plan, current: Plan, kept_pins: [Pin]) -> Pl
     is_local(brief, original.cells, result.cells)
   }
 
-  // Each cell that was affected or has changed names a clear, permitted scene, or has none to name.
   claim if succeeds {
-    every cell in 0..current.cells.size {
-      if is_lost(brief, current.cells[cell]) or result.cells[cell] != current.cells[cell] {
-        planner.is_supplied(brief, cell, result.cells[cell])
-      }
-    }
+    is_repair(brief, original.cells, current.cells, result.cells)
   }
 
   claim if succeeds {
@@ -48,6 +46,19 @@ pub fn stays_local(brief: Brief, original: Plan, repaired: Plan) -> Bool {
   }
 
   true
+}
+
+// Each cell that the repair replans names a clear, permitted scene, or has none to name. It replans
+// the affected cells and their margins, as far as those are within the original's margins too.
+pub spec fn is_repair(brief: Brief, original: [Source], before: [Source], after: [Source]) -> Bool {
+  before.size == after.size and every cell in 0..before.size {
+    if is_lost(brief, before[cell])
+        or (is_near_loss(brief, before, cell) and is_near_loss(brief, original, cell)) {
+      planner.is_supplied(brief, cell, after[cell])
+    } else {
+      after[cell] == before[cell]
+    }
+  }
 }
 
 spec fn is_lost(brief: Brief, source: Source) -> Bool {
@@ -78,43 +89,82 @@ spec fn is_local(brief: Brief, before: [Source], after: [Source]) -> Bool {
 fn zone(brief: Brief, cells: [Source]) -> List<Bool> {
   require cells.size == brief.grid.size()
   claim result.size == cells.size
-  claim every cell in 0..cells.size {
-    if result[cell] { is_near_loss(brief, cells, cell) }
-  }
+  claim every cell in 0..cells.size { result[cell] == is_near_loss(brief, cells, cell) }
 
-  origins = best_origins(brief, cells)
+  // For each cell, the affected cell whose margin reaches furthest past it. A sweep down the grid
+  // and one back up pass these between neighbors, so a wide margin takes no longer than a narrow
+  // one.
+  var origins = List<Size>.filled_by(cells.size, cell => cell)
+  sweep(brief, cells, 1, edit origins)
+  sweep(brief, cells, -1, edit origins)
   List.filled_by(cells.size, cell => reach_left(brief, cells, origins[cell], cell) >= 0)
 }
 
-// For each cell, the affected cell whose margin reaches furthest past it. A sweep down the grid and
-// one back up pass these between neighbors, so a wide margin takes no longer than a narrow one.
-fn best_origins(brief: Brief, cells: [Source]) -> List<Size> {
-  (grid, last) = (brief.grid, cells.size - 1)
-  var origins = List<Size>.filled_by(cells.size, cell => cell)
-  for direction in [1, -1] {
-    for step in 0..cells.size {
-      cell = if direction == 1 { step } else { last - step }
-      (x, y) = grid.position(cell)
-      var best = reach_left(brief, cells, origins[cell], cell)
-      for (right, down) in [(-1, 0), (-1, -1), (0, -1), (1, -1)] {
-        (from_x, from_y) = (x + right * direction, y + down * direction)
-        if not (0 <= from_x < grid.width and 0 <= from_y < grid.height) { continue }
-        origin = origins[grid.cell(from_x, from_y)]
-        reach = reach_left(brief, cells, origin, cell)
-        if reach > best {
-          best = reach
-          origins[cell] = origin
-        }
+// A sweep goes down the grid if its direction is 1, and up if it's -1.
+type Direction = Int where it == 1 or it == -1
+
+fn sweep(brief: Brief, cells: [Source], direction: Direction, edit origins: List<Size>) {
+  proved require origins.size == cells.size == brief.grid.size()
+  proved require every cell in 0..cells.size {
+    has_weighed(brief, cells, sweeps_before(direction), origins[cell], cell)
+  }
+
+  claim origins.size == cells.size
+  claim every cell in 0..cells.size {
+    has_weighed(brief, cells, sweeps_before(direction) + 1, origins[cell], cell)
+  }
+
+  for step in 0..cells.size {
+    invariant origins.size == cells.size
+    invariant every cell in 0..cells.size {
+      has_weighed(brief, cells, sweeps_before(direction), origins[cell], cell)
+    }
+
+    invariant every cell in 0..cells.size {
+      if (direction == 1 and cell < step) or (direction == -1 and cell >= cells.size - step) {
+        has_weighed(brief, cells, sweeps_before(direction) + 1, origins[cell], cell)
       }
+    }
+
+    cell = if direction == 1 { step } else { cells.size - 1 - step }
+    best = best_origin(brief, cells, direction, origins, cell)
+    proof neighbors_suffice(brief, cells, direction, origins, cell, best)
+    origins[cell] = best
+  }
+}
+
+// The best of a cell's origin, and those of the four neighbors that the sweep has already passed.
+fn best_origin(
+  brief: Brief,
+  cells: [Source],
+  direction: Direction,
+  origins: [Size],
+  cell: Size,
+) -> Size {
+  claim beats_neighbors(brief, cells, direction, origins, cell, result)
+
+  grid = brief.grid
+  (x, y) = grid.position(cell)
+  var best = origins[cell], best_reach = reach_left(brief, cells, best, cell)
+  for (right, down) in [(-1, 0), (-1, -1), (0, -1), (1, -1)] {
+    (from_x, from_y) = (x + right * direction, y + down * direction)
+    if not (0 <= from_x < grid.width and 0 <= from_y < grid.height) { continue }
+    origin = origins[grid.cell(from_x, from_y)]
+    reach = reach_left(brief, cells, origin, cell)
+    if reach > best_reach {
+      best = origin
+      best_reach = reach
     }
   }
 
-  origins
+  best
 }
 
 // How many cells past `cell` the margin around `origin` goes. It's negative if that falls short, or
 // if `origin` isn't affected.
 fn reach_left(brief: Brief, cells: [Source], origin: Size, cell: Size) -> Int {
+  claim result == slack(brief, cells, origin, cell)
+
   margin = margin_of(brief, cells[origin]) else return -1
   ((origin_x, origin_y), (x, y)) = (brief.grid.position(origin), brief.grid.position(cell))
   margin - max((origin_x - x).abs(), (origin_y - y).abs())

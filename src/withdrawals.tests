@@ -80,6 +80,24 @@ test "a withdrawal drafts a repair of a released edition, and lists its holes" w
   })
 }
 
+test "a gap is filled only when its cell is planned, and only by a scene that's there by then"
+    with scenarios {
+  with_server(() => {
+    (studio, ann) = (open_studio(7, 1), id_of(sign_up("ann")))
+    studio.add("a", 9, "...#...")
+    id = studio.draft(ann)
+    expect studio.release(id).status() == 200
+    studio.add("b", 1, "####...")
+    _ = studio.withdraw("a", 1)
+    repair = studio.repair_of(id)
+
+    studio.add("c", 1, "....###")
+    expect studio.picture(repair) == "..bb..."
+    expect studio.redraft(repair, 1).status() == 200
+    expect studio.picture(repair) == "..bbc.."
+  })
+}
+
 test "a second withdrawal extends an open repair, or repairs a released one" with scenarios {
   is_released = each(false, true)
   with_server(() => {
