@@ -1,5 +1,6 @@
 // An edition, which is one customer's plan for a mosaic, and how it's drafted.
 import ./brief { Brief, Settings, Source }
+import ./grid { Grid }
 import ./pins { Pin }
 import ./plan { Plan }
 import ./planner
@@ -20,14 +21,37 @@ pub data Edition {
 
 pub fn Edition.is_released(self) -> Bool { @released_at is not none }
 
+pub spec fn Edition.holds_pins(self, grid: Grid) -> Bool {
+  every pin in @pins { pin.is_held(grid, @plan.cells) }
+}
+
+// Whether each cell names a scene that can supply it, or is a gap because none can.
+pub spec fn is_complete(brief: Brief, plan: Plan) -> Bool {
+  plan.cells.size == brief.grid.size()
+    and every cell in 0..plan.cells.size { planner.is_supplied(brief, cell, plan.cells[cell]) }
+}
+
+// Whether this is a repair of `before`, for the same customer and with the pins that can be kept.
+pub spec fn Edition.is_mended_from(self, before: Edition, brief: Brief, original: Plan) -> Bool {
+  @mosaic == before.mosaic
+    and @customer == before.customer
+    and @settings == before.settings
+    and @pins == before.pins.filter(pin => not pin.is_lost(brief))
+    and @holds_pins(brief.grid)
+    and repair.is_repair(brief, original.cells, before.plan.cells, @plan.cells)
+}
+
+// Whether this is planned from nothing, or else as a new repair of the `original` plan.
+pub spec fn Edition.is_planned_from(self, brief: Brief, original: Plan?) -> Bool {
+  @holds_pins(brief.grid) and match original {
+    some(released) => repair.is_repair(brief, released.cells, released.cells, @plan.cells)
+    none => is_complete(brief, @plan)
+  }
+}
+
 // Plans the whole grid.
 pub fn fresh_plan(brief: Brief, chosen: [Pin]) -> Plan {
-  claim if succeeds {
-    result.cells.size == brief.grid.size() and every cell in 0..result.cells.size {
-      planner.is_supplied(brief, cell, result.cells[cell])
-    }
-  }
-
+  claim if succeeds { is_complete(brief, result) }
   claim if succeeds {
     every pin in chosen { pin.is_held(brief.grid, result.cells) }
   }
@@ -39,6 +63,15 @@ pub fn fresh_plan(brief: Brief, chosen: [Pin]) -> Plan {
 
 // The next revision, with its withdrawn scenes repaired. `original` is as for `repair.mend`.
 pub fn Edition.mended(self, brief: Brief, original: Plan) -> Edition {
+  proved require brief.customer == @customer and brief.settings == @settings
+  claim if succeeds {
+    result.is_mended_from(self, brief, original)
+      and result.dropped_pins == @dropped_pins + @pins.filter(pin => pin.is_lost(brief))
+      and result.revision == @revision + 1
+      and result.released_at == @released_at
+      and result.repairs == @repairs
+  }
+
   kept = @pins.filter(pin => brief.scenes[pin.scene].withdrawal is none)
   dropped = @pins.filter(pin => brief.scenes[pin.scene].withdrawal is not none)
   Edition {
@@ -52,6 +85,15 @@ pub fn Edition.mended(self, brief: Brief, original: Plan) -> Edition {
 
 // The first draft of a released edition's repair.
 pub fn Edition.first_repair(self, id: Str, brief: Brief) -> Edition {
+  proved require brief.customer == @customer and brief.settings == @settings
+  claim if succeeds {
+    result.is_mended_from(self, brief, @plan)
+      and result.dropped_pins == @pins.filter(pin => pin.is_lost(brief))
+      and result.revision == 1
+      and result.released_at is none
+      and result.repairs == id
+  }
+
   unreleased = Edition { ..self, dropped_pins: [], released_at: none, repairs: id }
   Edition { ..unreleased.mended(brief, @plan), revision: 1 }
 }
@@ -59,6 +101,20 @@ pub fn Edition.first_repair(self, id: Str, brief: Brief) -> Edition {
 // The next revision, with the brief's settings and these pins. A repair starts again from the
 // `original` plan, and stays within its margins.
 pub fn Edition.redrafted(self, brief: Brief, original: Plan?, chosen: [Pin]) -> Edition {
+  proved require brief.customer == @customer
+  claim if succeeds {
+    result.is_planned_from(brief, original)
+      and result == Edition {
+        ..self,
+        settings: brief.settings,
+        pins: chosen,
+        dropped_pins: [],
+        plan: result.plan,
+        revision: result.revision,
+      }
+      and result.revision == @revision + 1
+  }
+
   plan = match original {
     some(released) => repair.mend(brief, released, released, chosen)
     none => fresh_plan(brief, chosen)

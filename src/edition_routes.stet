@@ -28,7 +28,17 @@ pub fn add_routes(edit router: http.Router<Text>) {
 
 data NamedPin is Json { scene: Text, area: Area }
 
+// Whether `pins` are just the ones that the editor named.
+spec fn are_named(state: State, mosaic: Str, pins: [Pin], named: [NamedPin]) -> Bool {
+  pins.size == named.size and every at, pin in pins {
+    pin.area == named[at].area
+      and state.scenes.row((mosaic, Int(pin.scene)))?.name == named[at].scene
+  }
+}
+
 fn numbered(state: State, mosaic: Str, named: [NamedPin]) -> List<Pin> {
+  claim if succeeds { are_named(state, mosaic, result, named) }
+
   named.map(pin => {
     (number, _) = state.find_scene(mosaic, pin.scene)
       else fail error.bad_request("A pin names a scene that this mosaic doesn't have.")
@@ -62,16 +72,31 @@ data NewDraft is Json {
   pins: List<NamedPin> = [],
 }
 
+fn NewDraft.planned(self, state: State, mosaic: Str, now: Moment) -> Edition {
+  claim if succeeds {
+    result == Edition {
+      mosaic,
+      customer: @customer,
+      settings: @settings,
+      pins: result.pins,
+      plan: result.plan,
+    }
+      and are_named(state, mosaic, result.pins, @pins)
+      and state.brief(mosaic, @customer, @settings, now) returns brief
+      and result.is_planned_from(brief, none)
+  }
+
+  brief = state.brief(mosaic, @customer, @settings, now)
+  pins = numbered(state, mosaic, @pins)
+  plan = fresh_plan(brief, pins) catch bad { fail refusal(bad) }
+  Edition { mosaic, customer: @customer, settings: @settings, pins, plan }
+}
+
 // Planning is too slow to hold up other writers, so it's done first, and saving checks that the
 // plan is still good. A refusal waits for the write too, so that a repeat gets its first response.
 fn draft(editor: Editor, request: Request, id: Str, new: NewDraft) -> Response {
   now = Clock.now()
-  drafted = database.read(request, state => {
-    brief = state.brief(id, new.customer, new.settings, now)
-    pins = numbered(state, id, new.pins)
-    plan = fresh_plan(brief, pins) catch bad { fail refusal(bad) }
-    Edition { mosaic: id, customer: new.customer, settings: new.settings, pins, plan }
-  }) catch e {
+  drafted = database.read(request, state => new.planned(state, id, now)) catch e {
     return database.write(request, editor.caller, (_, _) => fail e)
   }
 
@@ -86,14 +111,28 @@ fn draft(editor: Editor, request: Request, id: Str, new: NewDraft) -> Response {
 // Nothing here has a default, so that leaving a field out can't drop an editor's choices.
 data Redraft is Json { revision: Int, settings: Settings, pins: List<NamedPin> }
 
+fn Redraft.planned(self, state: State, id: Str, now: Moment) -> Edition {
+  claim if succeeds {
+    state.editions.row(id) is some(before)
+      and result.mosaic == before.mosaic
+      and result.customer == before.customer
+      and result.repairs == before.repairs
+      and result.settings == @settings
+      and result.revision == @revision + 1
+      and are_named(state, before.mosaic, result.pins, @pins)
+      and state.brief(before.mosaic, before.customer, @settings, now) returns brief
+      and result.is_planned_from(brief, state.stored_original(before))
+  }
+
+  current = state.draft_at(id, @revision)
+  brief = state.brief(current.mosaic, current.customer, @settings, now)
+  pins = numbered(state, current.mosaic, @pins)
+  current.redrafted(brief, state.original_plan(current), pins) catch bad { fail refusal(bad) }
+}
+
 fn redraft(editor: Editor, request: Request, id: Str, new: Redraft) -> Response {
   now = Clock.now()
-  revised = database.read(request, state => {
-    current = state.draft_at(id, new.revision)
-    brief = state.brief(current.mosaic, current.customer, new.settings, now)
-    pins = numbered(state, current.mosaic, new.pins)
-    current.redrafted(brief, state.original_plan(current), pins) catch bad { fail refusal(bad) }
-  }) catch e {
+  revised = database.read(request, state => new.planned(state, id, now)) catch e {
     return database.write(request, editor.caller, (_, _) => fail e)
   }
 

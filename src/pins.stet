@@ -1,5 +1,5 @@
 // An editor's pins, each of which chooses the scene for an area.
-import ./brief { Source }
+import ./brief { Brief, Source }
 import ./grid { Area, Grid }
 
 pub data Pin { area: Area, scene: u16 }
@@ -11,6 +11,10 @@ pub spec fn Pin.is_held(self, grid: Grid, cells: [Source]) -> Bool {
       cells.get(y * grid.width + x) == some(some(@scene))
     }
   }
+}
+
+pub spec fn Pin.is_lost(self, brief: Brief) -> Bool {
+  brief.scenes.get(@scene)?.withdrawal is not none
 }
 
 pub type PinFault = outside_grid | overlapping | unusable | outside_repair

@@ -79,7 +79,7 @@ spec fn is_near_loss(brief: Brief, cells: [Source], cell: Int) -> Bool {
   any origin in 0..cells.size { reaches(brief, cells, origin, cell) }
 }
 
-spec fn is_local(brief: Brief, before: [Source], after: [Source]) -> Bool {
+pub spec fn is_local(brief: Brief, before: [Source], after: [Source]) -> Bool {
   before.size == after.size and every cell in 0..before.size {
     after[cell] == before[cell] or is_near_loss(brief, before, cell)
   }

@@ -55,7 +55,18 @@ pub const database = saved_state.Database<State>.new()
 pub fn State.mosaic(self, id: Str) -> Mosaic { error.found(@mosaics.get(id)) }
 
 // A scene's number is its position in this list.
-pub fn State.scenes_of(self, mosaic: Str) -> List<Scene> { @scenes.all().under(mosaic).values() }
+pub fn State.scenes_of(self, mosaic: Str) -> List<Scene> {
+  claim every number: Int { result.get(number) == @scenes.row((mosaic, number)) }
+
+  rows = @scenes.all().under(mosaic).to_list()
+  for at, row in rows {
+    if row.0.1 != at {
+      panic("a mosaic's scenes are numbered from 0, with none missing")
+    }
+  }
+
+  rows.map(row => row.1)
+}
 
 pub fn State.scene(self, mosaic: Str, number: Int) -> Scene {
   @scenes.get((mosaic, number)) else panic("a scene is never removed")
@@ -81,6 +92,15 @@ pub fn State.add_scene(edit self, mosaic: Str, scene: Scene) {
 }
 
 pub fn State.brief(self, mosaic: Str, customer: Str, settings: Settings, now: Moment) -> Brief {
+  claim succeeds == (@mosaics.row(mosaic) is not none)
+  claim if succeeds {
+    result.customer == customer
+      and result.settings == settings
+      and result.now == now
+      and @mosaics.row(mosaic)?.grid == result.grid
+      and every number: Int { result.scenes.get(number) == @scenes.row((mosaic, number)) }
+  }
+
   Brief { grid: @mosaic(mosaic).grid, scenes: @scenes_of(mosaic), customer, now, settings }
 }
 
@@ -95,6 +115,10 @@ pub fn State.withdrawn_scenes(self, edition: Edition) -> List<Scene> {
 
 // The repair of a released edition, with its id.
 pub fn State.repair_of(self, id: Str) -> (Text, Edition)? { @editions.find(it => it.repairs, id) }
+
+pub spec fn State.stored_original(self, edition: Edition) -> Plan? {
+  @editions.row(try edition.repairs)?.plan
+}
 
 // The plan that an edition is a repair of, if it's a repair.
 pub fn State.original_plan(self, edition: Edition) -> Plan? {

@@ -61,6 +61,45 @@ fn plan_repair(job: jobs.Job<Text>) -> Edition? {
 }
 
 fn repair_for(state: State, id: Str, now: Moment) -> Edition? {
+  // The repair is planned for the edition's own customer, from its own plan and pins.
+  claim if succeeds and result is some(repaired) {
+    state.editions.row(id) is some(before)
+      and state.brief(before.mosaic, before.customer, before.settings, now) returns brief
+      and repaired.released_at is none
+      and if before.is_released() {
+        repaired.repairs == id and repaired.is_mended_from(before, brief, before.plan)
+      } else {
+        repaired.repairs == before.repairs
+          and repaired.revision == before.revision + 1
+          and repaired.is_mended_from(before, brief, state.stored_original(before) else before.plan)
+      }
+  }
+
+  // It names no withdrawn scene, and brings in none from another customer's period.
+  claim if succeeds and result is some(repaired) and state.editions.row(id) is some(before) {
+    every cell, source in repaired.plan.cells.value {
+      if source is some(number) and state.scenes.row((before.mosaic, Int(number))) is some(scene) {
+        scene.withdrawal is none
+          and if scene.exclusive is some(held)
+              and before.plan.cells.value.get(cell) != some(source) {
+                held.customer == before.customer or held.until <= now
+              }
+      }
+    }
+  }
+
+  // No pin is lost without being listed.
+  claim if succeeds and result is some(repaired) and state.editions.row(id) is some(before) {
+    every pin in before.pins { repaired.pins.has(pin) or repaired.dropped_pins.has(pin) }
+  }
+
+  // An edition with a withdrawn scene is passed over only if it already has a repair.
+  claim if succeeds and result is none and state.editions.row(id) is some(edition) {
+    state.repair_of(id) is not none or every number in edition.plan.scenes {
+      state.scenes.row((edition.mosaic, Int(number)))?.withdrawal is none
+    }
+  }
+
   current = try state.editions.get(id)
   if state.withdrawn_scenes(current).is_empty() or state.repair_of(id) is not none { return none }
 
