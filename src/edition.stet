@@ -25,6 +25,11 @@ pub spec fn Edition.holds_pins(self, grid: Grid) -> Bool {
   every pin in @pins { pin.is_held(grid, @plan.cells) }
 }
 
+// Whether each pin that a repair would keep could be honored again.
+pub spec fn Edition.can_keep_pins(self, brief: Brief) -> Bool {
+  @holds_pins(brief.grid) and pins.are_usable(brief, @pins.filter(pin => not pin.is_lost(brief)))
+}
+
 // Whether each cell names a scene that can supply it, or is a gap because none can.
 pub spec fn is_complete(brief: Brief, plan: Plan) -> Bool {
   plan.cells.size == brief.grid.size()
@@ -51,6 +56,7 @@ pub spec fn Edition.is_planned_from(self, brief: Brief, original: Plan?) -> Bool
 
 // Plans the whole grid.
 pub fn fresh_plan(brief: Brief, chosen: [Pin]) -> Plan {
+  claim if pins.are_usable(brief, chosen) { succeeds }
   claim if succeeds { is_complete(brief, result) }
   claim if succeeds {
     every pin in chosen { pin.is_held(brief.grid, result.cells) }
@@ -64,6 +70,7 @@ pub fn fresh_plan(brief: Brief, chosen: [Pin]) -> Plan {
 // The next revision, with its withdrawn scenes repaired. `original` is as for `repair.mend`.
 pub fn Edition.mended(self, brief: Brief, original: Plan) -> Edition {
   proved require brief.customer == @customer and brief.settings == @settings
+  claim if @can_keep_pins(brief) { succeeds }
   claim if succeeds {
     result.is_mended_from(self, brief, original)
       and result.dropped_pins == @dropped_pins + @pins.filter(pin => pin.is_lost(brief))
@@ -86,6 +93,7 @@ pub fn Edition.mended(self, brief: Brief, original: Plan) -> Edition {
 // The first draft of a released edition's repair.
 pub fn Edition.first_repair(self, id: Str, brief: Brief) -> Edition {
   proved require brief.customer == @customer and brief.settings == @settings
+  claim if @can_keep_pins(brief) { succeeds }
   claim if succeeds {
     result.is_mended_from(self, brief, @plan)
       and result.dropped_pins == @pins.filter(pin => pin.is_lost(brief))

@@ -13,12 +13,35 @@ pub data Grid { width: Side, height: Side }
 // A rectangle whose top left cell is (x, y). With no width or height, it's just that cell.
 pub data Area is Json { x: Coordinate, y: Coordinate, width: Side = 1, height: Side = 1 }
 
+pub spec fn Area.has(self, x: Int, y: Int) -> Bool {
+  @x <= x < @x + @width and @y <= y < @y + @height
+}
+
+pub spec fn Area.overlaps(self, other: Area) -> Bool {
+  @x < other.x + other.width
+    and other.x < @x + @width
+    and @y < other.y + other.height
+    and other.y < @y + @height
+}
+
 pub fn Grid.size(self) -> Size { @width * @height }
 
 pub fn Grid.cell(self, x: Int, y: Int) -> Int { y * @width + x }
 
 // The x and y of a cell.
 pub fn Grid.position(self, cell: Int) -> (Int, Int) { (cell % @width, cell / @width) }
+
+pub proof fn position_of_cell(grid: Grid, cell: Int) {
+  require 0 <= cell < grid.width * grid.height
+  claim 0 <= cell % grid.width < grid.width and 0 <= cell / grid.width < grid.height
+  claim cell == cell / grid.width * grid.width + cell % grid.width
+}
+
+pub proof fn cell_at_position(grid: Grid, x: Int, y: Int) {
+  require 0 <= x < grid.width, 0 <= y < grid.height
+  claim 0 <= y * grid.width + x < grid.width * grid.height
+  claim (y * grid.width + x) % grid.width == x and (y * grid.width + x) / grid.width == y
+}
 
 // The cells to the left, to the right, above and below.
 pub fn Grid.neighbors(self, cell: Size) -> [Size?; 4] {

@@ -1,6 +1,6 @@
 // An editor's pins, each of which chooses the scene for an area.
 import ./brief { Brief, Source }
-import ./grid { Area, Grid }
+import ./grid { Area, Grid, cell_at_position }
 
 pub data Pin { area: Area, scene: u16 }
 
@@ -17,6 +17,26 @@ pub spec fn Pin.is_lost(self, brief: Brief) -> Bool {
   brief.scenes.get(@scene)?.withdrawal is not none
 }
 
+// Whether the pins are inside the grid, and no two of them overlap.
+pub spec fn are_apart(grid: Grid, pins: [Pin]) -> Bool {
+  every at, pin in pins {
+    pin.area.x + pin.area.width <= grid.width
+      and pin.area.y + pin.area.height <= grid.height
+      and every earlier in 0..at { not pins[earlier].area.overlaps(pin.area) }
+  }
+}
+
+// Whether the pins are apart, and each one's scene can supply all of its area.
+pub spec fn are_usable(brief: Brief, pins: [Pin]) -> Bool {
+  are_apart(brief.grid, pins) and every pin in pins {
+    every cell in 0..brief.grid.size() {
+      if pin.area.has(cell % brief.grid.width, cell / brief.grid.width) {
+        brief.supplies(pin.scene, cell)
+      }
+    }
+  }
+}
+
 pub type PinFault = outside_grid | overlapping | unusable | outside_repair
 
 // (x, y) is a cell at which a pin can't be honored.
@@ -28,11 +48,40 @@ pub fn by_cell(grid: Grid, pins: [Pin]) -> List<Source> {
     result.size == grid.size() and every pin in pins { pin.is_held(grid, result) }
   }
 
+  // Nothing else is pinned, and only pins that overlap or leave the grid are refused.
+  claim if succeeds {
+    every cell, source in result {
+      if source is some(number) { is_pinned(grid, pins, cell, number) }
+    }
+  }
+
+  claim if are_apart(grid, pins) { succeeds }
+
   var pinned = List<Source>.filled(grid.size(), none)
-  for Pin { area, scene } in pins {
+  for at, Pin { area, scene } in pins {
+    invariant every cell, source in pinned {
+      if source is some(number) { is_pinned(grid, pins[..at], cell, number) }
+    }
+
     if not grid.contains(area) { fail BadPin { fault: :outside_grid, x: area.x, y: area.y } }
+    spec before = pinned
     for y in area.y..area.y + area.height {
+      invariant every cell in 0..pinned.size {
+        pinned[cell] == before[cell]
+          or (pinned[cell] == scene
+            and area.has(cell % grid.width, cell / grid.width)
+            and cell / grid.width < y)
+      }
+
       for x in area.x..area.x + area.width {
+        invariant every cell in 0..pinned.size {
+          pinned[cell] == before[cell]
+            or (pinned[cell] == scene
+              and area.has(cell % grid.width, cell / grid.width)
+              and cell < y * grid.width + x)
+        }
+
+        proof cell_at_position(grid, x, y)
         if pinned[grid.cell(x, y)] is not none { fail BadPin { fault: :overlapping, x, y } }
         pinned[grid.cell(x, y)] = scene
       }
@@ -40,4 +89,10 @@ pub fn by_cell(grid: Grid, pins: [Pin]) -> List<Source> {
   }
 
   pinned
+}
+
+pub spec fn is_pinned(grid: Grid, pins: [Pin], cell: Int, number: u16) -> Bool {
+  any pin in pins {
+    pin.scene == number and pin.area.has(cell % grid.width, cell / grid.width)
+  }
 }

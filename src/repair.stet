@@ -12,6 +12,12 @@ import ./planner
 pub fn mend(brief: Brief, original: Plan, current: Plan, kept_pins: [Pin]) -> Plan {
   require original.cells.size == current.cells.size == brief.grid.size()
 
+  // Only a pin can stop a repair, and not one that the plan has and could be given again.
+  claim if pins.are_usable(brief, kept_pins)
+      and every pin in kept_pins { pin.is_held(brief.grid, current.cells) } {
+    succeeds
+  }
+
   // Nothing changes outside the affected cells and their margins.
   claim if succeeds { is_local(brief, current.cells, result.cells) }
 
@@ -34,7 +40,17 @@ pub fn mend(brief: Brief, original: Plan, current: Plan, kept_pins: [Pin]) -> Pl
       or (near_current[cell] and near_original[cell])
   })
 
-  Plan(planner.arrange(brief, current.cells, open, pins.by_cell(brief.grid, kept_pins)))
+  pinned = pins.by_cell(brief.grid, kept_pins)
+  prove every cell in 0..pinned.size {
+    if pinned[cell] is not none
+        and every pin in kept_pins { pin.is_held(brief.grid, current.cells) } {
+      current.cells[cell] == pinned[cell]
+    }
+  } by {
+    grid.position_of_cell(brief.grid, cell)
+  }
+
+  Plan(planner.arrange(brief, current.cells, open, pinned))
 }
 
 pub fn stays_local(brief: Brief, original: Plan, repaired: Plan) -> Bool {
@@ -143,13 +159,12 @@ fn best_origin(
 ) -> Size {
   claim beats_neighbors(brief, cells, direction, origins, cell, result)
 
-  grid = brief.grid
-  (x, y) = grid.position(cell)
+  (x, y) = brief.grid.position(cell)
   var best = origins[cell], best_reach = reach_left(brief, cells, best, cell)
   for (right, down) in [(-1, 0), (-1, -1), (0, -1), (1, -1)] {
     (from_x, from_y) = (x + right * direction, y + down * direction)
-    if not (0 <= from_x < grid.width and 0 <= from_y < grid.height) { continue }
-    origin = origins[grid.cell(from_x, from_y)]
+    if not (0 <= from_x < brief.grid.width and 0 <= from_y < brief.grid.height) { continue }
+    origin = origins[brief.grid.cell(from_x, from_y)]
     reach = reach_left(brief, cells, origin, cell)
     if reach > best_reach {
       best = origin

@@ -93,6 +93,13 @@ fn repair_for(state: State, id: Str, now: Moment) -> Edition? {
     every pin in before.pins { repaired.pins.has(pin) or repaired.dropped_pins.has(pin) }
   }
 
+  // Nothing but a pin that can't be kept stops a repair, whatever other scenes there are.
+  claim if state.editions.row(id) is some(edition)
+      and state.brief(edition.mosaic, edition.customer, edition.settings, now) returns brief
+      and edition.can_keep_pins(brief) {
+    succeeds
+  }
+
   // An edition with a withdrawn scene is passed over only if it already has a repair.
   claim if succeeds and result is none and state.editions.row(id) is some(edition) {
     state.repair_of(id) is not none or every number in edition.plan.scenes {

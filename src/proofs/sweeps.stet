@@ -110,10 +110,10 @@ proof fn neighbors_suffice(
     (right, down) = step_toward(width, direction, origin, cell)
     (x, y) = (cell % width + right, cell / width + down)
     neighbor = y * width + x
-    position_of_cell(brief.grid, cell)
-    position_of_cell(brief.grid, origin)
+    grid.position_of_cell(brief.grid, cell)
+    grid.position_of_cell(brief.grid, origin)
     prove 0 <= x < width and 0 <= y < brief.grid.height
-    cell_at_position(brief.grid, x, y)
+    grid.cell_at_position(brief.grid, x, y)
     prove if direction == 1 { neighbor < cell } else { neighbor > cell }
     prove has_arrived(width, sweeps + 1, origin, neighbor)
     prove distance(width, origin, neighbor) == distance(width, origin, cell) - 1
@@ -125,16 +125,4 @@ proof fn neighbors_suffice(
     prove slack(brief, cells, origins[neighbor], cell) >= slack(brief, cells, origin, cell)
     prove beats(brief, cells, origins, cell, best, right, down)
   }
-}
-
-proof fn position_of_cell(grid: Grid, cell: Int) {
-  require 0 <= cell < grid.width * grid.height
-  claim 0 <= cell % grid.width < grid.width and 0 <= cell / grid.width < grid.height
-  claim cell == cell / grid.width * grid.width + cell % grid.width
-}
-
-proof fn cell_at_position(grid: Grid, x: Int, y: Int) {
-  require 0 <= x < grid.width, 0 <= y < grid.height
-  claim 0 <= y * grid.width + x < grid.width * grid.height
-  claim (y * grid.width + x) % grid.width == x and (y * grid.width + x) / grid.width == y
 }
