@@ -1,6 +1,6 @@
 import tasks
 import server/scenarios
-import ./clients { id_of, open_studio, pin, plan_in, sign_up, with_server }
+import ./clients { id_of, logged_in, open_studio, pin, plan_in, sign_up, with_server }
 
 const unsmoothed = `"settings":{"seam_weight":0,"min_patch":1}`
 
@@ -77,5 +77,27 @@ test "when two editors pin one revision at once, one wins and the other is told"
 
     expect statuses.sorted() == [200, 409]
     expect studio.picture(id) == if statuses[0] == 200 { "baaaa" } else { "aaaab" }
+  })
+}
+
+test "a redraft that races with its editor's demotion is saved or refused, but breaks no rule"
+    with scenarios {
+  with_server(() => {
+    (studio, root) = (open_studio(5, 1), logged_in("root"))
+    studio.add("a", 1, "#####")
+    studio.add("b", 90, "#####")
+    (id, editor) = (studio.draft(id_of(sign_up("ann"))), id_of(studio.editor))
+    (redrafted, _) = simulate(only: [], () => {
+      tasks.all(
+        () => studio.redraft(id, 1, pin("b", 0, 0)),
+        () => root.put("/members/{editor}/role", `{"role":"analyst"}`),
+      )
+    })
+
+    if redrafted.status() == 200 {
+      expect studio.picture(id) == "baaaa"
+    } else {
+      expect redrafted.status() == 403 and studio.picture(id) == "aaaaa"
+    }
   })
 }

@@ -91,6 +91,20 @@ pub fn by_cell(grid: Grid, pins: [Pin]) -> List<Source> {
   pinned
 }
 
+// Whether the pins are inside the grid, and these cells hold them all.
+pub fn are_held(grid: Grid, pins: [Pin], cells: [Source]) -> Bool {
+  claim if result {
+    every pin in pins { pin.is_held(grid, cells) }
+  }
+
+  pinned = by_cell(grid, pins) catch _ { return false }
+  for cell, source in pinned {
+    if source is not none and cells.get(cell) != some(source) { return false }
+  }
+
+  true
+}
+
 pub spec fn is_pinned(grid: Grid, pins: [Pin], cell: Int, number: u16) -> Bool {
   any pin in pins {
     pin.scene == number and pin.area.has(cell % grid.width, cell / grid.width)

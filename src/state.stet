@@ -3,9 +3,11 @@
 import error
 import server/saved_state { Tx }
 import server/store
+import ./access { Role }
 import ./brief { Brief, Settings }
 import ./edition { Edition }
 import ./grid { Grid }
+import ./pins
 import ./plan { Plan }
 import ./repair
 import ./scene { Scene }
@@ -199,14 +201,29 @@ fn State.has_valid_plan(self, edition: Edition, now: Moment) -> Bool {
 fn State.is_local_repair(self, edition: Edition, now: Moment) -> Bool {
   id = edition.repairs else return true
   original = @editions.get(id) else return false
-  brief = @brief(original.mosaic, original.customer, original.settings, now) catch _ {
-    return false
-  }
-
   original.is_released()
     and edition.mosaic == original.mosaic
     and edition.customer == original.customer
-    and repair.stays_local(brief, original.plan, edition.plan)
+    and @keeps_plan(original, edition, now)
+}
+
+fn State.holds_pins(self, edition: Edition) -> Bool {
+  @mosaics.get(edition.mosaic) is some(mosaic)
+    and pins.are_held(mosaic.grid, edition.pins, edition.plan.cells)
+}
+
+// Whether `repaired` has the plan of `earlier` outside the margins.
+fn State.keeps_plan(self, earlier: Edition, repaired: Edition, now: Moment) -> Bool {
+  brief = @brief(earlier.mosaic, earlier.customer, earlier.settings, now) catch _ { return false }
+  repair.stays_local(brief, earlier.plan, repaired.plan)
+}
+
+// Whether `repaired` has each pin of `earlier`, or lists it as dropped with its withdrawn scene.
+fn State.keeps_pins(self, earlier: Edition, repaired: Edition) -> Bool {
+  (kept, dropped) = (Set.of(repaired.pins), Set.of(repaired.dropped_pins))
+  earlier.pins.all(pin => {
+    kept.has(pin) or (dropped.has(pin) and @scene(earlier.mosaic, pin.scene).withdrawal is not none)
+  })
 }
 
 pub State is saved_state.Stored {
@@ -246,6 +263,32 @@ pub State is saved_state.Stored {
     })
 
     tx.guard_rule("a repair changes only the affected cells and their margins", repairs_are_local)
+
+    // Only an editor may plan a draft again. Any other change to one is a repair, and so is one
+    // that comes with a withdrawal.
+    may_redraft =
+      tx.role >= Role.editor.level and scenes.all_changes(before.scenes, (_, _, _) => false)
+
+    drafts_are_kept = may_redraft or editions.all_changes(before.editions, (_, was, now) => {
+      after.keeps_plan(was else return true, now else return true, tx.now)
+    })
+
+    tx.guard_rule(
+      "a draft that's repaired in place changes only within the margins",
+      drafts_are_kept,
+    )
+
+    pins_are_held =
+      editions.all_changes(before.editions, (_, _, now) => after.holds_pins(now else return true))
+    tx.guard_rule("an edition's plan holds its pins", pins_are_held)
+
+    pins_are_kept = may_redraft or editions.all_changes(before.editions, (_, was, now) => {
+      edition = now else return true
+      earlier = was else editions.get(edition.repairs else return true) else return false
+      after.keeps_pins(earlier, edition)
+    })
+
+    tx.guard_rule("a repair drops only a withdrawn scene's pins, and lists them", pins_are_kept)
 
     releases_are_fixed = editions.all_old_rows(before.editions, it => it.released_at is none)
     kept_releases = tx.keeps_rule("a released edition never changes", releases_are_fixed)

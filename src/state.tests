@@ -1,14 +1,23 @@
 // These tests break each rule in `State.rules` on purpose. The routes never do, so nothing else
 // would notice if a rule were weakened or removed.
 import ./drawing { cells_of, drawn, withdrawn }
+import ./grid { Area, Coordinate, Side }
+import ./pins { Pin }
 import ./plan { Plan }
 import ./scene { Exclusivity }
 
-fn allows(before: State, make_edit: fn(edit State)) -> Bool {
-  var after = copy before, tx = saved_state.fake_tx("eve", Moment.epoch())
+const job = 0  // the role that a background job's change has
+
+// The first rule that a change breaks, if any.
+fn broken_by(before: State, make_edit: fn(edit State), role: Int = Role.editor.level) -> Text? {
+  var after = copy before, tx = saved_state.fake_tx("eve", Moment.epoch(), role)
   make_edit(edit after)
   saved_state.run_rules(before, after, edit tx)
-  tx.broken_rule is none
+  tx.broken_rule.map(rule => "{rule.text()}")
+}
+
+fn allows(before: State, make_edit: fn(edit State), role: Int = Role.editor.level) -> Bool {
+  broken_by(before, make_edit, role) is none
 }
 
 fn with_mosaic() -> State {
@@ -120,4 +129,67 @@ test "a repair changes only the affected cells and their margins" {
   )
 
   expect not allows(before, state => state.editions.put("r", wrong))
+}
+
+fn revised(draft: Edition, picture: Str) -> Edition {
+  Edition { ..draft, plan: Plan(cells_of(picture)), revision: draft.revision + 1 }
+}
+
+fn State.withdraw_a(edit self) { @scenes.put(("m", 0), withdrawn(@scene("m", 0), 1)) }
+
+test "a draft that's repaired in place changes only within the margins" {
+  rule = "a draft that's repaired in place changes only within the margins"
+  var before = with_scenes()
+  draft = edition_of("aa....")
+  before.editions.put("e", draft)
+  (local, wide) = (revised(draft, "bbb..."), revised(draft, "bbbb.."))
+  expect broken_by(before, state => {
+    state.withdraw_a()
+    state.editions.put("e", wide)
+  }) == rule
+
+  before.withdraw_a()
+  expect allows(before, state => state.editions.put("e", local), job)
+  expect allows(before, state => state.editions.put("e", wide))
+  role = each(job, Role.analyst.level)
+  expect broken_by(before, state => state.editions.put("e", wide), role) == rule
+}
+
+fn pin_at(x: Coordinate, scene: u16, width: Side = 1) -> Pin {
+  Pin { area: Area { x, y: 0, width }, scene }
+}
+
+test "an edition's plan holds its pins" {
+  before = with_scenes()
+  held = Edition { ..edition_of("aaab.b"), pins: [pin_at(1, 0, 2), pin_at(3, 1)] }
+  expect allows(before, state => state.editions.put("e", held))
+  wrong = Edition {
+    ..held,
+    pins: [pin_at(0, 0), each(pin_at(2, 0, 2), pin_at(4, 1), pin_at(5, 1, 2))],
+  }
+
+  expect broken_by(before, state => state.editions.put("e", wrong))
+    == "an edition's plan holds its pins"
+}
+
+test "a repair drops only a withdrawn scene's pins, and lists them" {
+  is_released = each(false, true)
+  var before = with_scenes()
+  (on_a, on_b) = (pin_at(0, 0), pin_at(2, 1))
+  before.editions.put("e", Edition { ..edition_of("aabbbb"), pins: [on_a, on_b] })
+  if is_released { before.release("e", 1, Moment.epoch()) }
+  before.withdraw_a()
+
+  var right = Edition { ..edition_of("bbbbbb"), pins: [on_b], dropped_pins: [on_a] }
+  if is_released { right.repairs = "e" } else { right.revision = 2 }
+  id = if is_released { "r" } else { "e" }
+  expect allows(before, state => state.editions.put(id, right), job)
+  wrong = each(
+    Edition { ..right, dropped_pins: [] },
+    Edition { ..right, pins: [] },
+    Edition { ..right, pins: [], dropped_pins: [on_a, on_b] },
+  )
+
+  expect broken_by(before, state => state.editions.put(id, wrong), job)
+    == "a repair drops only a withdrawn scene's pins, and lists them"
 }
