@@ -252,6 +252,13 @@ pub State is saved_state.Stored {
     kept_scenes = tx.keeps_rule("a scene only changes by being withdrawn", scenes_are_fixed)
     proved require kept_scenes
 
+    // A plan names a scene by its number, and a brief has it at that position.
+    scenes_are_numbered = scenes.all_changes(before.scenes, ((mosaic, number), _, _) => {
+      number == 0 or (number > 0 and scenes.has((mosaic, number - 1)))
+    })
+
+    tx.guard_rule("a mosaic's scenes are numbered from 0", scenes_are_numbered)
+
     plans_are_valid = editions.all_changes(before.editions, (_, _, now) => {
       now is none or (now is some(edition) and after.has_valid_plan(edition, tx.now))
     })
@@ -289,6 +296,30 @@ pub State is saved_state.Stored {
     })
 
     tx.guard_rule("a repair drops only a withdrawn scene's pins, and lists them", pins_are_kept)
+
+    owners_are_fixed = editions.all_changes(before.editions, (_, was, now) => {
+      (earlier, later) = (was else return true, now else return true)
+      later.mosaic == earlier.mosaic
+        and later.customer == earlier.customer
+        and later.repairs == earlier.repairs
+    })
+
+    tx.guard_rule("an edition keeps its mosaic, its customer and its original", owners_are_fixed)
+
+    // An editor approves a revision by its number, so that has to stand for just one plan.
+    revisions_are_fixed = editions.all_changes(before.editions, (_, was, now) => {
+      edition = now else return true
+      if edition.is_released() {
+        was is some(draft) and edition == Edition { ..draft, released_at: edition.released_at }
+      } else {
+        was is none or (was is some(draft) and edition.revision > draft.revision)
+      }
+    })
+
+    tx.guard_rule(
+      "a draft changes only by a new revision, or by being released as it is",
+      revisions_are_fixed,
+    )
 
     releases_are_fixed = editions.all_old_rows(before.editions, it => it.released_at is none)
     kept_releases = tx.keeps_rule("a released edition never changes", releases_are_fixed)

@@ -53,6 +53,13 @@ test "a scene only changes by being withdrawn" {
   expect not allows(before, state => state.scenes.put(("m", 0), scene))
 }
 
+test "a mosaic's scenes are numbered from 0" {
+  before = with_scenes()
+  expect allows(before, state => state.scenes.put(("m", 3), drawn("d", 1, "######")))
+  expect broken_by(before, state => state.scenes.put(("m", each(-1, 4)), drawn("d", 1, "######")))
+    == "a mosaic's scenes are numbered from 0"
+}
+
 test "a mosaic has at most 5,000 scenes" {
   var state = with_mosaic()
   for number in 0..4_999 {
@@ -100,8 +107,11 @@ test "a mosaic has at most 2,000 editions" {
 test "a released edition never changes" {
   var before = with_scenes()
   before.editions.put("e", edition_of("aaaabb"))
-  expect allows(before, state => state.editions.put("e", edition_of("bbbbbb")))
+  expect allows(before, state => state.editions.put("e", revised(edition_of("aaaabb"), "bbbbbb")))
   before.release("e", 1, Moment.epoch())
+  reopened = revised(edition_of("aaaabb"), "bbbbbb")
+  expect broken_by(before, state => state.editions.put("e", reopened))
+    == "a released edition never changes"
   expect not allows(before, state => state.editions.put("e", edition_of("aaaabb")))
   expect not allows(before, state => state.editions.remove("e"))
 }
@@ -192,4 +202,38 @@ test "a repair drops only a withdrawn scene's pins, and lists them" {
 
   expect broken_by(before, state => state.editions.put(id, wrong), job)
     == "a repair drops only a withdrawn scene's pins, and lists them"
+}
+
+test "an edition keeps its mosaic, its customer and its original" {
+  var before = with_scenes()
+  before.mosaics.insert("n", before.mosaic("m"))
+  blank = edition_of("......")
+  before.editions.put("e", Edition { ..blank, released_at: Moment.epoch() })
+  before.editions.put("draft", blank)
+  before.editions.put("repair", Edition { ..blank, repairs: "e" })
+  next = revised(blank, "......")
+  expect allows(before, state => state.editions.put("draft", next))
+  (id, wrong) = each(
+    ("draft", Edition { ..next, mosaic: "n" }),
+    ("draft", Edition { ..next, customer: "bo" }),
+    ("repair", copy next),
+  )
+
+  expect broken_by(before, state => state.editions.put(id, wrong))
+    == "an edition keeps its mosaic, its customer and its original"
+}
+
+test "a draft changes only by a new revision, or by being released as it is" {
+  var before = with_scenes()
+  draft = edition_of("aaaabb")
+  before.editions.put("e", draft)
+  expect allows(before, state => state.release("e", 1, Moment.epoch()) catch _ { panic("refused") })
+  (id, wrong) = each(
+    ("e", edition_of("bbbbbb")),
+    ("e", Edition { ..revised(draft, "bbbbbb"), released_at: Moment.epoch() }),
+    ("f", Edition { ..draft, released_at: Moment.epoch() }),
+  )
+
+  expect broken_by(before, state => state.editions.put(id, wrong))
+    == "a draft changes only by a new revision, or by being released as it is"
 }
