@@ -1,5 +1,7 @@
 // A mosaic's grid, and sets of its cells. Callers name cells by rectangles. Inside the server, a
 // cell is its number, counting along each row from the top left.
+part proofs/masks
+
 import json { Json }
 import server/store
 
@@ -58,14 +60,23 @@ pub fn Grid.contains(self, area: Area) -> Bool {
   area.x + area.width <= @width and area.y + area.height <= @height
 }
 
+pub spec fn Grid.is_in_any(self, areas: [Area], cell: Int) -> Bool {
+  any area in areas { area.has(cell % @width, cell / @width) }
+}
+
 // Returns whether each cell is in any of the areas. They may overlap, so this marks their edges and
 // then adds those up, where filling each one could take as long as the whole grid.
 pub fn Grid.mask(self, areas: [Area]) -> List<Bool> {
   require areas.all(area => @contains(area))
+  claim result.size == @size()
+  claim every cell in 0..@size() { result[cell] == @is_in_any(areas, cell) }
 
   stride = @width + 1
   var corners = List.filled(stride * (@height + 1), 0)
-  for Area { x, y, width, height } in areas {
+  for done, Area { x, y, width, height } in areas {
+    invariant corners.size == stride * (@height + 1)
+    invariant every at in 0..corners.size { corners[at] == corners_at(areas[..done], stride, at) }
+
     corners[y * stride + x] += 1
     corners[y * stride + x + width] -= 1
     corners[(y + height) * stride + x] -= 1
@@ -74,8 +85,22 @@ pub fn Grid.mask(self, areas: [Area]) -> List<Bool> {
 
   var mask = List<Bool>(), columns = List.filled(@width, 0)
   for y in 0..@height {
+    invariant columns.size == @width and mask.size == y * @width
+    invariant every x in 0..@width { columns[x] == sides_at(areas, x, y - 1) }
+    invariant every cell in 0..mask.size { mask[cell] == @is_in_any(areas, cell) }
+
     var depth = 0
     for x in 0..@width {
+      invariant columns.size == @width and mask.size == y * @width + x
+      invariant every other in 0..@width {
+        columns[other] == sides_at(areas, other, if other < x { y } else { y - 1 })
+      }
+
+      invariant depth == depth_at(areas, x - 1, y)
+      invariant every cell in 0..mask.size { mask[cell] == @is_in_any(areas, cell) }
+
+      proof marks_add_up(self, areas, x, y)
+      proof cell_at_position(self, x, y)
       columns[x] += corners[y * stride + x]
       depth += columns[x]
       mask.push(depth > 0)
@@ -115,7 +140,12 @@ pub type CellSet { pub readonly cells: List<u32> }
 
 pub CellSet is store.Row, Equal
 
-pub fn Grid.cells_where(self, is_wanted: fn(Size) -> Bool) -> CellSet {
+pub fn Grid.cells_where(self, is_wanted: pure fn(Size) -> Bool) -> CellSet {
+  claim every cell in result.cells { cell < @size() and is_wanted(cell) }
+  claim every cell in 0..@size() {
+    if is_wanted(cell) { result.cells.has(u32(cell)) }
+  }
+
   var cells = List<u32>()
   for cell in 0..@size() {
     if is_wanted(cell) { cells.push(u32(cell)) }

@@ -52,6 +52,38 @@ data NewScene is Json {
 }
 
 fn NewScene.on(self, grid: Grid) -> Scene {
+  // The clear cells are exactly those that were registered as covered, and not as cloudy.
+  claim if succeeds {
+    every cell: u32 {
+      result.clear.cells.has(cell)
+        == (cell < grid.size()
+          and grid.is_in_any(@coverage, cell)
+          and not grid.is_in_any(@cloudy, cell))
+    }
+  }
+
+  claim if succeeds {
+    every cell: u32 {
+      result.cloudy.cells.has(cell) == (cell < grid.size() and grid.is_in_any(@cloudy, cell))
+    }
+  }
+
+  claim if succeeds {
+    result.name == @name
+      and result.taken == @taken
+      and result.exclusive == @exclusive
+      and result.withdrawal is none
+  }
+
+  claim succeeds
+    == (@coverage.size > 0
+      and every area in @coverage + @cloudy {
+        area.x + area.width <= grid.width and area.y + area.height <= grid.height
+      }
+      and every cell in 0..grid.size() {
+        if grid.is_in_any(@cloudy, cell) { grid.is_in_any(@coverage, cell) }
+      })
+
   error.check(not @coverage.is_empty(), "A scene has to cover at least one cell.")
   error.check(@coverage.all(area => grid.contains(area)), "The coverage goes outside the grid.")
   error.check(@cloudy.all(area => grid.contains(area)), "A cloudy area goes outside the grid.")
