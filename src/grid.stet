@@ -112,8 +112,13 @@ pub fn Grid.mask(self, areas: [Area]) -> List<Bool> {
 
 // Describes a set as rectangles that don't overlap: each row's runs, with equal runs stacked.
 pub fn Grid.areas(self, set: CellSet) -> List<Area> {
+  claim every cell: u32 { @is_in_any(result, cell) == set.cells.has(cell) }
+
   var runs = List<Area>()
-  for cell in set.cells {
+  for done, cell in set.cells {
+    invariant every run in runs { run.height == 1 }
+    invariant every other: u32 { @is_in_any(runs, other) == set.cells[..done].has(other) }
+
     (x, y) = @position(cell)
     if runs.last() is some(run) and run.y == y and run.x + run.width == x {
       runs[runs.size - 1].width += 1
@@ -123,7 +128,13 @@ pub fn Grid.areas(self, set: CellSet) -> List<Area> {
   }
 
   var areas = List<Area>(), lowest = Map<(Int, Int), Int>()  // by x and width
-  for run in runs {
+  for done, run in runs {
+    invariant every (x, width), at in lowest {
+      0 <= at < areas.size and areas[at].x == x and areas[at].width == width
+    }
+
+    invariant every cell: u32 { @is_in_any(areas, cell) == @is_in_any(runs[..done], cell) }
+
     if lowest.get((run.x, run.width)) is some(at) and areas[at].y + areas[at].height == run.y {
       areas[at].height += 1
     } else {

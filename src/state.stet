@@ -108,11 +108,13 @@ pub fn State.brief(self, mosaic: Str, customer: Str, settings: Settings, now: Mo
 
 pub fn State.edition(self, id: Str) -> Edition { error.found(@editions.get(id)) }
 
-// The withdrawn scenes that an edition's plan names.
+// The scenes that an edition's plan names, in the plan's order.
+pub fn State.scenes_in(self, edition: Edition) -> List<Scene> {
+  edition.plan.scenes.map(number => @scene(edition.mosaic, number))
+}
+
 pub fn State.withdrawn_scenes(self, edition: Edition) -> List<Scene> {
-  edition.plan.scenes
-    .map(number => @scene(edition.mosaic, number))
-    .filter(scene => scene.withdrawal is not none)
+  @scenes_in(edition).filter(scene => scene.withdrawal is not none)
 }
 
 // The repair of a released edition, with its id.

@@ -2,8 +2,10 @@
 // says nothing about the mosaic's others.
 import json { Json }
 import time
+import ./brief { Source }
 import ./edition { Edition }
-import ./grid { Area }
+import ./grid { Area, Grid }
+import ./plan { Plan }
 import ./state { State }
 
 pub type Status = draft | released
@@ -51,30 +53,77 @@ pub data SourceView is Json { name: Text, taken: time.Date }
 // `rows[y][x]` is a position in `scenes`, or null for a gap.
 pub data PlanView is Json { scenes: List<SourceView>, rows: List<List<Int?>>, gaps: List<Area> }
 
-pub fn plan(state: State, edition: Edition) -> PlanView {
-  (grid, cells) = (state.mosaic(edition.mosaic).grid, edition.plan.cells)
-  var scenes = List<SourceView>(), positions = Map<u16, Int>()
-  for number in edition.plan.scenes {
-    scene = state.scene(edition.mosaic, number)
-    positions[number] = scenes.size
-    scenes.push(SourceView { name: scene.name, taken: scene.taken })
+// Whether a reader of this view would find the edition's stored plan.
+pub spec fn PlanView.shows(self, state: State, edition: Edition) -> Bool {
+  grid = state.mosaics.row(edition.mosaic)?.grid else return false
+  numbers = edition.plan.scenes
+  @draws(grid, edition.plan) and @scenes.size == numbers.size and every at, shown in @scenes {
+    state.scenes.row((edition.mosaic, Int(numbers[at]))) is some(scene)
+      and shown.name == scene.name
+      and shown.taken == scene.taken
+  }
+}
+
+spec fn PlanView.draws(self, grid: Grid, stored: Plan) -> Bool {
+  cells = stored.cells.value
+  @rows.size == grid.height
+    and every y, row in @rows {
+      row.size == grid.width and every x, position in row {
+        cells.get(y * grid.width + x) is some(source) and match position {
+          some(at) => source is not none and stored.scenes.get(at) == source
+          none => source is none
+        }
+      }
+    }
+    and every cell in 0..grid.size() {
+      grid.is_in_any(@gaps, cell) == (cells.get(cell) is some(none))
+    }
+}
+
+fn PlanView.new(grid: Grid, stored: Plan, scenes: [SourceView]) -> PlanView {
+  claim result.draws(grid, stored) and result.scenes == scenes
+
+  var positions = Map<u16, Int>()
+  for at, number in stored.scenes {
+    invariant every listed, position in positions { stored.scenes.get(position) == listed }
+
+    positions[number] = at
   }
 
-  rows = cells.value.chunks(grid.width).map(row => row.map(source => source.map(number => {
-    positions.get(number) else panic("a plan lists each scene that it uses")
-  })))
+  rows = List.filled_by(grid.height, y => List.filled_by(grid.width, x => {
+    stored.cells[grid.cell(x, y)].map(
+      number => positions.get(number) else panic("a plan lists each scene that it uses")
+    )
+  }))
 
-  PlanView { scenes, rows, gaps: grid.areas(grid.cells_where(cell => cells[cell] is none)) }
+  PlanView { scenes, rows, gaps: grid.areas(grid.cells_where(cell => stored.cells[cell] is none)) }
+}
+
+pub fn plan(state: State, edition: Edition) -> PlanView {
+  claim if succeeds { result.shows(state, edition) }
+
+  scenes =
+    state.scenes_in(edition).map(scene => SourceView { name: scene.name, taken: scene.taken })
+  PlanView(state.mosaic(edition.mosaic).grid, edition.plan, scenes)
 }
 
 // How a repair differs from its original. The holes are those of its cells that are now gaps.
 pub data Changes is Json { cells: List<Area>, holes: List<Area> }
 
-pub fn changes(state: State, edition: Edition) -> Changes? {
-  original = state.original_plan(edition) else return none
-  (grid, was, now) = (state.mosaic(edition.mosaic).grid, original.cells, edition.plan.cells)
+fn Changes.new(grid: Grid, was: [Source], now: [Source]) -> Changes {
+  require was.size == now.size == grid.size()
+  claim every cell in 0..grid.size() {
+    grid.is_in_any(result.cells, cell) == (now[cell] != was[cell])
+      and grid.is_in_any(result.holes, cell) == (was[cell] is not none and now[cell] is none)
+  }
+
   Changes {
     cells: grid.areas(grid.cells_where(cell => now[cell] != was[cell])),
     holes: grid.areas(grid.cells_where(cell => now[cell] != was[cell] and now[cell] is none)),
   }
+}
+
+pub fn changes(state: State, edition: Edition) -> Changes? {
+  original = state.original_plan(edition) else return none
+  Changes(state.mosaic(edition.mosaic).grid, original.cells, edition.plan.cells)
 }
