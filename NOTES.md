@@ -43,6 +43,8 @@
   starts from the released edition, and can't pin a change outside the margin.
 - A customer sees which of their scenes were withdrawn, but not why, and hears of a repair only once
   it's released.
+- An edition's id shows when it was asked for, or for a repair, when the scene was withdrawn. Lists of
+  editions are in that order.
 - If a scene is withdrawn while a draft is being planned with it, the request gets 409 `stale_plan`
   and saves nothing.
 - If the clock is set back into an exclusive period, other customers' editions with that scene can't

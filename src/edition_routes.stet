@@ -8,6 +8,7 @@ import ./access { Analyst, Editor }
 import ./brief { Settings }
 import ./edition { Edition, fresh_plan }
 import ./grid { Area }
+import ./ids
 import ./paging { Page, Wanted }
 import ./pins { BadPin, Pin }
 import ./state { database, State }
@@ -102,7 +103,7 @@ fn draft(editor: Editor, request: Request, id: Str, new: NewDraft) -> Response {
 
   database.write(request, editor.caller, (state, tx) => {
     error.check(tx.members.get(new.customer) is not none, "There's no such customer.")
-    edition_id = tx.new_id()
+    edition_id = ids.new(now)
     state.add_draft(edition_id, drafted, tx.now)
     Created(views.summary(state, edition_id, drafted)).respond()
   })

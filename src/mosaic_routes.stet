@@ -4,6 +4,7 @@ import server/http { Created, Reply, Request, Response }
 import server/verbs { Verbs }
 import ./access { Analyst, Editor }
 import ./grid { Grid, Side }
+import ./ids
 import ./paging { Page, Wanted }
 import ./state { database, Mosaic, MosaicName }
 
@@ -21,8 +22,8 @@ fn view(id: Str, mosaic: Mosaic) -> MosaicView {
 data NewMosaic is Json { name: MosaicName, width: Side, height: Side }
 
 fn create(editor: Editor, request: Request, new: NewMosaic) -> Response {
-  database.write(request, editor.caller, (state, tx) => {
-    id = tx.new_id()
+  database.write(request, editor.caller, (state, _) => {
+    id = ids.new(Clock.now())
     mosaic = Mosaic { name: new.name, grid: Grid { width: new.width, height: new.height } }
     state.mosaics.insert(id, mosaic)
     Created(view(id, mosaic)).respond()

@@ -7,6 +7,7 @@ import server/http
 import server/jobs
 import server/saved_state { Tx }
 import ./edition { Edition }
+import ./ids
 import ./scene { Scene, Withdrawal }
 import ./state { database, State }
 
@@ -53,13 +54,17 @@ pub fn add_repair_jobs(edit router: http.Router<Text>) {
   router.background(() => Repairs {}.run(database, :exact, plan_repair, save_repair, options))
 }
 
-// Returns none if there's nothing left to repair.
-fn plan_repair(job: jobs.Job<Text>) -> Edition? {
+// `new_id` is for the draft, if it's a released edition's first repair.
+data Planned { draft: Edition?, new_id: Text }
+
+fn plan_repair(job: jobs.Job<Text>) -> Planned {
   (state, now) = (database.state(), Clock.now())
-  cores.compute(() => repair_for(state, job.value, now))
+  draft = cores.compute(() => repair_for(state, job.value, now))
     else fail error.unavailable("the server is too busy to plan a repair")
+  Planned { draft, new_id: ids.for_repair(job.value, job.added_at) }
 }
 
+// Returns none if there's nothing left to repair.
 fn repair_for(state: State, id: Str, now: Moment) -> Edition? {
   // The repair is planned for the edition's own customer, from its own plan and pins.
   claim if succeeds and result is some(repaired) {
@@ -122,11 +127,11 @@ fn repair_for(state: State, id: Str, now: Moment) -> Edition? {
   }
 }
 
-fn save_repair(edit state: State, edit tx: Tx, id: Text, planned: Edition?) {
-  draft = planned else return
+fn save_repair(edit state: State, edit tx: Tx, id: Text, planned: Planned) {
+  draft = planned.draft else return
   if draft.repairs != id {
     state.revise_draft(id, draft, tx.now)
   } else if state.repair_of(id) is none {  // Another withdrawal's job may have drafted it.
-    state.add_draft(tx.new_id(), draft, tx.now)
+    state.add_draft(planned.new_id, draft, tx.now)
   }
 }

@@ -286,7 +286,8 @@ test "in any order of withdrawals, jobs and releases, repairs are local and comp
       }
       :run_job(at) => if not waiting.is_empty() {
         id = waiting.remove(Int(at) % waiting.size)
-        save_repair(edit state, edit tx, id, repair_for(state, id, tx.now))
+        planned = Planned { draft: repair_for(state, id, tx.now), new_id: tx.new_id() }
+        save_repair(edit state, edit tx, id, planned)
       }
       :release => state.release(latest, state.edition(latest).revision, tx.now) catch e {
         expect e.status == 409

@@ -1,0 +1,84 @@
+// Each test plays a scene with a secret and without it, and Ann mustn't be able to tell which.
+import json
+import server/scenarios { Reply, TestClient, move_clock }
+import server/two_worlds
+import ./clients { Studio, id_of, open_studio, pin, sign_up, with_server }
+import ./drawing { today }
+import ./scene { Exclusivity }
+
+with scenarios
+
+fn Studio.publish(self, customer: TestClient) -> Text {
+  id = @draft(id_of(customer))
+  expect @release(id).status() == 200
+  id
+}
+
+test "a customer can't tell that another has an exclusive scene" {
+  two_worlds.run(with_server, worlds => {
+    (studio, ann, bo) = (open_studio(4, 1), sign_up("ann"), sign_up("bo"))
+    studio.add("a", 90, "##..")
+    exclusive = Exclusivity { customer: id_of(bo), until: today.start_of_day() + 48h }
+    _ = worlds.secretly(owner: studio.analyst, outsiders: [ann], () => {
+      studio.add("x", 1, "####", exclusive)
+      studio.analyst.get("{studio.scenes()}/x")
+    })
+
+    studio.add("b", 9, ".##.")
+    id = studio.publish(ann)
+    _ = studio.withdraw("b", 1)
+    expect studio.release(studio.repair_of(id)).status() == 200
+    worlds.also_get(["/releases?limit=1"])
+  })
+}
+
+test "a customer can't tell that another has an edition" {
+  is_clock_set_back = each(false, true)
+  two_worlds.run(with_server, worlds => {
+    (studio, ann, bo) = (open_studio(4, 1), sign_up("ann"), sign_up("bo"))
+    studio.add("a", 90, "##..")
+    if is_clock_set_back { move_clock(24h) }
+    first = studio.publish(ann)
+    if is_clock_set_back { move_clock(-24h) }
+    _ = worlds.secretly(owner: bo, outsiders: [ann], () => bo.get("/releases/{studio.publish(bo)}"))
+
+    _ = studio.publish(ann)
+    _ = studio.withdraw("a", 1)
+    expect studio.release(studio.repair_of(first)).status() == 200
+    worlds.also_get(["/releases?limit=1", "/releases?limit=2"])
+  })
+}
+
+test "a customer can't tell what's in a repair until it's released" {
+  two_worlds.run(with_server, worlds => {
+    (studio, ann) = (open_studio(4, 1), sign_up("ann"))
+    studio.add("a", 1, "####")
+    studio.add("b", 9, "####")
+    studio.add("c", 90, "####")
+    id = studio.publish(ann)
+    _ = studio.withdraw("a", 0)
+    repair = studio.repair_of(id)
+    _ = worlds.secretly(
+      owner: studio.editor,
+      outsiders: [ann],
+      () => studio.redraft(repair, 1, pin("c", 0, 0)),
+    )
+  })
+}
+
+test "a customer can't tell why a scene was withdrawn" {
+  two_worlds.run(with_server, worlds => {
+    (studio, ann) = (open_studio(4, 1), sign_up("ann"))
+    studio.add("a", 1, "####")
+    id = studio.publish(ann)
+    path = "{studio.scenes()}/a/withdrawal"
+    _ = worlds.secretly_either(
+      owner: studio.analyst,
+      outsiders: [ann],
+      () => studio.analyst.post(path, `{"reason":"striped","margin":1}`),
+      () => studio.analyst.post(path, `{"reason":"shows an air base","margin":1}`),
+    )
+
+    expect studio.release(studio.repair_of(id)).status() == 200
+  })
+}
