@@ -48,4 +48,5 @@
 - If a scene is withdrawn while a draft is being planned with it, the request gets 409 `stale_plan`
   and saves nothing.
 - If the clock is set back into an exclusive period, other customers' editions with that scene can't
-  be released, repaired or read by them until it ends.
+  be released, repaired or read by them until it ends. Their lists still have those editions, but
+  don't name the scene.

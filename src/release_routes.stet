@@ -14,12 +14,13 @@ pub fn add_routes(edit router: http.Router<Text>) {
 }
 
 fn list(caller: SignedIn<Text>, request: Request, wanted: Wanted) -> Page<Summary> {
+  now = Clock.now()
   database.read(request, state => {
     rows = state.editions.all_with_key(it => it.released_to, caller.id)
     page = rows.page(
       wanted.from,
       wanted.limit,
-      (id, edition) => views.customer_summary(state, id, edition),
+      (id, edition) => views.customer_summary(state, id, edition, now),
     )
     Page { items: page.items, next: page.next }
   })
@@ -32,7 +33,7 @@ fn show(caller: SignedIn<Text>, request: Request, id: Str) -> Release {
   database.read(request, state => {
     edition = access.release_for(state, caller.id, id, now)
     Release {
-      edition: format.Flat(views.customer_summary(state, id, edition)),
+      edition: format.Flat(views.customer_summary(state, id, edition, now)),
       plan: views.plan(state, edition),
       changes: views.changes(state, edition),
     }

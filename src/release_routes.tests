@@ -83,5 +83,10 @@ test "an exclusive scene is held back again if the clock turns out to have been 
     move_clock(-24h)
     expect studio.release(drafted).text_at("error") == "stale_plan"
     expect ann.get("/releases/{released}").text_at("error") == "embargoed"
+
+    _ = studio.withdraw("b", 0)
+    expect ann.get("/releases").json_at("items.0.withdrawn_scenes") == "[]"
+    move_clock(24h)
+    expect ann.get("/releases").json_at("items.0.withdrawn_scenes") == `["b"]`
   })
 }

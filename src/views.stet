@@ -38,10 +38,15 @@ pub fn summary(state: State, id: Str, edition: Edition) -> Summary {
   }
 }
 
-// A customer doesn't hear of a repair until it's released.
-pub fn customer_summary(state: State, id: Str, edition: Edition) -> Summary {
+// A customer doesn't hear of a repair until it's released to them. Nor do they hear of a scene in
+// another customer's period, which their edition has only if the clock has been set back.
+pub fn customer_summary(state: State, id: Str, edition: Edition, now: Moment) -> Summary {
   var shown = summary(state, id, edition)
-  if state.repair_of(id) is some((_, repair)) and not repair.is_released() {
+  shown.withdrawn_scenes = state.withdrawn_scenes(edition)
+    .filter(scene => scene.is_permitted(edition.customer, now))
+    .map(scene => copy scene.name)
+  if state.repair_of(id) is some((_, repair))
+      and not (repair.is_released() and repair.customer == edition.customer) {
     shown.repaired_by = none
   }
 
