@@ -42,10 +42,11 @@ pub fn release_for(state: State, customer: Str, id: Str, now: Moment) -> Edition
   if edition.customer != customer or not edition.is_released() { fail error.not_found() }
 
   // Its release checked this too, but the clock may have been fast then.
-  for number in edition.plan.scenes {
-    if not state.scene(edition.mosaic, number).is_permitted(customer, now) {
-      fail error.conflict("This edition can't be shown yet.", code: "embargoed")
-    }
+  embargoes = edition.plan.scenes.map(
+    number => not state.scene(edition.mosaic, number).is_permitted(customer, now)
+  )
+  if embargoes.has(true) {
+    fail error.conflict("This edition can't be shown yet.", code: "embargoed")
   }
 
   edition

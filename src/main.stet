@@ -13,6 +13,7 @@ import ./access { Role }
 import ./accounts
 import ./edition_routes
 import ./mosaic_routes
+import ./privacy
 import ./release_routes
 import ./scene_routes
 import ./state { database }

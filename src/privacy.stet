@@ -1,1 +1,121 @@
-// What a customer's replies mustn't depend on. privacy.tests tries it on the whole server.
+// Proves what a customer's replies don't depend on. Each public function makes a reply, changes
+// something that's hidden from that customer, and makes it again. Nothing calls them.
+//
+// A new route that shows a customer a scene or an edition needs a proof of its own here.
+import error
+import ./edition { Edition }
+import ./paging { Wanted }
+import ./release_routes { Release }
+import ./scene { Scene, Withdrawal }
+import ./state { State }
+import ./views { Summary }
+
+// A change to one row, which may add it. An edition that's none is removed.
+pub type Secret =
+  | scene((Text, Int), Scene)
+  | withdrawal((Text, Int), Withdrawal)
+  | edition(Text, Edition?)
+
+// What a customer mustn't learn: anything about a scene in another's period, why a scene was
+// withdrawn, or anything about a draft, an unreleased repair or another's edition. This calls none
+// of the code's own tests, or a mistake there would change the rule too.
+fn Secret.is_kept_from(self, customer: Str, state: State, now: Moment) -> Bool {
+  match self {
+    :scene(key, other) => is_anothers(other, customer, now)
+      and is_anothers(state.scenes.get(key) else other, customer, now)
+    :withdrawal(key, _) => state.scenes.get(key)?.withdrawal is not none
+    :edition(id, other) =>
+      not is_released_to(state.editions.get(id), customer) and not is_released_to(other, customer)
+  }
+}
+
+fn is_anothers(scene: Scene, customer: Str, now: Moment) -> Bool {
+  scene.exclusive is some(held) and held.customer != customer and now < held.until
+}
+
+fn is_released_to(edition: Edition?, customer: Str) -> Bool {
+  edition?.released_at is not none and edition?.customer == customer
+}
+
+fn Secret.apply(self, edit state: State) {
+  match self {
+    :scene(key, other) => state.scenes.put(key, other)
+    :withdrawal(key, other) => if state.scenes.get(key) is some(scene) {
+      state.scenes.put(key, Scene { ..scene, withdrawal: other })
+    }
+    :edition(id, some(other)) => state.editions.put(id, other)
+    :edition(id, none) => state.editions.remove(id)
+  }
+}
+
+type Outcome = shown(Release) | refused(error.Error)
+
+fn outcome_of(state: State, customer: Str, id: Str, now: Moment) -> Outcome {
+  :shown(release_routes.release(state, customer, id, now) catch refusal {
+    return :refused(refusal)
+  })
+}
+
+// No secret makes a difference to `GET /releases/:id`, or to how it's refused.
+pub fn release_keeps_secrets(
+  edit state: State,
+  customer: Str,
+  id: Str,
+  now: Moment,
+  secret: Secret,
+) -> ProofOnly<Bool> fails nothing {
+  claim result
+
+  if not secret.is_kept_from(customer, state, now) { return proof_only(true) }
+  before = outcome_of(state, customer, id, now)
+  secret.apply(edit state)
+  after = outcome_of(state, customer, id, now)
+  proof_only(identical(before, after))
+}
+
+// No secret about a scene makes a difference to any page of `GET /releases`.
+pub fn page_keeps_secrets(
+  edit state: State,
+  customer: Str,
+  wanted: Wanted,
+  now: Moment,
+  secret: Secret,
+) -> ProofOnly<Bool> fails nothing {
+  claim result
+
+  if secret is :edition(_, _) or not secret.is_kept_from(customer, state, now) {
+    return proof_only(true)
+  }
+
+  before = release_routes.releases(state, customer, wanted, now)
+  secret.apply(edit state)
+  after = release_routes.releases(state, customer, wanted, now)
+  proof_only(identical(before, after))
+}
+
+// What `GET /releases` says of an edition, on whichever page has it, or none if it isn't listed.
+fn entry(state: State, customer: Str, id: Str, now: Moment) -> Summary? {
+  claim (result is not none)
+    == (state.editions.rows_with(it => it.released_to, customer).get(id) is not none)
+
+  if not is_released_to(state.editions.get(id), customer) { return none }
+  release_routes.listed(state, id, now)
+}
+
+// A proof can't see where the store ends a page once the table has changed. So this shows that no
+// secret makes a difference to which editions are in the list, or to what it says of each.
+pub fn list_keeps_secrets(
+  edit state: State,
+  customer: Str,
+  id: Str,
+  now: Moment,
+  secret: Secret,
+) -> ProofOnly<Bool> fails nothing {
+  claim result
+
+  if not secret.is_kept_from(customer, state, now) { return proof_only(true) }
+  before = entry(state, customer, id, now)
+  secret.apply(edit state)
+  after = entry(state, customer, id, now)
+  proof_only(identical(before, after))
+}

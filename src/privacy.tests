@@ -1,5 +1,4 @@
 // Each test plays a scene with a secret and without it, and Ann mustn't be able to tell which.
-import json
 import server/scenarios { Reply, TestClient, move_clock }
 import server/two_worlds
 import ./clients { Studio, id_of, open_studio, pin, sign_up, with_server }

@@ -108,13 +108,11 @@ pub fn State.brief(self, mosaic: Str, customer: Str, settings: Settings, now: Mo
 
 pub fn State.edition(self, id: Str) -> Edition { error.found(@editions.get(id)) }
 
-// The scenes that an edition's plan names, in the plan's order.
-pub fn State.scenes_in(self, edition: Edition) -> List<Scene> {
-  edition.plan.scenes.map(number => @scene(edition.mosaic, number))
-}
-
+// The withdrawn scenes that an edition's plan names.
 pub fn State.withdrawn_scenes(self, edition: Edition) -> List<Scene> {
-  @scenes_in(edition).filter(scene => scene.withdrawal is not none)
+  edition.plan.scenes
+    .map(number => @scene(edition.mosaic, number))
+    .filter(scene => scene.withdrawal is not none)
 }
 
 // The repair of a released edition, with its id.
@@ -127,6 +125,10 @@ pub spec fn State.stored_original(self, edition: Edition) -> Plan? {
 // The plan that an edition is a repair of, if it's a repair.
 pub fn State.original_plan(self, edition: Edition) -> Plan? {
   original = @editions.get(try edition.repairs) else panic("a released edition is never removed")
+  if not original.is_released() or original.customer != edition.customer {
+    panic("a repair is of its own customer's release")
+  }
+
   original.plan
 }
 

@@ -6,6 +6,7 @@ import ./brief { Source }
 import ./edition { Edition }
 import ./grid { Area, Grid }
 import ./plan { Plan }
+import ./scene { SceneName }
 import ./state { State }
 
 pub type Status = draft | released
@@ -23,7 +24,7 @@ pub data Summary is Json {
   repaired_by: Text?,
 }
 
-pub fn summary(state: State, id: Str, edition: Edition) -> Summary {
+fn Summary.new(id: Str, edition: Edition, withdrawn_scenes: [Text], repaired_by: Text?) -> Summary {
   Summary {
     id,
     mosaic: edition.mosaic,
@@ -31,27 +32,40 @@ pub fn summary(state: State, id: Str, edition: Edition) -> Summary {
     status: if edition.is_released() { :released } else { :draft },
     revision: edition.revision,
     gap_cells: edition.plan.gap_count,
-    withdrawn_scenes: state.withdrawn_scenes(edition).map(scene => copy scene.name),
+    withdrawn_scenes,
     released_at: edition.released_at,
     repairs: edition.repairs,
-    repaired_by: state.repair_of(id).map(found => copy found.0),
+    repaired_by,
   }
+}
+
+pub fn summary(state: State, id: Str, edition: Edition) -> Summary {
+  withdrawn = state.withdrawn_scenes(edition).map(scene => copy scene.name)
+  Summary(id, edition, withdrawn, state.repair_of(id).map(found => copy found.0))
 }
 
 // A customer doesn't hear of a repair until it's released to them. Nor do they hear of a scene in
 // another customer's period, which their edition has only if the clock has been set back.
 pub fn customer_summary(state: State, id: Str, edition: Edition, now: Moment) -> Summary {
-  var shown = summary(state, id, edition)
-  shown.withdrawn_scenes = state.withdrawn_scenes(edition)
-    .filter(scene => scene.is_permitted(edition.customer, now))
-    .map(scene => copy scene.name)
-  if state.repair_of(id) is some((_, repair))
-      and not (repair.is_released() and repair.customer == edition.customer) {
-    shown.repaired_by = none
+  flags = edition.plan.scenes.map(number => {
+    scene = state.scene(edition.mosaic, number)
+    if scene.withdrawal is not none and scene.is_permitted(edition.customer, now) {
+      some(copy scene.name)
+    } else {
+      none
+    }
+  })
+
+  repaired_by = match state.repair_of(id) {
+    some((repair_id, repair)) if repair.is_released() and repair.customer == edition.customer =>
+      some(copy repair_id)
+    else => none
   }
 
-  shown
+  Summary(id, edition, present(flags), repaired_by)
 }
+
+fn present(names: [SceneName?]) -> List<Text> { names.filter_map(name => copy name) }
 
 pub data SourceView is Json { name: Text, taken: time.Date }
 
@@ -107,8 +121,11 @@ fn PlanView.new(grid: Grid, stored: Plan, scenes: [SourceView]) -> PlanView {
 pub fn plan(state: State, edition: Edition) -> PlanView {
   claim if succeeds { result.shows(state, edition) }
 
-  scenes =
-    state.scenes_in(edition).map(scene => SourceView { name: scene.name, taken: scene.taken })
+  scenes = edition.plan.scenes.map(number => {
+    scene = state.scene(edition.mosaic, number)
+    SourceView { name: scene.name, taken: scene.taken }
+  })
+
   PlanView(state.mosaic(edition.mosaic).grid, edition.plan, scenes)
 }
 
