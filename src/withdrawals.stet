@@ -30,16 +30,37 @@ pub fn withdraw(
   }
 
   state.scenes.put((mosaic, number), Scene { ..scene, withdrawal })
-  var affected = List<Text>()
-  for row in state.editions.all_with_key(it => it.mosaic, mosaic) {
-    id = row.key()
-    if row.value().plan.scenes.has(u16(number)) and state.repair_of(id) is none {
-      affected.push(id)
-    }
-  }
-
+  affected = editions_to_repair(state, mosaic, u16(number))
   for id in affected { Repairs {}.add(edit tx, mosaic, id) }
   affected
+}
+
+fn editions_to_repair(state: State, mosaic: Str, number: u16) -> List<Text> {
+  claim every id: Text {
+    if needs_repair(state, id, mosaic, number) { result.has(id) }
+  }
+
+  var affected = List<Text>()
+  for row in state.editions.all_with_key(it => it.mosaic, mosaic) {
+    invariant every id: Text {
+      if needs_repair(state, id, mosaic, number) {
+        affected.has(id) or _rest.rows_left().get(id) is not none
+      }
+    }
+
+    id = row.key()
+    if row.value().plan.scenes.has(number) and state.repair_of(id) is none { affected.push(id) }
+  }
+
+  affected
+}
+
+// Whether an edition lists the scene, and no other is a repair of it.
+spec fn needs_repair(state: State, id: Str, mosaic: Str, number: u16) -> Bool {
+  state.editions.row(id) is some(edition)
+    and edition.mosaic == mosaic
+    and edition.plan.scenes.has(number)
+    and every other: Text { state.editions.row(other)?.repairs != id }
 }
 
 pub fn add_repair_jobs(edit router: http.Router<Text>) {
@@ -128,6 +149,15 @@ fn repair_for(state: State, id: Str, now: Moment) -> Edition? {
 }
 
 fn save_repair(edit state: State, edit tx: Tx, id: Text, planned: Planned) {
+  // What was planned is saved as it is, unless the edition has got a repair in the meantime.
+  claim if succeeds and planned.draft is some(repaired) {
+    if repaired.repairs != id {
+      state.editions.row(id) == repaired
+    } else {
+      (old state).repair_of(id) is not none or state.editions.row(planned.new_id) == repaired
+    }
+  }
+
   draft = planned.draft else return
   if draft.repairs != id {
     state.revise_draft(id, draft, tx.now)
