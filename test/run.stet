@@ -15,7 +15,8 @@ data Session is Json { token: Text }
 data Made is Json { id: Text }
 data Named is Json { name: Text }
 data Plan is Json { scenes: List<Named>, rows: List<List<Int?>> }
-data Edition is Json { plan: Plan, repaired_by: Text? = none }
+data Pin is Json { scene: Text, area: Area }
+data Edition is Json { plan: Plan, revision: Int, repaired_by: Text? = none }
 
 // Starts the server, and waits until it says that it's ready.
 fn start() -> exec.Child {
@@ -59,9 +60,10 @@ fn register_scenes(api: web.Client, mosaic: Str) {
   }
 }
 
-fn wait_for_repair(api: web.Client, id: Str) -> Text {
+// Waits until the answer about an edition is something, and returns that.
+fn wait_for<T: Owned>(api: web.Client, id: Str, answer: fn(Edition) -> T?) -> T {
   for _ in 0..240 {
-    if api.get_json<Edition>("/editions/{id}").repaired_by is some(repair) { return repair }
+    if answer(api.get_json<Edition>("/editions/{id}")) is some(found) { return found }
     _ = tasks.sleep(500ms)
   }
 
@@ -70,6 +72,34 @@ fn wait_for_repair(api: web.Client, id: Str) -> Text {
 
 fn Plan.names(self) -> List<Text> {
   @rows.flat_map(row => row.map(cell => copy @scenes[cell else panic("there's a gap")].name))
+}
+
+fn withdraw(api: web.Client, mosaic: Str, scene: Str) {
+  _ = api.post("/mosaics/{mosaic}/scenes/{scene}/withdrawal", :json(`{"reason":"x","margin":0}`))
+}
+
+fn check_repair(before: [Text], after: [Text], faulty: Str) {
+  if after.size != side * side { panic("the repair has the wrong size") }
+  for cell, name in before {
+    if (after[cell] != name) != (name == faulty) { panic("cell {cell} was repaired wrongly") }
+  }
+}
+
+// Gives a repair about as many pins as a request has room for, and has it repaired in place. Saving
+// that is the most work that the rules on the stored data ever do.
+fn mend_pinned_repair(api: web.Client, mosaic: Str, id: Str, names: [Text]) {
+  pins = List.filled_by(16_000, cell => Pin {
+    scene: names[cell],
+    area: Area { x: cell % side, y: cell / side },
+  })
+
+  body = json.object().put("revision", 1).object("settings", json.object()).put("pins", pins)
+  _ = api.request("/editions/{id}", web.Request { method: "PUT", body: :json(body.finish()) })
+  pinned = api.get_json<Edition>("/editions/{id}").plan.names()
+
+  withdraw(api, mosaic, pinned[0])
+  mended = wait_for(api, id, it => if it.revision == 3 { some(it.plan.names()) } else { none })
+  check_repair(pinned, mended, pinned[0])
 }
 
 fn main() {
@@ -85,16 +115,15 @@ fn main() {
   _ = api.post("/editions/{id}/release", :json(`{"revision":1}`))
   released = api.get_json<Edition>("/releases/{id}").plan.names()
   faulty = released[0]
-  _ = api.post("/mosaics/{mosaic}/scenes/{faulty}/withdrawal", :json(`{"reason":"x","margin":0}`))
+  withdraw(api, mosaic, faulty)
 
   // The release and the withdrawal are really on the disk, and the repair goes on after a crash.
   _ = exec.stop(server, :kill, 0s)
   server = start()
-  repaired = api.get_json<Edition>("/editions/{wait_for_repair(api, id)}").plan.names()
-  if repaired.size != side * side { panic("the repair has the wrong size") }
-  for cell, name in released {
-    if (repaired[cell] != name) != (name == faulty) { panic("cell {cell} was repaired wrongly") }
-  }
+  repair = wait_for(api, id, it => copy it.repaired_by)
+  repaired = api.get_json<Edition>("/editions/{repair}").plan.names()
+  check_repair(released, repaired, faulty)
+  mend_pinned_repair(api, mosaic, repair, repaired)
 
   if exec.stop(server, :term, 10s) is not :exited(0) { panic("the server didn't stop cleanly") }
 }
