@@ -33,12 +33,6 @@ pub fn Grid.cell(self, x: Int, y: Int) -> Int { y * @width + x }
 // The x and y of a cell.
 pub fn Grid.position(self, cell: Int) -> (Int, Int) { (cell % @width, cell / @width) }
 
-pub proof fn position_of_cell(grid: Grid, cell: Int) {
-  require 0 <= cell < grid.width * grid.height
-  claim 0 <= cell % grid.width < grid.width and 0 <= cell / grid.width < grid.height
-  claim cell == cell / grid.width * grid.width + cell % grid.width
-}
-
 pub proof fn cell_at_position(grid: Grid, x: Int, y: Int) {
   require 0 <= x < grid.width, 0 <= y < grid.height
   claim 0 <= y * grid.width + x < grid.width * grid.height

@@ -110,3 +110,21 @@ pub spec fn is_pinned(grid: Grid, pins: [Pin], cell: Int, number: u16) -> Bool {
     pin.scene == number and pin.area.has(cell % grid.width, cell / grid.width)
   }
 }
+
+pub proof fn held_at(grid: Grid, pins: [Pin], cells: [Source], cell: Int, number: u16) {
+  require is_pinned(grid, pins, cell, number), every pin in pins { pin.is_held(grid, cells) }
+  claim cells.get(cell) == some(some(number))
+
+  prove every pin in pins {
+    if pin.area.has(cell % grid.width, cell / grid.width) {
+      cells.get(cell) == some(some(pin.scene))
+    }
+  } by {
+    held_in_area(grid, pin, cells, cell % grid.width, cell / grid.width)
+  }
+}
+
+proof fn held_in_area(grid: Grid, pin: Pin, cells: [Source], x: Int, y: Int) {
+  require pin.is_held(grid, cells), pin.area.has(x, y)
+  claim cells.get(y * grid.width + x) == some(some(pin.scene))
+}

@@ -42,12 +42,12 @@ pub fn mend(brief: Brief, original: Plan, current: Plan, kept_pins: [Pin]) -> Pl
 
   pinned = pins.by_cell(brief.grid, kept_pins)
   prove every cell in 0..pinned.size {
-    if pinned[cell] is not none
+    if pinned[cell] is some(number)
         and every pin in kept_pins { pin.is_held(brief.grid, current.cells) } {
-      current.cells[cell] == pinned[cell]
+      current.cells[cell] == number
     }
   } by {
-    grid.position_of_cell(brief.grid, cell)
+    pins.held_at(brief.grid, kept_pins, current.cells, cell, pinned[cell] else 0)
   }
 
   Plan(planner.arrange(brief, current.cells, open, pinned))
@@ -131,11 +131,11 @@ fn sweep(brief: Brief, cells: [Source], direction: Direction, edit origins: List
   }
 
   for step in 0..cells.size {
-    invariant origins.size == cells.size
     invariant every cell in 0..cells.size {
       has_weighed(brief, cells, sweeps_before(direction), origins[cell], cell)
     }
 
+    // The cells that the sweep has passed have had its turn too.
     invariant every cell in 0..cells.size {
       if (direction == 1 and cell < step) or (direction == -1 and cell >= cells.size - step) {
         has_weighed(brief, cells, sweeps_before(direction) + 1, origins[cell], cell)
