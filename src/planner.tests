@@ -1,5 +1,6 @@
 import ./brief { Settings }
 import ./drawing { brief_for, cells_of, drawn, picture_of, today }
+import ./samples { Sample }
 import ./scene { Exclusivity, Scene }
 
 fn drafted(brief: Brief, pinned: Str = "") -> Text {
@@ -58,4 +59,16 @@ test "a pin outside the zone has to agree with what's there" {
 test "a pinned patch is kept however small it is, and an unpinned one is smoothed away" {
   scenes = [drawn("a", 900, "##### #####"), drawn("b", 1, ".#.#. .....")]
   expect drafted(brief_for(5, 2, scenes), "...b. .....") == "aaaba aaaaa"
+}
+
+test "a plan is the same whether or not there are scenes in another customer's period" (
+  sample: Sample,
+) {
+  var brief = sample.brief()
+  for number, edit scene in brief.scenes { scene.name = "{number}" }
+
+  others = brief.scenes.filter(
+    scene => scene.exclusive?.customer != "bo" or scene.exclusive?.until == brief.now
+  )
+  expect drafted(brief) == drafted(Brief { ..brief, scenes: others })
 }

@@ -146,6 +146,13 @@ fn Changes.new(grid: Grid, was: [Source], now: [Source]) -> Changes {
 }
 
 pub fn changes(state: State, edition: Edition) -> Changes? {
+  claim if succeeds and state.mosaics.row(edition.mosaic) is some(mosaic) {
+    match state.stored_original(edition) {
+      some(original) => result == Changes(mosaic.grid, original.cells, edition.plan.cells)
+      none => result is none
+    }
+  }
+
   original = state.original_plan(edition) else return none
   Changes(state.mosaic(edition.mosaic).grid, original.cells, edition.plan.cells)
 }
