@@ -20,7 +20,8 @@
    of the release that it repairs, if any. So an old gap outside them stays, and so does one that only
    a later scene, or the end of a period, could fill, until that cell is next planned.
 6. A released plan never changes, and it's the very revision that the editor approved.
-7. A customer sees only the editions that were released to them.
+7. A customer sees only the editions that were released to them. Nothing in a reply tells them of a
+   draft, an unreleased repair, another customer's edition or exclusive scene, or a withdrawal's reason.
 
 ## Other rules
 - A scene can't be edited, and a withdrawal can't be undone. To correct a scene, withdraw it and
@@ -41,8 +42,7 @@
   repair if it's still a draft, and otherwise drafts a repair of it. Repairs aren't held to the quota.
 - Within its margin, a repair may take newer scenes and fill old gaps. An editor who plans it again
   starts from the released edition, and can't pin a change outside the margin.
-- A customer sees which of their scenes were withdrawn, but not why, and hears of a repair only once
-  it's released.
+- A customer sees which of their scenes were withdrawn, and hears of a repair once it's released.
 - An edition's id shows when it was asked for, or for a repair, when the scene was withdrawn. Lists of
   editions are in that order.
 - If a scene is withdrawn while a draft is being planned with it, the request gets 409 `stale_plan`

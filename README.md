@@ -85,23 +85,54 @@ supply all of it. It stays if there's none, as when it fills a cloud's hole, or 
 
 ## What's proved, and what isn't
 
-**Proved,** of the functions that make a draft or a repair, for any scenes that they're given:
-- Each cell of a draft names a scene that's clear there, isn't withdrawn and isn't in another
-  customer's exclusive period. It's a gap only if there's no such scene. The same goes for each cell
-  that a repair changes, or that had a withdrawn scene.
-- A repair changes only cells that had a withdrawn scene, or are within its margin of one.
-- A plan gives every cell of each pin its pinned scene.
+The proofs cover calls that don't panic, and take the store's word for what its tables do. They stop
+at the functions that the handlers and jobs call. Signing in, reading a request, passing on its caller
+and the time, and writing a reply as JSON are only tested.
 
-**Proved** of the stored data:
-- No route or job changes or removes a released edition, or changes a scene except to withdraw it.
-- A release saves the revision that the editor named, just as it was.
-- The lookup behind `GET /releases/:id` returns only an edition that was released to the customer
-  who's asked about, and none of whose listed scenes is in another customer's period.
+**Proved** of scenes:
+- A new scene's clear cells are exactly its registered coverage less its cloudy cells.
+- No route or job removes a scene, or changes one except to withdraw it.
 
-**Checked on every save,** including a release: each cell names a clear, permitted scene that isn't
-withdrawn, or is a gap, and a released edition's repair differs from it only within the margins.
+**Proved** of drafts and repairs, whether an editor or a job plans them:
+- Each is planned from its mosaic's stored scenes, for the edition's own customer.
+- Each cell that's planned names a scene that's clear there, isn't withdrawn and isn't in another
+  customer's period. It's a gap only if there's no such scene just then.
+- A draft plans every cell. A repair plans exactly the cells of withdrawn scenes and their margins,
+  within those of the release that it repairs, if any, and leaves every other cell as it was.
+- A plan gives every cell of each pin its pinned scene. The pins are those that the editor named, and
+  a job drops just the ones on withdrawn scenes, and lists them.
+- A job's planning refuses a repair only if a pin that it has to keep can't be honored.
+- A withdrawal picks every edition that has the scene and no repair yet, and a job that saves a
+  repair saves the one that it planned. That the jobs get run, and their repairs saved, is only tested.
 
-**Only tested:** turning a scene's areas into cells, and plans into JSON; that good requests are
-accepted; the weighing of age, clouds and seams; that small patches are smoothed away; that a repair
-may use all of its margin, and drops only the withdrawn scene's pins; that every affected edition
-gets one repair, despite races and crashes; the roles and lists; and the largest sizes.
+**Proved** of releases:
+- A release saves the revision that the editor named, just as it was, and no route or job changes or
+  removes a released edition.
+- The `rows` and `gaps` that a customer reads are the stored plan, and a repair's `changes` are just
+  where it differs from its original. A plan is made with a list of exactly the scenes that it uses,
+  and a true count of its gaps, and those are the `scenes` and `gap_cells` that they read.
+- `GET /releases` and `GET /releases/:id` return only editions that were released to the customer, and
+  the second never returns one with a scene in another customer's period.
+- Neither reply, nor a refusal, depends on a stored scene that's in another customer's period, or on a
+  withdrawal's reason.
+- `GET /releases/:id` doesn't depend on any draft, unreleased repair or other customer's edition. Nor
+  does which editions are in the list, or what it says of each.
+
+Those last two are about reading what's stored. It's only tested that such secrets don't sway the plan
+or the id that an edition is given, and that hidden editions don't move where a page of the list ends.
+Nothing covers how long a reply or a repair takes, or the member ids that the accounts library makes.
+
+**Checked on every save,** including a release, but not proved:
+- Each cell names a clear, permitted scene that isn't withdrawn, or is a gap, and the plan holds the
+  edition's listed pins.
+- A released edition's repair differs from it only within the margins.
+- Unless an editor is planning it again, a draft changes only within the margins, and a repair loses
+  no pin but those on withdrawn scenes, which it lists.
+- An edition keeps its mosaic, customer and original, and changes only by a new revision or by being
+  released as it is.
+- A mosaic keeps its grid, and its scenes are numbered without gaps.
+
+**Only tested:** that good requests are accepted; the weighing of age, clouds and seams; that small
+patches are smoothed away; that every affected edition gets one repair, despite races and crashes;
+that withdrawn scenes and released repairs are flagged; the roles, and that lists are complete; and
+the largest sizes.
