@@ -87,7 +87,9 @@ supply all of it. It stays if there's none, as when it fills a cloud's hole, or 
 
 The proofs cover calls that don't panic, and take the store's word for what its tables do. They stop
 at the functions that the handlers and jobs call. Signing in, reading a request, passing on its caller
-and the time, and writing a reply as JSON are only tested.
+and the time, and writing a reply as JSON are only tested. They lean on two facts that are checked on
+every read: that a mosaic's scenes are numbered without gaps, and that a repair's original was
+released to the same customer.
 
 **Proved** of scenes:
 - A new scene's clear cells are exactly its registered coverage less its cloudy cells.
