@@ -1,5 +1,7 @@
+import tasks
 import ./brief { Settings }
 import ./drawing { brief_for, cells_of, drawn, grid_of, picture_of }
+import ./grid { Grid }
 import ./samples { Few, Sample, joined, size, touch }
 import ./scene { Scene }
 
@@ -55,4 +57,50 @@ test "large patches stay, and no small one is left that a neighbor could take" (
       }
     }
   }
+}
+
+const length = 500
+
+type Place = Int where 0 <= it < length
+
+// A layout that's hard to smooth. Its first lane is a strip that's too small to stay, and its last
+// two are a field that's large enough. Between them is a fringe, where each cell has a scene of its
+// own. The field can take each of those, and their scenes cover the strip, apart from the `cloud`.
+data Fringed { cloud: Place? }
+
+fn Fringed.grid(self) -> Grid { Grid { width: length, height: 4 } }
+
+// A cell's lane, and its place along that.
+fn Fringed.locate(self, cell: Int) -> (Int, Int) { (cell / length, cell % length) }
+
+fn Fringed.scene(self, days_old: Int, is_clear: pure fn((Int, Int)) -> Bool) -> Scene {
+  clear = @grid().cells_where(cell => is_clear(@locate(cell)))
+  Scene { ..drawn("s", days_old, "#"), clear: Frozen.of(clear) }
+}
+
+// Fails if smoothing is slow, since the largest grid has room for 128 of these layouts. A test
+// measures CPU time in steps, so the limit is the same on every machine.
+fn Fringed.smoothed_in_time(self) -> List<Source> {
+  fringe = List.filled_by(length, own => @scene(9, ((lane, place)) => {
+    (lane == 0 and place != @cloud) or (lane == 1 and place == own)
+  }))
+
+  (field, strip) = (@scene(90, ((lane, _)) => lane > 0), @scene(1, ((lane, _)) => lane == 0))
+  Grid { width, height } = @grid()
+  brief = brief_for(width, height, fringe + [field, strip], Settings { min_patch: 2 * length })
+  tasks.isolated(limits: tasks.Limits { cpu: :total(500ms) }, () => {
+    var cells = List<Source>.filled_by(4 * length, cell => match @locate(cell) {
+      (0, _) => u16(length + 1)
+      (1, place) => u16(place)
+      else => u16(length)
+    })
+
+    absorb_small_patches(brief, List.filled(cells.size, true), edit cells)
+    cells
+  })
+}
+
+test "a strip that its many neighbors can nearly take doesn't hold up smoothing" {
+  cells = Fringed { cloud: length - 1 }.smoothed_in_time()
+  expect cells.count(source => source == u16(length)) == 3 * length
 }
