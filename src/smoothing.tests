@@ -66,12 +66,25 @@ type Place = Int where 0 <= it < length
 // A layout that's hard to smooth. Its first lane is a strip that's too small to stay, and its last
 // two are a field that's large enough. Between them is a fringe, where each cell has a scene of its
 // own. The field can take each of those, and their scenes cover the strip, apart from the `cloud`.
-data Fringed { cloud: Place? }
+//
+// A strip that `is_growing` begins as single cells too, and each can take over all those before it.
+data Fringed {
+  cloud: Place?,
+  is_growing: Bool = false,
+  is_upright: Bool = false,
+  is_mirrored: Bool = false,
+}
 
-fn Fringed.grid(self) -> Grid { Grid { width: length, height: 4 } }
+fn Fringed.grid(self) -> Grid {
+  if @is_upright { Grid { width: 4, height: length } } else { Grid { width: length, height: 4 } }
+}
 
 // A cell's lane, and its place along that.
-fn Fringed.locate(self, cell: Int) -> (Int, Int) { (cell / length, cell % length) }
+fn Fringed.locate(self, cell: Int) -> (Int, Int) {
+  (x, y) = @grid().position(cell)
+  (lane, place) = if @is_upright { (x, y) } else { (y, x) }
+  (lane, if @is_mirrored { length - 1 - place } else { place })
+}
 
 fn Fringed.scene(self, days_old: Int, is_clear: pure fn((Int, Int)) -> Bool) -> Scene {
   clear = @grid().cells_where(cell => is_clear(@locate(cell)))
@@ -85,12 +98,13 @@ fn Fringed.smoothed_in_time(self) -> List<Source> {
     (lane == 0 and place != @cloud) or (lane == 1 and place == own)
   }))
 
-  (field, strip) = (@scene(90, ((lane, _)) => lane > 0), @scene(1, ((lane, _)) => lane == 0))
+  field = @scene(90, ((lane, _)) => lane > 0)
+  strip = List.filled_by(length, last => @scene(1, ((lane, place)) => lane == 0 and place <= last))
   Grid { width, height } = @grid()
-  brief = brief_for(width, height, fringe + [field, strip], Settings { min_patch: 2 * length })
+  brief = brief_for(width, height, fringe + [field] + strip, Settings { min_patch: 2 * length })
   tasks.isolated(limits: tasks.Limits { cpu: :total(500ms) }, () => {
     var cells = List<Source>.filled_by(4 * length, cell => match @locate(cell) {
-      (0, _) => u16(length + 1)
+      (0, place) => u16(length + 1 + if @is_growing { place } else { length - 1 })
       (1, place) => u16(place)
       else => u16(length)
     })
@@ -103,4 +117,15 @@ fn Fringed.smoothed_in_time(self) -> List<Source> {
 test "a strip that its many neighbors can nearly take doesn't hold up smoothing" {
   cells = Fringed { cloud: length - 1 }.smoothed_in_time()
   expect cells.count(source => source == u16(length)) == 3 * length
+}
+
+test "smoothing is quick however a patch with many neighbors lies or grows" (layout: Fringed) {
+  cells = layout.smoothed_in_time()
+
+  // No cell is left by itself, except under the cloud, where its neighbors may not reach.
+  for cell, source in cells {
+    if layout.locate(cell) != (0, layout.cloud else -1) {
+      expect layout.grid().neighbors(cell).any(side => side is some(at) and cells[at] == source)
+    }
+  }
 }
