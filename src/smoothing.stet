@@ -12,6 +12,7 @@ pub fn absorb_small_patches(brief: Brief, is_free: [Bool], edit cells: List<Sour
 
   prices = brief.prices()
   var finder = Finder(brief.grid), agenda = Agenda(cells.size)
+  var ruled_out = List<List<u16>>.filled(cells.size, [])
   while agenda.next() is some(start) {
     number = cells[start] else continue
     patch = finder.patch_at(start, cell => cells[cell] == number and not agenda.is_settled(cell))
@@ -21,7 +22,7 @@ pub fn absorb_small_patches(brief: Brief, is_free: [Bool], edit cells: List<Sour
     agenda.mark(patch.cells, if is_staying { :settled } else { :seen })
     if is_staying { continue }
 
-    heir = best_heir(brief, prices, cells, patch, number) else continue
+    heir = best_heir(brief, prices, cells, patch, edit ruled_out) else continue
     patch.paint(heir, edit cells)
     agenda.revisit(start)
     for cell in patch.border { agenda.revisit(cell) }
@@ -29,16 +30,36 @@ pub fn absorb_small_patches(brief: Brief, is_free: [Bool], edit cells: List<Sour
 }
 
 // The scene beside a patch that can take all of it at the least cost.
-fn best_heir(brief: Brief, prices: [Int], cells: [Source], patch: Patch, owner: u16) -> u16? {
+//
+// `ruled_out` has the scenes that each cell has turned away. A patch only grows, so one that can't
+// take it now never will, and is never tried on it again.
+fn best_heir(
+  brief: Brief,
+  prices: [Int],
+  cells: [Source],
+  patch: Patch,
+  edit ruled_out: List<List<u16>>,
+) -> u16? {
   claim if result is some(heir) {
     every cell in patch.cells { brief.supplies(heir, cell) }
   }
 
-  var neighbors = patch.border.filter_map(cell => cells[cell]).sorted()
-  neighbors.dedup()
-  neighbors
-    .filter(heir => patch.cells.all(cell => brief.may_use(heir, cell)))
-    .min_by(heir => patch.cost_of_change(brief, prices, cells, from: owner, to: heir))
+  var shared_edges = Map<u16, Int>()
+  for cell in patch.border { shared_edges.increment(cells[cell] else continue) }
+  for cell in patch.cells {
+    for number in ruled_out[cell] { shared_edges.swap_remove(number) }
+  }
+
+  bids = shared_edges.map((number, edges) => {
+    (patch.cells.size * prices[number] - brief.settings.seam_weight * edges, number)
+  })
+
+  for (_, heir) in bids.sorted() {
+    obstacle = patch.cells.first_where(cell => not brief.may_use(heir, cell)) else return heir
+    ruled_out[obstacle].push(heir)
+  }
+
+  none
 }
 
 // A settled cell's patch stays for good, since it can only grow. A seen one's is small, and is due
