@@ -72,3 +72,8 @@ test "a plan is the same whether or not there are scenes in another customer's p
   )
   expect drafted(brief) == drafted(Brief { ..brief, scenes: others })
 }
+
+test "a clear scene replaces a speckle of two cloudy ones" {
+  scenes = [drawn("a", 1, "#~#~ ~#~#"), drawn("b", 1, "~#~# #~#~"), drawn("c", 52, "#### ####")]
+  expect drafted(brief_for(4, 2, scenes)) == "cccc cccc"
+}

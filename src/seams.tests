@@ -47,3 +47,10 @@ test "the cost never rises, and ends where no takeover would lower it" (
     }
   }
 }
+
+test "one scene takes over from several at once, to heal the seams between them" {
+  scenes = [drawn("a", 1, "##.. ##.."), drawn("b", 1, "..## ..##"), drawn("c", 2, "#### ####")]
+  halves = "aabb aabb"  // It saves 8, and has 2 seams.
+  expect reduced(brief_for(4, 2, scenes, Settings { seam_weight: 4 }), halves) == halves
+  expect reduced(brief_for(4, 2, scenes, Settings { seam_weight: 5 }), halves) == "cccc cccc"
+}
