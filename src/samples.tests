@@ -1,4 +1,5 @@
 // Small generated drafting problems, and slow, plain ways to judge their plans.
+import random
 import ./brief { Brief, Settings, Source }
 import ./drawing { brief_for, drawn, today }
 import ./scene { Exclusivity, Scene }
@@ -28,6 +29,18 @@ pub data Sample {
   age_weight: Few,
   is_cloud_weighed: Bool,
   seam_weight: Few,
+}
+
+// A sample with many seams that matter. A generated one tends to have plain skies and low weights.
+pub fn Sample.speckled(seed: u64) -> Sample {
+  var rng = random.new(seed)
+  var scenes = [SampleScene { days_old: 0, sky: [:clear; size], holder: :nobody }; 4]
+  for edit scene in scenes {
+    scene.days_old = rng.below(13)
+    for edit sky in scene.sky { sky = Sky.all[rng.below(3)] }
+  }
+
+  Sample { scenes, age_weight: 1, is_cloud_weighed: rng.below(2) == 0, seam_weight: rng.below(13) }
 }
 
 pub fn Sample.brief(self) -> Brief {

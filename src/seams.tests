@@ -1,6 +1,6 @@
-import ./brief { Settings }
+import ./brief { Settings, Source }
 import ./drawing { brief_for, cells_of, drawn, picture_of }
-import ./samples { Sample, joined, size }
+import ./samples { Few, Sample, joined, size }
 
 fn reduced(brief: Brief, picture: Str) -> Text {
   var cells = cells_of(picture)
@@ -53,4 +53,20 @@ test "one scene takes over from several at once, to heal the seams between them"
   halves = "aabb aabb"  // It saves 8, and has 2 seams.
   expect reduced(brief_for(4, 2, scenes, Settings { seam_weight: 4 }), halves) == halves
   expect reduced(brief_for(4, 2, scenes, Settings { seam_weight: 5 }), halves) == "cccc cccc"
+}
+
+test "a plan never costs more than if one scene had every free cell that it can supply" (
+  seed: u64,
+  fixed: Few,
+) {
+  sample = Sample.speckled(seed)
+  var cells = sample.first_fit()
+  reduce(sample.brief(), List.filled_by(size, cell => cell != fixed), edit cells)
+  for number in 0..4 {
+    plainer = List<Source>.filled_by(size, cell => {
+      if sample.is_usable(number, cell) and cell != fixed { u16(number) } else { cells[cell] }
+    })
+
+    expect sample.cost(cells) <= sample.cost(plainer)
+  }
 }
