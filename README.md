@@ -78,10 +78,11 @@ and each role may do all that those before it may.
 | `seam_weight` | 20 | What each edge between cells of two scenes costs |
 | `min_patch` | 4 | A patch with fewer cells is smoothed away |
 
-Each unpinned cell starts with the cheapest scene that's clear there and permitted. Scenes then take
-over parts of each other's patches wherever that lowers the total cost. That's a local search, so the
-plan may not be the cheapest of all. Last, each small patch goes to a neighboring scene that can
-supply all of it. It stays if there's none, as when it fills a cloud's hole, or if it has a pin.
+Each unpinned cell starts with the cheapest scene that's clear there and permitted. Each scene then
+takes over a whole stretch that it can supply, from one other scene or from several, wherever that
+lowers the total cost. That's a local search, so the plan may not be the cheapest of all. Last, each
+small patch goes to a neighboring scene that can supply all of it. It stays if there's none, as when
+it fills a cloud's hole, or if it has a pin, or a cell outside a repair's margins.
 
 ## What's proved, and what isn't
 

@@ -2,8 +2,10 @@
 import ./brief { Brief, Source }
 import ./grid { Grid }
 
-// `border` has the cell across each of the patch's outer edges, so it may have one several times.
-pub data Patch { cells: List<Size>, border: List<Size> }
+// One of a patch's outer edges, as the cells on either side of it.
+pub data Edge { inside: Size, outside: Size }
+
+pub data Patch { cells: List<Size>, border: List<Edge> }
 
 // Marks the cells that each search reaches with its number, so that no search has to clear them.
 pub type Finder { grid: Grid, reached_by: List<Int>, searches: Int = 0 }
@@ -16,7 +18,7 @@ pub fn Finder.patch_at(edit self, start: Size, belongs: pure fn(Size) -> Bool) -
 
   @searches += 1
   @reached_by[start] = @searches
-  var cells: List<Size> = [start], border = List<Size>(), done = 0
+  var cells: List<Size> = [start], border = List<Edge>(), done = 0
   while done < cells.size {
     for side in @grid.neighbors(cells[done]) {
       neighbor = side else continue
@@ -25,7 +27,7 @@ pub fn Finder.patch_at(edit self, start: Size, belongs: pure fn(Size) -> Bool) -
         @reached_by[neighbor] = @searches
         cells.push(neighbor)
       } else {
-        border.push(neighbor)
+        border.push(Edge { inside: cells[done], outside: neighbor })
       }
     }
 
@@ -35,21 +37,33 @@ pub fn Finder.patch_at(edit self, start: Size, belongs: pure fn(Size) -> Bool) -
   Patch { cells, border }
 }
 
-// How much the plan's cost would rise if this patch went from scene `from` to scene `to`. An edge
-// with a third scene is a seam either way, and one with a gap never is.
-pub fn Patch.cost_of_change(
-  self,
-  brief: Brief,
-  prices: [Int],
-  plan: [Source],
-  from: u16,
-  to: u16,
-) -> Int {
-  seams_made = @border.count(cell => plan[cell] == from)
-  seams_healed = @border.count(cell => plan[cell] == to)
-  @cells.size * (prices[to] - prices[from])
-    + brief.settings.seam_weight * (seams_made - seams_healed)
+// How much the plan's cost would rise if all of this patch went to scene `to`. It may have several
+// scenes now, but no gaps.
+pub fn Patch.cost_of_change(self, brief: Brief, prices: [Int], plan: [Source], to: u16) -> Int {
+  price = @cells.sum(cell => prices[plan[cell] else panic("a patch has no gaps")])
+  seams_left = @border.count(edge => is_seam(to, plan[edge.outside]))
+  @cells.size * prices[to]
+    - price
+    + brief.settings.seam_weight * (seams_left - @seam_count(brief.grid, plan))
 }
+
+// The seams in and around a patch.
+fn Patch.seam_count(self, grid: Grid, plan: [Source]) -> Int {
+  around = @border.count(edge => is_seam(plan[edge.inside], plan[edge.outside]))
+  if @cells.all(cell => plan[cell] == plan[@cells[0]]) { return around }
+
+  var sides = around  // This counts both sides of each seam.
+  for cell in @cells {
+    for side in grid.neighbors(cell) {
+      if is_seam(plan[cell], plan[side else continue]) { sides += 1 }
+    }
+  }
+
+  sides / 2
+}
+
+// An edge with a gap is never a seam.
+fn is_seam(a: Source, b: Source) -> Bool { a is not none and b is not none and a != b }
 
 pub fn Patch.paint(self, number: u16, edit plan: List<Source>) {
   claim plan.size == old plan.size

@@ -2,8 +2,11 @@
 import ./brief { Brief, Source }
 import ./patch { Finder }
 
-// Plans usually settle in two or three rounds. This bounds the time that an odd one takes.
+// Plans usually settle in a few rounds. This bounds the time that an odd one takes.
 const max_rounds = 8
+
+// How many scenes a takeover may take cells from. Taking from several heals the seams between them.
+type Rivals = one | several
 
 // Lets each scene in turn take over those parts of other scenes' patches where it lowers the plan's
 // cost. That's a local search, which may miss the cheapest plan of all.
@@ -13,13 +16,19 @@ pub fn reduce(brief: Brief, is_free: [Bool], edit cells: List<Source>) {
 
   (ranking, prices) = (brief.ranking(), brief.prices())
   var finder = Finder(brief.grid), offers = List<Source>.filled(cells.size, none)
-  for _ in 0..max_rounds {
+  for round in 1..=max_rounds {
     invariant brief.allows(is_free, old cells, cells) and are_fair(brief, is_free, offers)
 
     before = copy cells
-    for number in ranking {
-      make_offers(brief, number, is_free, edit offers)
-      take_patches(brief, number, prices, is_free, edit finder, edit offers, edit cells)
+    for rivals in Rivals.all {
+      invariant brief.allows(is_free, old cells, cells) and are_fair(brief, is_free, offers)
+
+      // A wide takeover may swallow good patches along with bad ones, so narrow ones go first.
+      if rivals is :several and cells != before and round < max_rounds { break }
+      for number in ranking {
+        make_offers(brief, number, is_free, edit offers)
+        take_patches(brief, number, rivals, prices, is_free, edit finder, edit offers, edit cells)
+      }
     }
 
     if cells == before { return }
@@ -47,6 +56,7 @@ fn make_offers(brief: Brief, number: u16, is_free: [Bool], edit offers: List<Sou
 fn take_patches(
   brief: Brief,
   number: u16,
+  rivals: Rivals,
   prices: [Int],
   is_free: [Bool],
   edit finder: Finder,
@@ -61,8 +71,14 @@ fn take_patches(
 
     rival = cells[start] else continue
     if offers[start] != number or rival == number { continue }
-    patch = finder.patch_at(start, cell => offers[cell] == number and cells[cell] == rival)
-    if patch.cost_of_change(brief, prices, cells, from: rival, to: number) < 0 {
+    patch = finder.patch_at(start, cell => {
+      offers[cell] == number and match rivals {
+        :one => cells[cell] == rival
+        :several => cells[cell] is some(owner) and owner != number
+      }
+    })
+
+    if patch.cost_of_change(brief, prices, cells, to: number) < 0 {
       patch.paint(number, edit cells)
     }
 

@@ -18,14 +18,14 @@ pub fn absorb_small_patches(brief: Brief, is_free: [Bool], edit cells: List<Sour
     patch = finder.patch_at(start, cell => cells[cell] == number and not agenda.is_settled(cell))
     is_staying = patch.cells.size >= brief.settings.min_patch
       or not patch.cells.all(cell => is_free[cell])
-      or patch.border.any(cell => cells[cell] == number)  // It has joined a settled patch.
+      or patch.border.any(edge => cells[edge.outside] == number)  // It has joined a settled patch.
     agenda.mark(patch.cells, if is_staying { :settled } else { :seen })
     if is_staying { continue }
 
     heir = best_heir(brief, prices, cells, patch, edit ruled_out) else continue
     patch.paint(heir, edit cells)
     agenda.revisit(start)
-    for cell in patch.border { agenda.revisit(cell) }
+    for edge in patch.border { agenda.revisit(edge.outside) }
   }
 }
 
@@ -45,7 +45,7 @@ fn best_heir(
   }
 
   var shared_edges = Map<u16, Int>()
-  for cell in patch.border { shared_edges.increment(cells[cell] else continue) }
+  for edge in patch.border { shared_edges.increment(cells[edge.outside] else continue) }
   for cell in patch.cells {
     for number in ruled_out[cell] { shared_edges.swap_remove(number) }
   }
