@@ -3,7 +3,7 @@ import server/scenarios { TestClient }
 import ./edition { fresh_plan }
 import ./grid { Area }
 import ./pins { Pin }
-import ./drawing { today }
+import ./drawing { brief_for, drawn, today }
 import ./scene { Exclusivity }
 import ./samples { Sample, size, width }
 import ./state { Mosaic }
@@ -312,4 +312,20 @@ test "in any order of withdrawals, jobs and releases, repairs are local and comp
   is_pin_lost = margins.has(u16(pinned))
   expect last.pins == if is_pin_lost { [] } else { copy chosen }
   if not last.pins.is_empty() { expect last.plan.cells[7] == u16(pinned) }
+}
+
+test "an edition that loses several scenes in a row waits on just one job" {
+  var state = State {}, tx = saved_state.fake_tx("eve", today.start_of_day())
+  brief = brief_for(3, 1, [drawn("a", 1, "#.."), drawn("b", 1, ".#."), drawn("c", 1, "..#")])
+  state.mosaics.insert("m", Mosaic { name: "Strip", grid: brief.grid })
+  for scene in brief.scenes { state.add_scene("m", scene) }
+  plan = fresh_plan(brief, [])
+  draft = Edition { mosaic: "m", customer: "ann", settings: brief.settings, pins: [], plan }
+  state.add_draft("e", draft, tx.now)
+
+  faulty = Withdrawal { reason: "x", margin: 0 }
+  for scene in brief.scenes {
+    expect withdraw(edit state, edit tx, "m", scene.name, faulty) == ["e"]
+    expect Repairs {}.count_for(tx, "m") == 1
+  }
 }
