@@ -244,7 +244,38 @@ test "whatever fails, an acknowledged withdrawal is kept and gets one repair" wi
 
 type Number = Int where 0 <= it < 4
 type Narrow = Int where 0 <= it <= 2
-type Step = withdraw(Number, Narrow) | run_job(u8) | release
+type Step = withdraw(Number, Narrow) | start_job(u8) | finish_job(u8) | release
+
+// A job that has started has its plan, which other steps may make stale before it's saved.
+data Pending { id: Text, planned: Planned? = none }
+
+fn Pending.start(edit self, state: State, edit tx: Tx) {
+  if @planned is none {
+    @planned = Planned { draft: repair_for(state, @id, tx.now), new_id: tx.new_id() }
+  }
+}
+
+// Returns false if the job has to be tried again, which only one that had already started may.
+fn Pending.finish(edit self, edit state: State, edit tx: Tx) -> Bool {
+  had_started = @planned is not none
+  @start(state, edit tx)
+  save_repair(edit state, edit tx, @id, @planned.take() else panic("it has started")) catch e {
+    expect had_started and e.status == 409
+    return false
+  }
+
+  true
+}
+
+fn take_jobs(edit tx: Tx) -> List<Pending> {
+  var taken = List<Pending>()
+  while Repairs {}.first_for(tx, "m") is some(job) {
+    taken.push(Pending { id: job.value })
+    Repairs {}.cancel(edit tx, job)
+  }
+
+  taken
+}
 
 // Whether a cell is within the margin of a cell of `plan` whose scene is in `margins`.
 fn is_in_margin(plan: [u16?], margins: Map<u16, Int>, cell: Int) -> Bool {
@@ -273,21 +304,21 @@ test "in any order of withdrawals, jobs and releases, repairs are local and comp
   first = Edition { mosaic: "m", customer: "ann", settings: brief.settings, pins: chosen, plan }
   state.add_draft("first", first, tx.now)
 
-  var latest = "first", waiting = List<Text>(), margins = Map<u16, Int>()
-  for step in copy steps[..] + List.filled(4, Step.run_job(0)) {
+  var latest = "first", waiting = List<Pending>(), margins = Map<u16, Int>()
+  for step in copy steps[..] + List.filled(8, Step.finish_job(0)) {
     (before, was) = (copy state, state.edition(latest).plan.cells)
     match step {
       :withdraw(number, margin) => if not margins.has(u16(number)) {
         margins[u16(number)] = margin
-        waiting += withdraw(edit state, edit tx, "m", "{number}", Withdrawal {
-          reason: "x",
-          margin,
-        })
+        _ = withdraw(edit state, edit tx, "m", "{number}", Withdrawal { reason: "x", margin })
+        waiting += take_jobs(edit tx)
       }
-      :run_job(at) => if not waiting.is_empty() {
-        id = waiting.remove(Int(at) % waiting.size)
-        planned = Planned { draft: repair_for(state, id, tx.now), new_id: tx.new_id() }
-        save_repair(edit state, edit tx, id, planned)
+      :start_job(at) => if not waiting.is_empty() {
+        waiting[Int(at) % waiting.size].start(state, edit tx)
+      }
+      :finish_job(at) => if not waiting.is_empty() {
+        var job = waiting.remove(Int(at) % waiting.size)
+        if not job.finish(edit state, edit tx) { waiting.push(job) }
       }
       :release => state.release(latest, state.edition(latest).revision, tx.now) catch e {
         expect e.status == 409
@@ -297,6 +328,11 @@ test "in any order of withdrawals, jobs and releases, repairs are local and comp
     saved_state.run_rules(before, state, edit tx)
     expect tx.broken_rule is none
     if state.repair_of(latest) is some((id, _)) { latest = id }
+
+    // There's one job while there's something to repair, and otherwise none.
+    is_sound = state.withdrawn_scenes(state.edition(latest)).is_empty()
+    expect waiting.map(job => copy job.id) == if is_sound { [] } else { [copy latest] }
+
     for cell, source in state.edition(latest).plan.cells.value {
       expect source == was[cell] or is_in_margin(was, margins, cell)
     }
