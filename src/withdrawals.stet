@@ -29,9 +29,15 @@ pub fn withdraw(
     fail error.conflict("The scene has already been withdrawn.", code: "withdrawn")
   }
 
+  was_withdrawn = state.scenes_of(mosaic).map(other => other.withdrawal is not none)
   state.scenes.put((mosaic, number), Scene { ..scene, withdrawal })
   affected = editions_to_repair(state, mosaic, u16(number))
-  for id in affected { Repairs {}.add(edit tx, mosaic, id) }
+  for id in affected {
+    // A job lasts until its edition has a plan with no withdrawn scene, so one is enough.
+    has_job = state.edition(id).plan.scenes.any(other => was_withdrawn[other])
+    if not has_job { Repairs {}.add(edit tx, mosaic, id) }
+  }
+
   affected
 }
 
@@ -66,6 +72,7 @@ spec fn needs_repair(state: State, id: Str, mosaic: Str, number: u16) -> Bool {
 pub fn add_repair_jobs(edit router: http.Router<Text>) {
   // A try fails if its draft or its scenes change before it's saved. The next one starts afresh.
   options = jobs.Options {
+    waits: jobs.doubling(1s, 30s),
     give_up: :not_ever,
     max_concurrent: 2,
     try_timeout: 5m,

@@ -177,6 +177,28 @@ test "a repair may use another customer's scene once its period has ended" with 
   })
 }
 
+test "a repair that has long been failing is drafted soon after a withdrawal clears its way"
+    with scenarios {
+  with_server(() => {
+    (studio, ann, bo) = (open_studio(4, 1), id_of(sign_up("ann")), id_of(sign_up("bo")))
+    studio.add("a", 90, "####")
+    studio.add("b", 1, "##..")
+    studio.add("x", 1, "..##", Exclusivity { customer: bo, until: today.start_of_day() + 24h })
+    scenarios.move_clock(24h)
+    id = studio.draft(ann)
+
+    // The draft can't be saved with x in it now.
+    scenarios.move_clock(-24h)
+    _ = studio.withdraw("b", 0)
+    scenarios.wait(20m)
+    expect studio.picture(id) == "bbxx"
+
+    _ = studio.withdraw("x", 0)
+    studio.wait_for_repairs()
+    expect studio.picture(id) == "aaaa"
+  })
+}
+
 test "withdrawals at the same time lead to one repair, which has neither scene" with scenarios {
   set_time_limit(2m)
   with_server(() => {
