@@ -22,6 +22,10 @@ fn set_up_customer(name: Str) -> Customer {
     people: [customer],
     staff: [logged_in("root"), studio.editor, studio.analyst],
     staff_only: ["/members/*", "/mosaics/*", "/editions/*"],
+    refused: [
+      (studio.analyst, "POST PUT DELETE /* except /mosaics/:id/scenes/* /join /login /logout"),
+      (studio.editor, "POST PUT DELETE /members/*"),
+    ],
     leavers: [(spare, spare.new_request("POST", "/logout", ""))],
   }
 }
