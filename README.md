@@ -93,7 +93,9 @@ every read: that a mosaic's scenes are numbered without gaps, and that a repair'
 released to the same customer.
 
 **Proved** of scenes:
-- A new scene's clear cells are exactly its registered coverage less its cloudy cells.
+- A new scene's clear cells are exactly its registered coverage less its cloudy cells, and it's
+  stored with the date and the exclusive period that it was given.
+- A withdrawal marks the scene that was named, with the margin that was chosen.
 - No route or job removes a scene, or changes one except to withdraw it.
 
 **Proved** of drafts and repairs, whether an editor or a job plans them:
@@ -106,7 +108,8 @@ released to the same customer.
   a job drops just the ones on withdrawn scenes, and lists them.
 - A job's planning refuses a repair only if a pin that it has to keep can't be honored.
 - A withdrawal picks every edition that has the scene and no repair yet, and a job that saves a
-  repair saves the one that it planned. That the jobs get run, and their repairs saved, is only tested.
+  repair saves the one that it planned. That each of those editions has a job, which gets run and
+  saved, is only tested.
 
 **Proved** of releases:
 - A release saves the revision that the editor named, just as it was, and no route or job changes or

@@ -80,6 +80,12 @@ pub fn State.find_scene(self, mosaic: Str, name: Str) -> (Int, Scene)? {
 }
 
 pub fn State.add_scene(edit self, mosaic: Str, scene: Scene) {
+  // It's stored just as it was registered, under a new number.
+  claim if succeeds {
+    number = (old self).scenes_of(mosaic).size
+    (old @scenes).row((mosaic, number)) is none and @scenes.row((mosaic, number)) == scene
+  }
+
   if @find_scene(mosaic, scene.name) is not none {
     fail error.conflict("This mosaic already has a scene with that name.", code: "name_taken")
   }

@@ -24,6 +24,16 @@ pub fn withdraw(
   name: Str,
   withdrawal: Withdrawal,
 ) -> List<Text> {
+  // The named scene is withdrawn with the chosen margin, and no edition that has it is overlooked.
+  claim if succeeds {
+    (old state).find_scene(mosaic, name) is some((number, scene))
+      and scene.name == name
+      and state.scenes.row((mosaic, number)) == Scene { ..scene, withdrawal }
+      and every id: Text {
+        if needs_repair(state, id, mosaic, u16(number)) { result.has(id) }
+      }
+  }
+
   (number, scene) = error.found(state.find_scene(mosaic, name))
   if scene.withdrawal is not none {
     fail error.conflict("The scene has already been withdrawn.", code: "withdrawn")
