@@ -8,6 +8,13 @@
   new edition, which an editor has to release.
 - **Who chooses a repair's margin?** Whoever withdraws the scene, once for all its editions.
 - **What if a pin and a withdrawal disagree?** The withdrawal wins, and the pin is listed as dropped.
+- **How near the cheapest must a plan be?** A scene takes a whole stretch or none of it. So a seam can
+  stay if the scene that would heal it also lies over much fresher imagery, and a small patch stays if
+  it could only be split between neighbors. An editor can pin either away. A search that cuts stretches
+  up (graph cuts) would find more of these, but drafts would be slower.
+- **Should a withdrawal make room in a full mosaic?** It doesn't, so once 76 scenes of the largest grid
+  are registered, a faulty one can't be replaced. Not counting withdrawn scenes would allow that, but
+  they're kept, so a mosaic's size would have no limit.
 
 ## Rules that must always hold
 1. Every cell of my edition names one scene that covers it, is clear there and wasn't withdrawn
@@ -30,6 +37,8 @@
 - An exclusive scene is open to everyone from the very moment `until`.
 - Analysts and editors see every scene and edition, including exclusive ones.
 - A draft doesn't pick up new scenes, or ones whose period has ended, until it's planned again.
+- Planning a draft again replaces all of its settings and pins, so a setting that's left out goes back
+  to its default. The request may be up to 1 MiB, which limits the pins.
 - Between scenes of equal cost, the newer one is tried first, and then the one registered first.
 - Cells touch side by side for seams and patches. A margin counts diagonal steps too.
 - Weights go from 0 to 10,000, `min_patch` from 1 to 1,000, and a margin from 0 to 511.
@@ -42,7 +51,8 @@
   repair if it's still a draft, and otherwise drafts a repair of it. Repairs aren't held to the quota.
 - Within its margin, a repair may take newer scenes and fill old gaps. An editor who plans it again
   starts from the released edition, and can't pin a change outside the margin.
-- A customer sees which of their scenes were withdrawn, and hears of a repair once it's released.
+- A customer sees which of their scenes were withdrawn, and hears of a repair once it's released. They
+  see their edition's `revision` too, and so how many times it was planned.
 - An edition's id shows when it was asked for, or for a repair, when the scene was withdrawn. Lists of
   editions are in that order.
 - If a scene is withdrawn while a draft is being planned with it, the request gets 409 `stale_plan`

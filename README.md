@@ -67,7 +67,7 @@ and each role may do all that those before it may.
 - A list returns `{items, next}`, and takes `?from=NEXT&limit=50`. An error is `{error, message}`.
   A write can be retried safely with an `Idempotency-Key` header.
 - A mosaic has up to 512 by 512 cells, 5,000 scenes that cover 20 million cells between them, and
-  2,000 editions. Drafting a full one takes 2 to 8 seconds.
+  2,000 editions. Drafting a full one takes about 1 to 10 seconds.
 
 ## How scenes are chosen
 
@@ -139,6 +139,6 @@ Nothing covers how long a reply or a repair takes, or the member ids that the ac
 - A mosaic keeps its grid, and its scenes are numbered without gaps.
 
 **Only tested:** that good requests are accepted; the weighing of age, clouds and seams; that small
-patches are smoothed away; that every affected edition gets one repair, despite races and crashes;
-that withdrawn scenes and released repairs are flagged; the roles, and that lists are complete; and
-the largest sizes.
+patches are smoothed away, and in good time; that every affected edition gets one repair, despite
+races and crashes; that withdrawn scenes and released repairs are flagged; the roles, and that lists
+are complete; and the largest sizes.

@@ -109,7 +109,8 @@ fn draft(editor: Editor, request: Request, id: Str, new: NewDraft) -> Response {
   })
 }
 
-// Nothing here has a default, so that leaving a field out can't drop an editor's choices.
+// `settings` and `pins` replace the draft's, so neither may be left out. A single setting may, and
+// then goes back to its default.
 data Redraft is Json { revision: Int, settings: Settings, pins: List<NamedPin> }
 
 fn Redraft.planned(self, state: State, id: Str, now: Moment) -> Edition {
