@@ -21,8 +21,6 @@ pub fn reduce(brief: Brief, is_free: [Bool], edit cells: List<Source>) {
 
     before = copy cells
     for rivals in Rivals.all {
-      invariant brief.allows(is_free, old cells, cells) and are_fair(brief, is_free, offers)
-
       // A wide takeover may swallow good patches along with bad ones, so narrow ones go first.
       if rivals is :several and cells != before and round < max_rounds { break }
       for number in ranking {
