@@ -3,6 +3,7 @@ import json { Json }
 import time
 import ./grid { Grid }
 import ./scene { Scene }
+import ./scope { Bounds }
 
 // The number of the scene that supplies a cell, or none for a gap.
 pub type Source = u16?
@@ -17,13 +18,38 @@ pub data Settings is Json {
   min_patch: PatchSize = 4,  // A patch with fewer cells is smoothed away, if it can be.
 }
 
-pub data Brief { grid: Grid, scenes: List<Scene>, customer: Text, now: Moment, settings: Settings }
+pub data Brief {
+  grid: Grid,
+  scenes: List<Scene>,
+  customer: Text,
+  now: Moment,
+  settings: Settings,
+  bounds: Bounds,
+} where bounds.grid == grid
 
-// The rule for a cell, as the spec words it. It calls none of the code that it judges.
-pub spec fn Brief.supplies(self, number: Int, cell: Int) -> Bool {
+// The rule for a cell, as the spec words it, whatever the scope is. This and the next two call none
+// of the code that they judge.
+pub spec fn Brief.could_supply(self, number: Int, cell: Int) -> Bool {
   scene = @scenes.get(number) else return false
   is_reserved = scene.exclusive is some(held) and held.customer != @customer and @now < held.until
   scene.withdrawal is none and not is_reserved and any clear in scene.clear.cells { clear == cell }
+}
+
+// A pin may ignore the scope's dates, but not its region or its bars.
+pub spec fn Brief.supplies_if_pinned(self, number: Int, cell: Int) -> Bool {
+  @could_supply(number, cell)
+    and @bounds.scope.has_cell(@grid, cell)
+    and not @bounds.scope.bars(@scenes[number].name)
+}
+
+pub spec fn Brief.supplies(self, number: Int, cell: Int) -> Bool {
+  @supplies_if_pinned(number, cell) and @bounds.scope.has_date(@scenes[number].taken)
+}
+
+pub spec fn Brief.are_inside(self, is_free: [Bool]) -> Bool {
+  every cell in 0..is_free.size {
+    if is_free[cell] { @bounds.scope.has_cell(@grid, cell) }
+  }
 }
 
 // What each stage of planning may do: give free cells to scenes that can supply them.
@@ -34,12 +60,29 @@ pub spec fn Brief.allows(self, is_free: [Bool], before: [Source], after: [Source
   }
 }
 
-pub fn Brief.may_use(self, number: u16, cell: Int) -> Bool {
-  claim result == @supplies(number, cell)
+pub fn Brief.is_usable(self, number: u16, cell: Int) -> Bool {
+  claim result == @could_supply(number, cell)
 
   @scenes.get(number) is some(scene)
     and scene.is_available(@customer, @now)
     and scene.clear.has(cell)
+}
+
+pub fn Brief.may_pin(self, number: u16, cell: Int) -> Bool {
+  claim result == @supplies_if_pinned(number, cell)
+
+  @is_usable(number, cell) and @bounds.has_cell(cell) and not @bounds.bars(@scenes[number])
+}
+
+pub fn Brief.may_use(self, number: u16, cell: Int) -> Bool {
+  claim result == @supplies(number, cell)
+
+  @may_pin(number, cell) and @bounds.has_date(@scenes[number].taken)
+}
+
+// Whether a scene may be chosen for cells that aren't pinned to it.
+pub fn Brief.is_candidate(self, scene: Scene) -> Bool {
+  scene.is_available(@customer, @now) and @bounds.has_date(scene.taken) and not @bounds.bars(scene)
 }
 
 // What one cell of each scene costs.
@@ -51,20 +94,18 @@ pub fn Brief.prices(self) -> List<Int> {
   })
 }
 
-// The scenes that the customer may have, cheapest first. Ties go to the newer one, and then to the
-// one that was registered first.
+// The candidates, cheapest first. Ties go to the newer one, and then to the one that was registered
+// first.
 pub fn Brief.ranking(self) -> List<u16> {
-  claim every number in result {
-    number < @scenes.size and @scenes[number].is_available(@customer, @now)
-  }
+  claim every number in result { number < @scenes.size and @is_candidate(@scenes[number]) }
 
   claim every number in 0..@scenes.size {
-    if @scenes[number].is_available(@customer, @now) { result.has(u16(number)) }
+    if @is_candidate(@scenes[number]) { result.has(u16(number)) }
   }
 
   prices = @prices()
   List
     .filled_by(@scenes.size, number => u16(number))
-    .filter(number => @scenes[number].is_available(@customer, @now))
+    .filter(number => @is_candidate(@scenes[number]))
     .sorted_by(number => (prices[number], -@scenes[number].taken.day_number()))
 }

@@ -1,8 +1,9 @@
 // Helpers that let a test draw scenes and plans as text, with a space between rows.
 import time
 import ./brief { Brief, Settings, Source }
-import ./grid { Grid }
+import ./grid { Area, Grid }
 import ./scene { Scene, Withdrawal }
+import ./scope { Bounds, Scope }
 
 pub const today = time.Date { year: 2027, month: 3, day: 1 }
 
@@ -11,12 +12,14 @@ pub fn grid_of(picture: Str) -> Grid {
   Grid { width: rows[0].size, height: rows.size }
 }
 
+pub fn days_ago(days: Int) -> time.Date { today.plus_days(-days) else panic("that's a date") }
+
 // In the picture, # is a clear cell, ~ is a cloudy one, and a dot isn't covered.
 pub fn drawn(name: Str, days_old: Int, picture: Str) -> Scene {
   (grid, cells) = (grid_of(picture), picture.replace(" ", ""))
   Scene {
     name,
-    taken: today.plus_days(-days_old) else panic("that's a date"),
+    taken: days_ago(days_old),
     clear: Frozen.of(grid.cells_where(cell => cells[cell] == '#')),
     cloudy: Frozen.of(grid.cells_where(cell => cells[cell] == '~')),
   }
@@ -33,13 +36,18 @@ pub fn brief_for(
   scenes: [Scene],
   settings: Settings = Settings {},
 ) -> Brief {
-  Brief {
-    grid: Grid { width, height },
-    scenes,
-    customer: "ann",
-    now: today.start_of_day(),
-    settings,
-  }
+  grid = Grid { width, height }
+  bounds = Bounds(grid, Scope {})
+  Brief { grid, scenes, customer: "ann", now: today.start_of_day(), settings, bounds }
+}
+
+pub fn scoped(brief: Brief, scope: Scope) -> Brief {
+  Brief { ..brief, bounds: Bounds(brief.grid, scope) }
+}
+
+// The cells that are drawn as #.
+pub fn region_of(picture: Str) -> List<Area> {
+  grid_of(picture).areas(drawn("s", 0, picture).clear)
 }
 
 // Shows each cell as its scene's name, and a gap as a dot.

@@ -12,7 +12,6 @@ test "with no scope, drafts and repairs get the plans that they always have" {
     sample = Sample.speckled(u64(seed))
     var brief = sample.brief()
     brief.settings.min_patch = 1 + seed % 5
-    for number, edit scene in brief.scenes { scene.name = "{number}" }
 
     chosen: List<Pin> = if sample.is_usable(0, 7) {
       [Pin { area: Area { x: 2, y: 1 }, scene: 0 }]

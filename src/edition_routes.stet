@@ -64,6 +64,10 @@ fn refusal(bad: BadPin) -> error.Error {
       "The pin at ({x}, {y}) would change a cell outside the repair.",
       code: "outside_repair",
     )
+    :outside_scope => error.conflict(
+      "The pin at ({x}, {y}) is outside the region, or its scene is barred.",
+      code: "outside_scope",
+    )
   }
 }
 

@@ -31,13 +31,13 @@ pub spec fn are_usable(brief: Brief, pins: [Pin]) -> Bool {
   are_apart(brief.grid, pins) and every pin in pins {
     every cell in 0..brief.grid.size() {
       if pin.area.has(cell % brief.grid.width, cell / brief.grid.width) {
-        brief.supplies(pin.scene, cell)
+        brief.supplies_if_pinned(pin.scene, cell)
       }
     }
   }
 }
 
-pub type PinFault = outside_grid | overlapping | unusable | outside_repair
+pub type PinFault = outside_grid | overlapping | unusable | outside_repair | outside_scope
 
 // (x, y) is a cell at which a pin can't be honored.
 pub data BadPin { fault: PinFault, x: Int, y: Int }

@@ -32,11 +32,11 @@ pub fn Plan.new(take cells: List<Source>) -> Plan {
 pub fn Plan.is_valid(self, brief: Brief) -> Bool {
   claim result
     == (@cells.size == brief.grid.size() and every cell in 0..@cells.size {
-      if @cells[cell] is some(number) { brief.supplies(number, cell) }
+      if @cells[cell] is some(number) { brief.could_supply(number, cell) }
     })
 
   for cell, source in @cells.value {
-    if source is some(number) and not brief.may_use(number, cell) { return false }
+    if source is some(number) and not brief.is_usable(number, cell) { return false }
   }
 
   @cells.size == brief.grid.size()

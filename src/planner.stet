@@ -4,13 +4,13 @@ import ./pins { BadPin }
 import ./seams
 import ./smoothing
 
-// Chooses sources for the cells of `zone`, and leaves the others as they are in `start`. Fails with
-// a BadPin if it can't honor a pin.
+// Chooses sources for the cells of `zone`, and leaves the others as they are in `start`. Nothing
+// supplies a cell outside the region. Fails with a BadPin if it can't honor a pin.
 pub fn arrange(brief: Brief, start: [Source], zone: [Bool], pinned: [Source]) -> List<Source> {
   require start.size == zone.size == pinned.size
   claim succeeds == every cell in 0..start.size {
     if pinned[cell] is some(number) {
-      if zone[cell] { brief.supplies(number, cell) } else { start[cell] == pinned[cell] }
+      if zone[cell] { brief.supplies_if_pinned(number, cell) } else { start[cell] == pinned[cell] }
     }
   }
 
@@ -21,7 +21,10 @@ pub fn arrange(brief: Brief, start: [Source], zone: [Bool], pinned: [Source]) ->
   }
 
   check_pins(brief, start, zone, pinned)
-  is_free = List.filled_by(start.size, cell => zone[cell] and pinned[cell] is none)
+  is_free = List.filled_by(
+    start.size,
+    cell => zone[cell] and pinned[cell] is none and brief.bounds.has_cell(cell),
+  )
   var cells = List.filled_by(start.size, cell => {
     is_lost = zone[cell] and start[cell] is some(number) and not brief.may_use(number, cell)
     if is_lost { pinned[cell] } else { pinned[cell] else start[cell] }
@@ -44,10 +47,11 @@ pub spec fn is_sound(
 ) -> Bool {
   if pin is not none and chosen != pin { return false }
   if not is_in_zone { return chosen == was }
+  if pin is some(number) { return brief.supplies_if_pinned(number, cell) }
   is_supplied(brief, cell, chosen)
 }
 
-// A cell names a scene that can supply it, or is a gap because none can.
+// A cell names a scene that can supply it, or names none because none can.
 pub spec fn is_supplied(brief: Brief, cell: Int, chosen: Source) -> Bool {
   if chosen is some(number) { brief.supplies(number, cell) } else { is_bare(brief, cell) }
 }
@@ -60,14 +64,24 @@ fn check_pins(brief: Brief, start: [Source], zone: [Bool], pinned: [Source]) {
   for cell, pin in pinned {
     number = pin else continue
     (x, y) = brief.grid.position(cell)
-    if zone[cell] and not brief.may_use(number, cell) { fail BadPin { fault: :unusable, x, y } }
+    if zone[cell] and not brief.is_usable(number, cell) { fail BadPin { fault: :unusable, x, y } }
     if not zone[cell] and start[cell] != pin { fail BadPin { fault: :outside_repair, x, y } }
+  }
+
+  // The scope is blamed only for pins that are otherwise good, so it comes after all of their
+  // cells.
+  for cell, pin in pinned {
+    if zone[cell] and pin is some(number) and not brief.may_pin(number, cell) {
+      (x, y) = brief.grid.position(cell)
+      fail BadPin { fault: :outside_scope, x, y }
+    }
   }
 }
 
 // Gives each free gap to the cheapest scene that can supply it.
 fn fill_gaps(brief: Brief, is_free: [Bool], edit cells: List<Source>) {
   require is_free.size == cells.size
+  proved require brief.are_inside(is_free)
   claim brief.allows(is_free, old cells, cells)
   claim every cell in 0..cells.size {
     if is_free[cell] and cells[cell] is none { is_bare(brief, cell) }
@@ -87,8 +101,9 @@ fn fill_gaps(brief: Brief, is_free: [Bool], edit cells: List<Source>) {
 
 fn fill_from(brief: Brief, number: u16, is_free: [Bool], edit cells: List<Source>) {
   require is_free.size == cells.size
-  proved require number < brief.scenes.size
-    and brief.scenes[number].is_available(brief.customer, brief.now)
+  proved require brief.are_inside(is_free)
+    and number < brief.scenes.size
+    and brief.is_candidate(brief.scenes[number])
   claim brief.allows(is_free, old cells, cells)
   claim every cell in 0..cells.size {
     if is_free[cell] and cells[cell] is none { not brief.supplies(number, cell) }

@@ -1,12 +1,13 @@
 import ./brief { Settings }
-import ./drawing { brief_for, cells_of, drawn, picture_of, today }
-import ./samples { Sample }
+import ./drawing { brief_for, cells_of, days_ago, drawn, picture_of, region_of, scoped, today }
+import ./samples { Few, Order, Sample, size }
 import ./scene { Exclusivity, Scene }
+import ./scope { Scope }
 
 fn drafted(brief: Brief, pinned: Str = "") -> Text {
-  size = brief.grid.size()
-  pin_cells = if pinned.is_empty() { List<Source>.filled(size, none) } else { cells_of(pinned) }
-  picture_of(brief, arrange(brief, List.filled(size, none), List.filled(size, true), pin_cells))
+  blank = List<Source>.filled(brief.grid.size(), none)
+  pin_cells = if pinned.is_empty() { copy blank } else { cells_of(pinned) }
+  picture_of(brief, arrange(brief, blank, List.filled(blank.size, true), pin_cells))
 }
 
 test "a cell takes the newest scene that's clear there, or is a gap" {
@@ -64,9 +65,7 @@ test "a pinned patch is kept however small it is, and an unpinned one is smoothe
 test "a plan is the same whether or not there are scenes in another customer's period" (
   sample: Sample,
 ) {
-  var brief = sample.brief()
-  for number, edit scene in brief.scenes { scene.name = "{number}" }
-
+  brief = sample.brief()
   others = brief.scenes.filter(
     scene => scene.exclusive?.customer != "bo" or scene.exclusive?.until == brief.now
   )
@@ -76,4 +75,52 @@ test "a plan is the same whether or not there are scenes in another customer's p
 test "a clear scene replaces a speckle of two cloudy ones" {
   scenes = [drawn("a", 1, "#~#~ ~#~#"), drawn("b", 1, "~#~# #~#~"), drawn("c", 52, "#### ####")]
   expect drafted(brief_for(4, 2, scenes)) == "cccc cccc"
+}
+
+test "a scope keeps a plan to its region, its dates and the scenes that it doesn't bar" {
+  scenes = [drawn("a", 9, "####"), drawn("b", 5, ".###"), drawn("c", 1, "..##")]
+  brief = brief_for(4, 1, scenes, Settings { seam_weight: 0, min_patch: 1 })
+  expect drafted(scoped(brief, Scope { region: region_of("#.#.") })) == "a.c."
+  expect drafted(scoped(brief, Scope { from: days_ago(5), to: days_ago(5) })) == ".bbb"
+  expect drafted(scoped(brief, Scope { from: days_ago(4) })) == "..cc"
+  expect drafted(scoped(brief, Scope { to: days_ago(6) })) == "aaaa"
+  expect drafted(scoped(brief, Scope { barred: ["b"] })) == "aacc"
+}
+
+test "a scene that's pinned outside the dates takes no other cells, even to heal seams" {
+  scenes = [drawn("a", 9, "#~#."), drawn("b", 1, "####")]
+  brief =
+    scoped(brief_for(4, 1, scenes, Settings { seam_weight: 10_000 }), Scope { to: days_ago(9) })
+  expect drafted(brief, ".b..") == "aba."
+}
+
+test "a pin is refused for the scope only if it's otherwise good" {
+  scenes = [drawn("a", 1, "###~"), drawn("b", 1, "####")]
+  brief = scoped(brief_for(4, 1, scenes), Scope { region: region_of("#.##"), barred: ["b"] })
+  expect drafted(brief, "aa..") fails BadPin { fault: :outside_scope, x: 1, y: 0 }
+  expect drafted(brief, "..b.") fails BadPin { fault: :outside_scope, x: 2, y: 0 }
+  expect drafted(brief, "aaaa") fails BadPin { fault: :unusable, x: 3, y: 0 }
+}
+
+test "cloud percent is the whole scene's, even if the region is clear" {
+  brief = brief_for(4, 1, [drawn("a", 30, "####"), drawn("b", 10, "##~~")])
+  expect drafted(scoped(brief, Scope { region: region_of("##..") })) == "aa.."
+}
+
+test "a scope gives the plan that there would be with no imagery beyond it" (
+  seeds: (u64, u64),
+  min_patch: Few,
+) {
+  // Cropping a scene changes its cloud percent, so clouds aren't weighed.
+  (sample, order) = (Sample { ..Sample.speckled(seeds.0), is_cloud_weighed: false }, Order(seeds.1))
+  var cropped = copy sample
+  for number, edit scene in cropped.scenes {
+    for cell in 0..size {
+      if not order.may_use(sample, number, cell) { scene.sky[cell] = :uncovered }
+    }
+  }
+
+  settings = Settings { ..sample.brief().settings, min_patch: min_patch + 1 }
+  expect drafted(scoped(Brief { ..sample.brief(), settings }, order.scope()))
+    == drafted(Brief { ..cropped.brief(), settings })
 }

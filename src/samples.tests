@@ -1,8 +1,10 @@
 // Small generated drafting problems, and slow, plain ways to judge their plans.
 import random
 import ./brief { Brief, Settings, Source }
-import ./drawing { brief_for, drawn, today }
+import ./drawing { brief_for, days_ago, drawn, today }
+import ./grid { Area }
 import ./scene { Exclusivity, Scene }
+import ./scope { Scope }
 
 pub const width = 5
 pub const size = 20
@@ -44,7 +46,8 @@ pub fn Sample.speckled(seed: u64) -> Sample {
 }
 
 pub fn Sample.brief(self) -> Brief {
-  scenes = @scenes.map(scene => {
+  scenes = List.filled_by(4, number => {
+    scene = @scenes[number]
     marks = scene.sky.map(sky => match sky {
       :cloudy => "~"
       :uncovered => "."
@@ -52,7 +55,7 @@ pub fn Sample.brief(self) -> Brief {
     })
 
     picture = marks.chunks(width).map(row => row.join("")).join(" ")
-    Scene { ..drawn("s", scene.days_old, picture), exclusive: scene.holder.exclusivity() }
+    Scene { ..drawn("{number}", scene.days_old, picture), exclusive: scene.holder.exclusivity() }
   })
 
   settings = Settings {
@@ -112,4 +115,51 @@ pub fn Sample.cost(self, plan: [Source]) -> Int {
 // Gives each cell the first scene that's usable there, however dear.
 pub fn Sample.first_fit(self) -> List<Source> {
   List.filled_by(size, cell => [0, 1, 2, 3].first_where(n => @is_usable(n, cell)).map(n => u16(n)))
+}
+
+// A scope for a sample. Its region is every cell that isn't cut.
+pub data Order {
+  is_cut: [Bool; size] = [false; size],
+  oldest: Int? = none,
+  newest: Int? = none,
+  barred: Int? = none,
+}
+
+// Each part is as likely to be left out as not, and seldom rules out everything.
+pub fn Order.new(seed: u64) -> Order {
+  var rng = random.new(seed), order = Order {}
+  if rng.below(2) == 0 {
+    for _ in 0..8 { order.is_cut[rng.below(size)] = true }
+  }
+
+  if rng.below(2) == 0 { order.oldest = 6 + rng.below(6) }
+  if rng.below(2) == 0 { order.newest = 1 + rng.below(6) }
+  if rng.below(2) == 0 { order.barred = rng.below(4) }
+  order
+}
+
+pub fn Order.scope(self) -> Scope {
+  inside = List.filled_by(size, cell => cell).filter(cell => not @is_cut[cell])
+  Scope {
+    region: if inside.size == size { none } else { inside.map(cell => area_at(cell)) },
+    from: @oldest.map(days => days_ago(days)),
+    to: @newest.map(days => days_ago(days)),
+    barred: if @barred is some(number) { ["{number}"] } else { none },
+  }
+}
+
+pub fn area_at(cell: Int) -> Area { Area { x: cell % width, y: cell / width } }
+
+pub fn Order.days_outside(self, scene: SampleScene) -> Int {
+  if @oldest is some(oldest) and scene.days_old > oldest { return scene.days_old - oldest }
+  if @newest is some(newest) and scene.days_old < newest { return newest - scene.days_old }
+  0
+}
+
+pub fn Order.may_pin(self, sample: Sample, number: Int, cell: Int) -> Bool {
+  sample.is_usable(number, cell) and not @is_cut[cell] and @barred != number
+}
+
+pub fn Order.may_use(self, sample: Sample, number: Int, cell: Int) -> Bool {
+  @may_pin(sample, number, cell) and @days_outside(sample.scenes[number]) == 0
 }

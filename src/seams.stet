@@ -12,6 +12,7 @@ type Rivals = one | several
 // cost. That's a local search, which may miss the cheapest plan of all.
 pub fn reduce(brief: Brief, is_free: [Bool], edit cells: List<Source>) {
   require is_free.size == cells.size
+  proved require brief.are_inside(is_free)
   claim brief.allows(is_free, old cells, cells)
 
   (ranking, prices) = (brief.ranking(), brief.prices())
@@ -42,8 +43,9 @@ spec fn are_fair(brief: Brief, is_free: [Bool], offers: [Source]) -> Bool {
 
 fn make_offers(brief: Brief, number: u16, is_free: [Bool], edit offers: List<Source>) {
   proved require are_fair(brief, is_free, offers)
+    and brief.are_inside(is_free)
     and number < brief.scenes.size
-    and brief.scenes[number].is_available(brief.customer, brief.now)
+    and brief.is_candidate(brief.scenes[number])
   claim are_fair(brief, is_free, offers)
 
   for cell in brief.scenes[number].clear.cells {

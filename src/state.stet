@@ -11,6 +11,7 @@ import ./pins
 import ./plan { Plan }
 import ./repair
 import ./scene { Scene }
+import ./scope { Bounds, Scope }
 
 pub type MosaicName = Text where 1 <= it.size <= 200
 
@@ -109,7 +110,9 @@ pub fn State.brief(self, mosaic: Str, customer: Str, settings: Settings, now: Mo
       and every number: Int { result.scenes.get(number) == @scenes.row((mosaic, number)) }
   }
 
-  Brief { grid: @mosaic(mosaic).grid, scenes: @scenes_of(mosaic), customer, now, settings }
+  grid = @mosaic(mosaic).grid
+  bounds = Bounds(grid, Scope {})
+  Brief { grid, scenes: @scenes_of(mosaic), customer, now, settings, bounds }
 }
 
 pub fn State.edition(self, id: Str) -> Edition { error.found(@editions.get(id)) }

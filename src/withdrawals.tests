@@ -314,7 +314,7 @@ test "in any order of withdrawals, jobs and releases, repairs are local and comp
 ) {
   var brief = sample.brief(), state = State {}, tx = saved_state.fake_tx("eve", brief.now)
   state.mosaics.insert("m", Mosaic { name: "Sample", grid: brief.grid })
-  for number, scene in brief.scenes { state.add_scene("m", Scene { ..scene, name: "{number}" }) }
+  for scene in brief.scenes { state.add_scene("m", scene) }
 
   chosen: List<Pin> = if sample.is_usable(pinned, 7) {
     [Pin { area: Area { x: 2, y: 1 }, scene: u16(pinned) }]
