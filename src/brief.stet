@@ -5,7 +5,7 @@ import ./grid { Grid }
 import ./scene { Scene }
 import ./scope { Bounds }
 
-// The number of the scene that supplies a cell, or none for a gap.
+// The number of the scene that supplies a cell, or none for a gap or a cell outside the region.
 pub type Source = u16?
 
 pub type Weight = Int where 0 <= it <= 10_000

@@ -97,10 +97,13 @@ pub fn pin(scene: Str, x: Int, y: Int) -> Text {
 
 pub fn Studio.picture(self, id: Str) -> Text { plan_in(@editor.get("/editions/{id}")) }
 
+pub fn rows_in(reply: Reply) -> List<List<Int?>> {
+  json.decode<List<List<Int?>>>(reply.json_at("plan.rows")) catch _ { panic("bad rows") }
+}
+
 // Draws the plan in a reply, with each cell as its scene's name and a gap as a dot.
 pub fn plan_in(reply: Reply) -> Text {
-  rows = json.decode<List<List<Int?>>>(reply.json_at("plan.rows")) catch _ { panic("bad rows") }
-  rows
+  rows_in(reply)
     .map(row => {
       row
         .map(cell => if cell is some(at) { reply.text_at("plan.scenes.{at}.name") } else { "." })

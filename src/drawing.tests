@@ -2,6 +2,7 @@
 import time
 import ./brief { Brief, Settings, Source }
 import ./grid { Area, Grid }
+import ./plan { Plan }
 import ./scene { Scene, Withdrawal }
 import ./scope { Bounds, Scope }
 
@@ -61,3 +62,6 @@ pub fn picture_of(brief: Brief, cells: [Source]) -> Text {
 pub fn cells_of(picture: Str) -> List<Source> {
   picture.replace(" ", "").bytes.map(c => if c == '.' { none } else { some(u16(c - 'a')) })
 }
+
+// A plan for an edition with no region.
+pub fn plan_of(picture: Str) -> Plan { Plan(cells_of(picture), Bounds(grid_of(picture), Scope {})) }

@@ -5,12 +5,14 @@ import ./pins { Pin }
 import ./plan { Plan }
 import ./planner
 import ./repair
+import ./scope { Scope }
 
 // `revision` goes up each time that the edition is planned again.
 pub data Edition {
   mosaic: Text,
   customer: Text,
   settings: Settings,
+  scope: Frozen<Scope> = Frozen.of(Scope {}),  // shared, since every read would otherwise copy it
   pins: List<Pin>,
   dropped_pins: List<Pin> = [],  // lost to withdrawals since an editor last set the pins
   plan: Plan,
@@ -41,6 +43,7 @@ pub spec fn Edition.is_mended_from(self, before: Edition, brief: Brief, original
   @mosaic == before.mosaic
     and @customer == before.customer
     and @settings == before.settings
+    and @scope == before.scope
     and @pins == before.pins.filter(pin => not pin.is_lost(brief))
     and @holds_pins(brief.grid)
     and repair.is_repair(brief, original.cells, before.plan.cells, @plan.cells)
@@ -54,7 +57,7 @@ pub spec fn Edition.is_planned_from(self, brief: Brief, original: Plan?) -> Bool
   }
 }
 
-// Plans the whole grid.
+// Plans the whole region.
 pub fn fresh_plan(brief: Brief, chosen: [Pin]) -> Plan {
   claim if pins.are_usable(brief, chosen) { succeeds }
   claim if succeeds { is_complete(brief, result) }
@@ -64,12 +67,14 @@ pub fn fresh_plan(brief: Brief, chosen: [Pin]) -> Plan {
 
   size = brief.grid.size()
   (blank, everywhere) = (List<Source>.filled(size, none), List.filled(size, true))
-  Plan(planner.arrange(brief, blank, everywhere, pins.by_cell(brief.grid, chosen)))
+  Plan(planner.arrange(brief, blank, everywhere, pins.by_cell(brief.grid, chosen)), brief.bounds)
 }
 
 // The next revision, with its withdrawn scenes repaired. `original` is as for `repair.mend`.
 pub fn Edition.mended(self, brief: Brief, original: Plan) -> Edition {
-  proved require brief.customer == @customer and brief.settings == @settings
+  proved require brief.customer == @customer
+    and brief.settings == @settings
+    and brief.bounds.scope == @scope.value
   claim if @can_keep_pins(brief) { succeeds }
   claim if succeeds {
     result.is_mended_from(self, brief, original)
@@ -92,7 +97,9 @@ pub fn Edition.mended(self, brief: Brief, original: Plan) -> Edition {
 
 // The first draft of a released edition's repair.
 pub fn Edition.first_repair(self, id: Str, brief: Brief) -> Edition {
-  proved require brief.customer == @customer and brief.settings == @settings
+  proved require brief.customer == @customer
+    and brief.settings == @settings
+    and brief.bounds.scope == @scope.value
   claim if @can_keep_pins(brief) { succeeds }
   claim if succeeds {
     result.is_mended_from(self, brief, @plan)

@@ -11,6 +11,7 @@ import ./grid { Area }
 import ./ids
 import ./paging { Page, Wanted }
 import ./pins { BadPin, Pin }
+import ./scope { Scope }
 import ./state { database, State }
 import ./views { Changes, PlanView, Summary }
 
@@ -51,6 +52,23 @@ fn named(state: State, mosaic: Str, pins: [Pin]) -> List<NamedPin> {
   pins.map(pin => NamedPin { scene: state.scene(mosaic, pin.scene).name, area: pin.area })
 }
 
+fn check_scope(state: State, mosaic: Str, scope: Scope) {
+  grid = state.mosaic(mosaic).grid
+  if scope.region is some(region) {
+    error.check(not region.is_empty(), "A region has to have at least one cell.")
+    error.check(region.all(area => grid.contains(area)), "The region goes outside the grid.")
+  }
+
+  if scope.from is some(from) and scope.to is some(to) {
+    error.check(from <= to, "The scope's first date is after its last.")
+  }
+
+  if scope.barred is some(names) {
+    are_known = names.all(name => state.find_scene(mosaic, name) is not none)
+    error.check(are_known, "The scope bars a scene that this mosaic doesn't have.")
+  }
+}
+
 fn refusal(bad: BadPin) -> error.Error {
   BadPin { fault, x, y } = bad
   match fault {
@@ -74,6 +92,7 @@ fn refusal(bad: BadPin) -> error.Error {
 data NewDraft is Json {
   customer: Text,
   settings: Settings = Settings {},
+  scope: Scope? = none,
   pins: List<NamedPin> = [],
 }
 
@@ -83,18 +102,22 @@ fn NewDraft.planned(self, state: State, mosaic: Str, now: Moment) -> Edition {
       mosaic,
       customer: @customer,
       settings: @settings,
+      scope: result.scope,
       pins: result.pins,
       plan: result.plan,
     }
+      and result.scope.value == (@scope else Scope {})
       and are_named(state, mosaic, result.pins, @pins)
-      and state.brief(mosaic, @customer, @settings, now) returns brief
+      and state.brief_for(result, now) returns brief
       and result.is_planned_from(brief, none)
   }
 
-  brief = state.brief(mosaic, @customer, @settings, now)
+  scope = @scope else Scope {}
+  check_scope(state, mosaic, scope)
+  brief = state.brief(mosaic, @customer, @settings, scope, now)
   pins = numbered(state, mosaic, @pins)
   plan = fresh_plan(brief, pins) catch bad { fail refusal(bad) }
-  Edition { mosaic, customer: @customer, settings: @settings, pins, plan }
+  Edition { mosaic, customer: @customer, settings: @settings, scope: Frozen.of(scope), pins, plan }
 }
 
 // Planning is too slow to hold up other writers, so it's done first, and saving checks that the
@@ -126,12 +149,12 @@ fn Redraft.planned(self, state: State, id: Str, now: Moment) -> Edition {
       and result.settings == @settings
       and result.revision == @revision + 1
       and are_named(state, before.mosaic, result.pins, @pins)
-      and state.brief(before.mosaic, before.customer, @settings, now) returns brief
+      and state.brief_for(result, now) returns brief
       and result.is_planned_from(brief, state.stored_original(before))
   }
 
   current = state.draft_at(id, @revision)
-  brief = state.brief(current.mosaic, current.customer, @settings, now)
+  brief = state.brief(current.mosaic, current.customer, @settings, current.scope, now)
   pins = numbered(state, current.mosaic, @pins)
   current.redrafted(brief, state.original_plan(current), pins) catch bad { fail refusal(bad) }
 }
@@ -177,6 +200,7 @@ fn list(_: Analyst, request: Request, id: Str, wanted: Wanted) -> Page<Summary> 
 data Details is Json {
   edition: format.Flat<Summary>,
   settings: Settings,
+  scope: Scope,
   pins: List<NamedPin>,
   dropped_pins: List<NamedPin>,
   plan: PlanView,
@@ -189,6 +213,7 @@ fn show(_: Analyst, request: Request, id: Str) -> Details {
     Details {
       edition: format.Flat(views.summary(state, id, edition)),
       settings: edition.settings,
+      scope: edition.scope.value,
       pins: named(state, edition.mosaic, edition.pins),
       dropped_pins: named(state, edition.mosaic, edition.dropped_pins),
       plan: views.plan(state, edition),

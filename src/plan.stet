@@ -1,6 +1,8 @@
-// An assembly plan: the source of every cell of a grid.
+// An assembly plan: the source of every cell of a grid. A cell with none is a gap if it's in the
+// edition's region, and is otherwise outside.
 import server/store
 import ./brief { Brief, Source }
+import ./scope { Bounds }
 
 // `scenes` and `gap_count` sum up the cells, so that lists and withdrawals needn't read them all.
 pub type Plan {
@@ -11,7 +13,7 @@ pub type Plan {
 
 pub Plan is store.Row, Equal
 
-pub fn Plan.new(take cells: List<Source>) -> Plan {
+pub fn Plan.new(take cells: List<Source>, bounds: Bounds) -> Plan {
   claim result.cells.value == old cells
 
   // `scenes` has each scene that's in use, once, and no others.
@@ -22,11 +24,23 @@ pub fn Plan.new(take cells: List<Source>) -> Plan {
   claim every number in result.scenes { result.cells.value.has(some(number)) }
   claim every at in 1..result.scenes.size { result.scenes[at - 1] < result.scenes[at] }
 
-  claim result.gap_count == result.cells.value.count_of(none)
+  claim result.counts_gaps(bounds)
 
   scenes = Set.of(cells.filter_map(source => source)).keys().sorted()
-  gap_count = cells.count(source => source is none)
+  var gap_count = 0
+  for cell, source in cells {
+    if source is none and bounds.has_cell(cell) { gap_count += 1 }
+  }
+
   Plan { cells: Frozen.of(cells), scenes, gap_count }
+}
+
+pub spec fn Plan.counts_gaps(self, bounds: Bounds) -> Bool {
+  @gap_count == range_list(0, @cells.size).count(cell => is_gap(bounds, @cells, cell))
+}
+
+pub spec fn is_gap(bounds: Bounds, cells: [Source], cell: Int) -> Bool {
+  cells.get(cell) is some(none) and bounds.scope.has_cell(bounds.grid, cell)
 }
 
 pub fn Plan.is_valid(self, brief: Brief) -> Bool {

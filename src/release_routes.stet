@@ -8,6 +8,7 @@ import server/verbs { Verbs }
 import ./access
 import ./edition { Edition }
 import ./paging { Page, Wanted }
+import ./scope { Scope }
 import ./state { database, EditionIndexes, State }
 import ./views { Changes, PlanView, Summary }
 
@@ -47,7 +48,12 @@ pub fn listed(state: State, id: Str, now: Moment) -> Summary {
   views.customer_summary(state, id, state.editions.get(id) else panic("it was just found"), now)
 }
 
-pub data Release is Json { edition: format.Flat<Summary>, plan: PlanView, changes: Changes? }
+pub data Release is Json {
+  edition: format.Flat<Summary>,
+  scope: Scope,
+  plan: PlanView,
+  changes: Changes?,
+}
 
 fn show(caller: SignedIn<Text>, request: Request, id: Str) -> Release {
   now = Clock.now()
@@ -62,11 +68,13 @@ pub fn release(state: State, customer: Str, id: Str, now: Moment) -> Release {
       and edition.released_at is not none
       and result.plan.shows(state, edition)
       and result.edition.value.gap_cells == edition.plan.gap_count
+      and result.scope == Scope { ..edition.scope.value, barred: none }
   }
 
   edition = access.release_for(state, customer, id, now)
   Release {
     edition: format.Flat(views.customer_summary(state, id, edition, now)),
+    scope: Scope { region: edition.scope.region, from: edition.scope.from, to: edition.scope.to },
     plan: views.plan(state, edition),
     changes: views.changes(state, edition),
   }

@@ -50,7 +50,7 @@ pub fn mend(brief: Brief, original: Plan, current: Plan, kept_pins: [Pin]) -> Pl
     pins.held_at(brief.grid, kept_pins, current.cells, cell, pinned[cell] else 0)
   }
 
-  Plan(planner.arrange(brief, current.cells, open, pinned))
+  Plan(planner.arrange(brief, current.cells, open, pinned), brief.bounds)
 }
 
 pub fn stays_local(brief: Brief, original: Plan, repaired: Plan) -> Bool {

@@ -1,9 +1,9 @@
 import ./brief { Settings }
-import ./drawing { brief_for, cells_of, drawn, picture_of, withdrawn }
+import ./drawing { brief_for, drawn, picture_of, plan_of, withdrawn }
 import ./grid { Area }
 
 fn mended(brief: Brief, original: Str, current: Str, kept_pins: [Pin] = []) -> Text {
-  plan = mend(brief, Plan(cells_of(original)), Plan(cells_of(current)), kept_pins)
+  plan = mend(brief, plan_of(original), plan_of(current), kept_pins)
   picture_of(brief, plan.cells)
 }
 

@@ -100,19 +100,32 @@ pub fn State.add_scene(edit self, mosaic: Str, scene: Scene) {
   @scenes.insert((mosaic, earlier.size), scene)
 }
 
-pub fn State.brief(self, mosaic: Str, customer: Str, settings: Settings, now: Moment) -> Brief {
+pub fn State.brief(
+  self,
+  mosaic: Str,
+  customer: Str,
+  settings: Settings,
+  scope: Scope,
+  now: Moment,
+) -> Brief {
   claim succeeds == (@mosaics.row(mosaic) is not none)
   claim if succeeds {
     result.customer == customer
       and result.settings == settings
+      and result.bounds.scope == scope
       and result.now == now
       and @mosaics.row(mosaic)?.grid == result.grid
       and every number: Int { result.scenes.get(number) == @scenes.row((mosaic, number)) }
   }
 
   grid = @mosaic(mosaic).grid
-  bounds = Bounds(grid, Scope {})
+  bounds = Bounds(grid, scope)
   Brief { grid, scenes: @scenes_of(mosaic), customer, now, settings, bounds }
+}
+
+// The brief for planning an edition again just as it was asked for.
+pub fn State.brief_for(self, edition: Edition, now: Moment) -> Brief {
+  @brief(edition.mosaic, edition.customer, edition.settings, edition.scope, now)
 }
 
 pub fn State.edition(self, id: Str) -> Edition { error.found(@editions.get(id)) }
@@ -207,7 +220,7 @@ fn State.check_scenes(self, edition: Edition, now: Moment) {
 }
 
 fn State.has_valid_plan(self, edition: Edition, now: Moment) -> Bool {
-  brief = @brief(edition.mosaic, edition.customer, edition.settings, now) catch _ { return false }
+  brief = @brief_for(edition, now) catch _ { return false }
   edition.plan.is_valid(brief)
 }
 
@@ -227,7 +240,7 @@ fn State.holds_pins(self, edition: Edition) -> Bool {
 
 // Whether `repaired` has the plan of `earlier` outside the margins.
 fn State.keeps_plan(self, earlier: Edition, repaired: Edition, now: Moment) -> Bool {
-  brief = @brief(earlier.mosaic, earlier.customer, earlier.settings, now) catch _ { return false }
+  brief = @brief_for(earlier, now) catch _ { return false }
   repair.stays_local(brief, earlier.plan, repaired.plan)
 }
 

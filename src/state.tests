@@ -1,9 +1,8 @@
 // These tests break each rule in `State.rules` on purpose. The routes never do, so nothing else
 // would notice if a rule were weakened or removed.
-import ./drawing { cells_of, drawn, withdrawn }
+import ./drawing { drawn, plan_of, withdrawn }
 import ./grid { Area, Coordinate, Side }
 import ./pins { Pin }
-import ./plan { Plan }
 import ./scene { Exclusivity }
 
 const job = 0  // the role that a background job's change has
@@ -81,7 +80,7 @@ fn with_scenes() -> State {
 }
 
 fn edition_of(picture: Str, customer: Str = "ann") -> Edition {
-  Edition { mosaic: "m", customer, settings: Settings {}, pins: [], plan: Plan(cells_of(picture)) }
+  Edition { mosaic: "m", customer, settings: Settings {}, pins: [], plan: plan_of(picture) }
 }
 
 test "every cell names a clear, permitted scene or is a gap" {
@@ -133,7 +132,7 @@ test "a repair changes only the affected cells and their margins" {
   local = Edition { ..edition_of("bbb..."), repairs: "e" }
   expect allows(before, state => state.editions.put("r", local))
   wrong = each(
-    Edition { ..local, plan: Plan(cells_of("bbbb..")) },
+    Edition { ..local, plan: plan_of("bbbb..") },
     Edition { ..local, customer: "bo" },
     Edition { ..local, repairs: "missing" },
   )
@@ -142,7 +141,7 @@ test "a repair changes only the affected cells and their margins" {
 }
 
 fn revised(draft: Edition, picture: Str) -> Edition {
-  Edition { ..draft, plan: Plan(cells_of(picture)), revision: draft.revision + 1 }
+  Edition { ..draft, plan: plan_of(picture), revision: draft.revision + 1 }
 }
 
 fn State.withdraw_a(edit self) { @scenes.put(("m", 0), withdrawn(@scene("m", 0), 1)) }

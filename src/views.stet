@@ -7,6 +7,7 @@ import ./edition { Edition }
 import ./grid { Area, Grid }
 import ./plan { Plan }
 import ./scene { SceneName }
+import ./scope { Bounds, Scope }
 import ./state { State }
 
 pub type Status = draft | released
@@ -69,21 +70,28 @@ fn present(names: [SceneName?]) -> List<Text> { names.filter_map(name => copy na
 
 pub data SourceView is Json { name: Text, taken: time.Date }
 
-// `rows[y][x]` is a position in `scenes`, or null for a gap.
-pub data PlanView is Json { scenes: List<SourceView>, rows: List<List<Int?>>, gaps: List<Area> }
+// `rows[y][x]` is a position in `scenes`, or null for a cell of `gaps` or `outside`.
+pub data PlanView is Json {
+  scenes: List<SourceView>,
+  rows: List<List<Int?>>,
+  gaps: List<Area>,
+  outside: List<Area>,
+}
 
 // Whether a reader of this view would find the edition's stored plan.
 pub spec fn PlanView.shows(self, state: State, edition: Edition) -> Bool {
   grid = state.mosaics.row(edition.mosaic)?.grid else return false
   numbers = edition.plan.scenes
-  @draws(grid, edition.plan) and @scenes.size == numbers.size and every at, shown in @scenes {
-    state.scenes.row((edition.mosaic, Int(numbers[at]))) is some(scene)
-      and shown.name == scene.name
-      and shown.taken == scene.taken
-  }
+  @draws(grid, edition.scope, edition.plan)
+    and @scenes.size == numbers.size
+    and every at, shown in @scenes {
+      state.scenes.row((edition.mosaic, Int(numbers[at]))) is some(scene)
+        and shown.name == scene.name
+        and shown.taken == scene.taken
+    }
 }
 
-spec fn PlanView.draws(self, grid: Grid, stored: Plan) -> Bool {
+spec fn PlanView.draws(self, grid: Grid, scope: Scope, stored: Plan) -> Bool {
   cells = stored.cells.value
   @rows.size == grid.height
     and every y, row in @rows {
@@ -95,12 +103,13 @@ spec fn PlanView.draws(self, grid: Grid, stored: Plan) -> Bool {
       }
     }
     and every cell in 0..grid.size() {
-      grid.is_in_any(@gaps, cell) == (cells.get(cell) is some(none))
+      grid.is_in_any(@gaps, cell) == (cells.get(cell) is some(none) and scope.has_cell(grid, cell))
+        and grid.is_in_any(@outside, cell) == not scope.has_cell(grid, cell)
     }
 }
 
-fn PlanView.new(grid: Grid, stored: Plan, scenes: [SourceView]) -> PlanView {
-  claim result.draws(grid, stored) and result.scenes == scenes
+fn PlanView.new(grid: Grid, scope: Scope, stored: Plan, scenes: [SourceView]) -> PlanView {
+  claim result.draws(grid, scope, stored) and result.scenes == scenes
 
   var positions = Map<u16, Int>()
   for at, number in stored.scenes {
@@ -115,7 +124,10 @@ fn PlanView.new(grid: Grid, stored: Plan, scenes: [SourceView]) -> PlanView {
     )
   }))
 
-  PlanView { scenes, rows, gaps: grid.areas(grid.cells_where(cell => stored.cells[cell] is none)) }
+  bounds = Bounds(grid, scope)
+  gaps = grid.cells_where(cell => stored.cells[cell] is none and bounds.has_cell(cell))
+  outside = grid.cells_where(cell => not bounds.has_cell(cell))
+  PlanView { scenes, rows, gaps: grid.areas(gaps), outside: grid.areas(outside) }
 }
 
 pub fn plan(state: State, edition: Edition) -> PlanView {
@@ -126,7 +138,7 @@ pub fn plan(state: State, edition: Edition) -> PlanView {
     SourceView { name: scene.name, taken: scene.taken }
   })
 
-  PlanView(state.mosaic(edition.mosaic).grid, edition.plan, scenes)
+  PlanView(state.mosaic(edition.mosaic).grid, edition.scope, edition.plan, scenes)
 }
 
 // How a repair differs from its original. The holes are those of its cells that are now gaps.

@@ -107,7 +107,7 @@ fn repair_for(state: State, id: Str, now: Moment) -> Edition? {
   // The repair is planned for the edition's own customer, from its own plan and pins.
   claim if succeeds and result is some(repaired) {
     state.editions.row(id) is some(before)
-      and state.brief(before.mosaic, before.customer, before.settings, now) returns brief
+      and state.brief_for(before, now) returns brief
       and repaired.released_at is none
       and if before.is_released() {
         repaired.repairs == id and repaired.is_mended_from(before, brief, before.plan)
@@ -138,7 +138,7 @@ fn repair_for(state: State, id: Str, now: Moment) -> Edition? {
 
   // Nothing but a pin that can't be kept stops a repair, whatever other scenes there are.
   claim if state.editions.row(id) is some(edition)
-      and state.brief(edition.mosaic, edition.customer, edition.settings, now) returns brief
+      and state.brief_for(edition, now) returns brief
       and edition.can_keep_pins(brief) {
     succeeds
   }
@@ -153,7 +153,7 @@ fn repair_for(state: State, id: Str, now: Moment) -> Edition? {
   current = try state.editions.get(id)
   if state.withdrawn_scenes(current).is_empty() or state.repair_of(id) is not none { return none }
 
-  brief = state.brief(current.mosaic, current.customer, current.settings, now)
+  brief = state.brief_for(current, now)
   {
     if current.is_released() {
       current.first_repair(id, brief)
