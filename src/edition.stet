@@ -113,8 +113,8 @@ pub fn Edition.first_repair(self, id: Str, brief: Brief) -> Edition {
   Edition { ..unreleased.mended(brief, @plan), revision: 1 }
 }
 
-// The next revision, with the brief's settings and these pins. A repair starts again from the
-// `original` plan, and stays within its margins.
+// The next revision, with the brief's settings and scope, and these pins. A repair starts again
+// from the `original` plan, and stays within its margins.
 pub fn Edition.redrafted(self, brief: Brief, original: Plan?, chosen: [Pin]) -> Edition {
   proved require brief.customer == @customer
   claim if succeeds {
@@ -122,11 +122,13 @@ pub fn Edition.redrafted(self, brief: Brief, original: Plan?, chosen: [Pin]) -> 
       and result == Edition {
         ..self,
         settings: brief.settings,
+        scope: result.scope,
         pins: chosen,
         dropped_pins: [],
         plan: result.plan,
         revision: result.revision,
       }
+      and result.scope.value == brief.bounds.scope
       and result.revision == @revision + 1
   }
 
@@ -138,6 +140,7 @@ pub fn Edition.redrafted(self, brief: Brief, original: Plan?, chosen: [Pin]) -> 
   Edition {
     ..self,
     settings: brief.settings,
+    scope: Frozen.of(brief.bounds.scope),
     pins: chosen,
     dropped_pins: [],
     plan,

@@ -137,8 +137,13 @@ fn draft(editor: Editor, request: Request, id: Str, new: NewDraft) -> Response {
 }
 
 // `settings` and `pins` replace the draft's, so neither may be left out. A single setting may, and
-// then goes back to its default.
-data Redraft is Json { revision: Int, settings: Settings, pins: List<NamedPin> }
+// then goes back to its default. A `scope` replaces the draft's too, but without one that's kept.
+data Redraft is Json {
+  revision: Int,
+  settings: Settings,
+  scope: Scope? = none,
+  pins: List<NamedPin>,
+}
 
 fn Redraft.planned(self, state: State, id: Str, now: Moment) -> Edition {
   claim if succeeds {
@@ -147,14 +152,25 @@ fn Redraft.planned(self, state: State, id: Str, now: Moment) -> Edition {
       and result.customer == before.customer
       and result.repairs == before.repairs
       and result.settings == @settings
+      and result.scope.value == (@scope else before.scope.value)
       and result.revision == @revision + 1
       and are_named(state, before.mosaic, result.pins, @pins)
       and state.brief_for(result, now) returns brief
       and result.is_planned_from(brief, state.stored_original(before))
+      and (before.repairs is none or result.scope.is_like(before.scope, brief.grid))
   }
 
   current = state.draft_at(id, @revision)
-  brief = state.brief(current.mosaic, current.customer, @settings, current.scope, now)
+  scope = @scope else current.scope.value
+  check_scope(state, current.mosaic, scope)
+  brief = state.brief(current.mosaic, current.customer, @settings, scope, now)
+  if current.repairs is not none and not brief.bounds.matches(current.scope) {
+    fail error.conflict(
+      "A repair keeps the scope of the edition that it repairs.",
+      code: "scope_fixed",
+    )
+  }
+
   pins = numbered(state, current.mosaic, @pins)
   current.redrafted(brief, state.original_plan(current), pins) catch bad { fail refusal(bad) }
 }

@@ -13,8 +13,11 @@ fn set_up_customer(name: Str) -> Customer {
   studio.add("b", 9, "####")
   settings = `"settings":{"age_weight":1,"cloud_weight":1,"seam_weight":1,"min_patch":1}`
   pins = `"pins":[{"scene":"b","area":{"x":0,"y":0,"width":1,"height":1}}]`
-  draft = studio.draft(id_of(customer), "{settings},{pins}")
-  _ = studio.editor.put("/editions/{draft}", "\{\"revision\":1,{settings},{pins}}")
+  area = `{"x":0,"y":0,"width":3,"height":1}`
+  limits = `"from":"2027-02-25","to":"2027-03-01","barred":["a"]`
+  fields = "{settings},{pins},\"scope\":\{\"region\":[{area}],{limits}}"
+  draft = studio.draft(id_of(customer), fields)
+  _ = studio.editor.put("/editions/{draft}", "\{\"revision\":1,{fields}}")
   _ = studio.withdraw("a", 1)
   studio.wait_for_repairs()
 

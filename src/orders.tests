@@ -11,6 +11,7 @@ import ./scene { Exclusivity }
 pub const summer = `"from":"2026-06-01","to":"2026-08-31"`
 pub const plain = `"settings":{"seam_weight":0,"min_patch":1}`
 pub const smooth = `"settings":{"seam_weight":10000,"min_patch":4}`
+pub const no_pins = `"pins":[]`
 
 // The area from one x to another.
 pub fn span(first: Int, last: Int) -> Area { Area { x: first, y: 0, width: last - first + 1 } }
@@ -47,6 +48,12 @@ pub fn Shop.try_order(self, scope: Str, fields: Str = plain) -> Reply {
 
 pub fn Shop.order(self, scope: Str, fields: Str = plain) -> Text {
   @try_order(scope, fields).text_at("id")
+}
+
+// Plans a draft again, from the revision that it's at.
+pub fn Shop.replan(self, id: Str, fields: Str) -> Reply {
+  revision = @show(id).int_at("revision")
+  @studio.editor.put("/editions/{id}", "\{\"revision\":{revision},{plain},{fields}}")
 }
 
 pub fn Shop.show(self, id: Str) -> Reply { @studio.analyst.get("/editions/{id}") }

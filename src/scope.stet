@@ -65,3 +65,21 @@ pub fn Bounds.bars(self, scene: Scene) -> Bool {
 
   @barred.has(scene.name)
 }
+
+// Whether two scopes have the same cells, dates and barred scenes, however they're written.
+pub spec fn Scope.is_like(self, other: Scope, grid: Grid) -> Bool {
+  @from == other.from
+    and @to == other.to
+    and every cell in 0..grid.size() { @has_cell(grid, cell) == other.has_cell(grid, cell) }
+    and every name: Text { @bars(name) == other.bars(name) }
+}
+
+pub fn Bounds.matches(self, other: Scope) -> Bool {
+  claim result == @scope.is_like(other, @grid)
+
+  theirs = Bounds(@grid, other)
+  @scope.from == other.from
+    and @scope.to == other.to
+    and @is_inside == theirs.is_inside
+    and @barred == theirs.barred
+}
