@@ -2,6 +2,7 @@
 // edition's region, and is otherwise outside.
 import server/store
 import ./brief { Brief, Source }
+import ./pins { Pin }
 import ./scope { Bounds }
 
 // `scenes` and `gap_count` sum up the cells, so that lists and withdrawals needn't read them all.
@@ -54,4 +55,35 @@ pub fn Plan.is_valid(self, brief: Brief) -> Bool {
   }
 
   @cells.size == brief.grid.size()
+}
+
+// Whether there's no imagery outside the region and no barred scene, and a scene from outside the
+// dates only where it's pinned, or where the `original` that this repairs has it.
+pub spec fn Plan.is_in_scope(self, brief: Brief, chosen: [Pin], original: Plan?) -> Bool {
+  scope = brief.bounds.scope
+  every cell, source in @cells.value {
+    if source is some(number) {
+      brief.scenes.get(number) is some(scene)
+        and scope.has_cell(brief.grid, cell)
+        and not scope.bars(scene.name)
+        and (scope.has_date(scene.taken)
+          or pins.is_pinned(brief.grid, chosen, cell, number)
+          or (original is some(released) and released.cells.get(cell) == some(source)))
+    }
+  }
+}
+
+pub fn Plan.keeps_to_scope(self, brief: Brief, chosen: [Pin], original: Plan?) -> Bool {
+  claim if result { @is_in_scope(brief, chosen, original) }
+
+  pinned = pins.by_cell(brief.grid, chosen) catch _ { return false }
+  for cell, source in @cells.value {
+    scene = brief.scenes.get(source else continue) else return false
+    if not brief.bounds.has_cell(cell) or brief.bounds.bars(scene) { return false }
+    if brief.bounds.has_date(scene.taken) or pinned[cell] == source { continue }
+    released = original else return false
+    if released.cells[cell] != source { return false }
+  }
+
+  true
 }

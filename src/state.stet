@@ -238,6 +238,17 @@ fn State.holds_pins(self, edition: Edition) -> Bool {
     and pins.are_held(mosaic.grid, edition.pins, edition.plan.cells)
 }
 
+fn State.keeps_to_scope(self, edition: Edition, now: Moment) -> Bool {
+  brief = @brief_for(edition, now) catch _ { return false }
+  original = if edition.repairs is some(id) { @editions.get(id)?.plan } else { none }
+  edition.plan.keeps_to_scope(brief, edition.pins, original)
+}
+
+fn State.has_same_scope(self, earlier: Edition, later: Edition) -> Bool {
+  @mosaics.get(later.mosaic) is some(mosaic)
+    and Bounds(mosaic.grid, later.scope).matches(earlier.scope)
+}
+
 // Whether `repaired` has the plan of `earlier` outside the margins.
 fn State.keeps_plan(self, earlier: Edition, repaired: Edition, now: Moment) -> Bool {
   brief = @brief_for(earlier, now) catch _ { return false }
@@ -322,6 +333,23 @@ pub State is saved_state.Stored {
     })
 
     tx.guard_rule("a repair drops only a withdrawn scene's pins, and lists them", pins_are_kept)
+
+    plans_are_in_scope = editions.all_changes(before.editions, (_, _, now) => {
+      after.keeps_to_scope(now else return true, tx.now)
+    })
+
+    tx.guard_rule("an edition's plan keeps to its scope", plans_are_in_scope)
+
+    scopes_are_kept = editions.all_changes(before.editions, (_, was, now) => {
+      edition = now else return true
+      if edition.repairs is some(id) {
+        after.has_same_scope(editions.get(id) else return false, edition)
+      } else {
+        may_redraft or after.has_same_scope(was else return true, edition)
+      }
+    })
+
+    tx.guard_rule("a repair keeps its edition's scope", scopes_are_kept)
 
     owners_are_fixed = editions.all_changes(before.editions, (_, was, now) => {
       (earlier, later) = (was else return true, now else return true)

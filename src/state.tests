@@ -1,6 +1,6 @@
 // These tests break each rule in `State.rules` on purpose. The routes never do, so nothing else
 // would notice if a rule were weakened or removed.
-import ./drawing { drawn, plan_of, withdrawn }
+import ./drawing { days_ago, drawn, plan_of, region_of, withdrawn }
 import ./grid { Area, Coordinate, Side }
 import ./pins { Pin }
 import ./scene { Exclusivity }
@@ -201,6 +201,73 @@ test "a repair drops only a withdrawn scene's pins, and lists them" {
 
   expect broken_by(before, state => state.editions.put(id, wrong), job)
     == "a repair drops only a withdrawn scene's pins, and lists them"
+}
+
+fn Edition.within(self, scope: Scope) -> Edition { Edition { ..self, scope: Frozen.of(scope) } }
+
+// Scene d is a week older than the others.
+fn with_old_scene() -> State {
+  var state = with_scenes()
+  state.add_scene("m", drawn("d", 8, "######"))
+  state
+}
+
+test "an edition's plan keeps to its scope" {
+  before = with_old_scene()
+  scope = Scope { region: region_of("#####."), from: days_ago(1), barred: ["a"] }
+  pinned = Edition { ..edition_of("bbdd.."), pins: [pin_at(2, 3, 2)] }.within(scope)
+  expect allows(before, state => state.editions.put("e", pinned))
+  wrong = each(
+    revised(pinned, "bbdd.b"),
+    revised(pinned, "abdd.."),
+    revised(pinned, "bbddd."),
+    Edition { ..revised(pinned, "bbdd.d"), pins: pinned.pins + [pin_at(5, 3)] },
+    Edition { ..revised(pinned, "abdd.."), pins: pinned.pins + [pin_at(0, 0)] },
+    pinned.within(Scope { to: days_ago(2) }),
+  )
+
+  expect broken_by(before, state => state.editions.put("e", wrong))
+    == "an edition's plan keeps to its scope"
+}
+
+test "a repair has an unpinned scene from outside the dates only where its original does" {
+  var before = with_old_scene()
+  draft = edition_of("aab.dd").within(Scope { from: days_ago(1) })
+  before.editions.put("e", Edition {
+    ..draft,
+    pins: [pin_at(4, 3, 2)],
+    released_at: Moment.epoch(),
+  })
+
+  before.withdraw_a()
+  unpinned = Edition { ..draft, repairs: "e" }
+  expect allows(before, state => state.editions.put("r", revised(unpinned, "bbb.dd")))
+  expect broken_by(before, state => state.editions.put("r", revised(unpinned, "dbb.dd")))
+    == "an edition's plan keeps to its scope"
+}
+
+test "a repair keeps its edition's scope" {
+  rule = "a repair keeps its edition's scope"
+  var before = with_scenes()
+  draft = edition_of("aa....")
+  before.editions.put("e", Edition { ..draft, released_at: Moment.epoch() })
+  before.editions.put("draft", draft)
+  before.withdraw_a()
+  mended = revised(draft, "bbb...")
+  repair = Edition { ..mended, repairs: "e" }
+  same = Scope { region: region_of("######"), barred: [] }
+  expect allows(before, state => state.editions.put("r", repair.within(same)))
+
+  other = each(
+    Scope { region: region_of("#####.") },
+    Scope { from: days_ago(1) },
+    Scope { to: days_ago(1) },
+    Scope { barred: ["c"] },
+  )
+
+  expect broken_by(before, state => state.editions.put("r", repair.within(other))) == rule
+  expect broken_by(before, state => state.editions.put("draft", mended.within(other)), job) == rule
+  expect allows(before, state => state.editions.put("draft", mended.within(other)))
 }
 
 test "an edition keeps its mosaic, its customer and its original" {

@@ -3,9 +3,9 @@ import server/scenarios { TestClient }
 import ./edition { fresh_plan }
 import ./grid { Area }
 import ./pins { Pin }
-import ./drawing { brief_for, drawn, today }
+import ./drawing { brief_for, drawn, scoped, today }
 import ./scene { Exclusivity }
-import ./samples { Sample, size, width }
+import ./samples { Order, Sample, size, width }
 import ./state { Mosaic }
 import ./clients { Studio, id_of, open_studio, pin, plan_in, sign_up, with_server }
 
@@ -307,23 +307,38 @@ fn is_in_margin(plan: [u16?], margins: Map<u16, Int>, cell: Int) -> Bool {
   })
 }
 
-test "in any order of withdrawals, jobs and releases, repairs are local and complete" (
+fn is_pinned(chosen: [Pin], cell: Int, number: Int) -> Bool {
+  chosen.has(Pin { area: samples.area_at(cell), scene: u16(number) })
+}
+
+test "in any order of withdrawals, jobs and releases, repairs are local, complete and in scope" (
   sample: Sample,
+  order_seed: u64?,
   pinned: Number,
   steps: [Step; 8],
 ) {
-  var brief = sample.brief(), state = State {}, tx = saved_state.fake_tx("eve", brief.now)
+  order = order_seed.map(seed => Order(seed)) else Order {}
+  brief = scoped(sample.brief(), order.scope())
+  var state = State {}, tx = saved_state.fake_tx("eve", brief.now)
   state.mosaics.insert("m", Mosaic { name: "Sample", grid: brief.grid })
   for scene in brief.scenes { state.add_scene("m", scene) }
 
-  chosen: List<Pin> = if sample.is_usable(pinned, 7) {
+  chosen: List<Pin> = if order.may_pin(sample, pinned, 7) {
     [Pin { area: Area { x: 2, y: 1 }, scene: u16(pinned) }]
   } else {
     []
   }
 
   plan = fresh_plan(brief, chosen)
-  first = Edition { mosaic: "m", customer: "ann", settings: brief.settings, pins: chosen, plan }
+  first = Edition {
+    mosaic: "m",
+    customer: "ann",
+    settings: brief.settings,
+    scope: Frozen.of(order.scope()),
+    pins: chosen,
+    plan,
+  }
+
   state.add_draft("first", first, tx.now)
 
   var latest = "first", waiting = List<Pending>(), margins = Map<u16, Int>()
@@ -357,15 +372,25 @@ test "in any order of withdrawals, jobs and releases, repairs are local and comp
 
     for cell, source in state.edition(latest).plan.cells.value {
       expect source == was[cell] or is_in_margin(was, margins, cell)
+      if source is some(number) {
+        expect order.may_use(sample, number, cell) or is_pinned(chosen, cell, number)
+      }
     }
   }
 
   last = state.edition(latest)
+  var gaps = 0
   for cell, source in last.plan.cells.value {
-    usable =
-      [0, 1, 2, 3].filter(number => sample.is_usable(number, cell) and not margins.has(u16(number)))
+    usable = [0, 1, 2, 3].filter(number => {
+      (order.may_use(sample, number, cell) or is_pinned(chosen, cell, number))
+        and not margins.has(u16(number))
+    })
+
     expect if source is some(number) { usable.has(number) } else { usable.is_empty() }
+    if usable.is_empty() and not order.is_cut[cell] { gaps += 1 }
   }
+
+  expect last.plan.gap_count == gaps and last.scope == first.scope
 
   is_pin_lost = margins.has(u16(pinned))
   expect last.pins == if is_pin_lost { [] } else { copy chosen }
