@@ -7,10 +7,10 @@ import server/verbs { Verbs }
 import ./access { Analyst, Editor }
 import ./brief { Settings }
 import ./edition { Edition, fresh_plan }
-import ./grid { Area }
+import ./gaps { Reasons }
 import ./ids
 import ./paging { Page, Wanted }
-import ./pins { BadPin, Pin }
+import ./pins { BadPin, NamedPin, Pin }
 import ./scope { Scope }
 import ./state { database, State }
 import ./views { Changes, PlanView, Summary }
@@ -23,12 +23,11 @@ pub fn add_routes(edit router: http.Router<Text>) {
   })
 
   router.read("GET /editions/:id", show)
+  router.read("GET /editions/:id/gaps", show_gaps)
   router.read("GET /mosaics/:id/editions", list)
   router.write("DELETE /editions/:id", discard)
   router.write("POST /editions/:id/release", release)
 }
-
-data NamedPin is Json { scene: Text, area: Area }
 
 // Whether `pins` are just the ones that the editor named.
 spec fn are_named(state: State, mosaic: Str, pins: [Pin], named: [NamedPin]) -> Bool {
@@ -235,5 +234,13 @@ fn show(_: Analyst, request: Request, id: Str) -> Details {
       plan: views.plan(state, edition),
       changes: views.changes(state, edition),
     }
+  })
+}
+
+fn show_gaps(_: Analyst, request: Request, id: Str) -> Reasons {
+  now = Clock.now()
+  database.read(request, state => {
+    edition = state.edition(id)
+    gaps.explain(state.brief_for(edition, now), edition.plan)
   })
 }

@@ -161,6 +161,10 @@ pub fn Grid.cells_where(self, is_wanted: pure fn(Size) -> Bool) -> CellSet {
 
 pub fn CellSet.size(self) -> Size { @cells.size }
 
+pub fn CellSet.filter(self, is_wanted: pure fn(u32) -> Bool) -> CellSet {
+  CellSet { cells: @cells.filter(cell => is_wanted(cell)) }
+}
+
 pub fn CellSet.has(self, cell: Int) -> Bool {
   claim result == any member in @cells { member == cell }
 

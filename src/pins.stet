@@ -1,8 +1,12 @@
 // An editor's pins, each of which chooses the scene for an area.
+import json { Json }
 import ./brief { Brief, Source }
 import ./grid { Area, Grid, cell_at_position }
 
 pub data Pin { area: Area, scene: u16 }
+
+// A pin as callers write and read it.
+pub data NamedPin is Json { scene: Text, area: Area }
 
 // Whether every cell of the pin's area names its scene.
 pub spec fn Pin.is_held(self, grid: Grid, cells: [Source]) -> Bool {

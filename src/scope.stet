@@ -25,6 +25,12 @@ pub spec fn Scope.has_date(self, date: time.Date) -> Bool {
 
 pub spec fn Scope.bars(self, name: Text) -> Bool { @barred is some(names) and names.has(name) }
 
+pub fn Scope.days_outside(self, date: time.Date) -> Int {
+  if @from is some(from) and date < from { return time.days_between(date, from) }
+  if @to is some(to) and date > to { return time.days_between(to, date) }
+  0
+}
+
 // A scope on its grid, which answers for a cell or a scene without searching the scope's lists.
 pub type Bounds {
   pub readonly grid: Grid,

@@ -102,6 +102,7 @@ test "a customer reads their region and dates, but not which scenes were barred"
     shown = shop.ann.get("/releases/{id}")
     expect row_in(shown) == "june june out out out out out out" and shown.int_at("gap_cells") == 0
     expect shown.json_at("scope") == "\{{ordered}}" and not shown.contains(`"dec"`)
+    expect shop.ann.get("/editions/{id}/gaps").status() == 403
   })
 }
 

@@ -123,7 +123,7 @@ pub fn State.brief(
   Brief { grid, scenes: @scenes_of(mosaic), customer, now, settings, bounds }
 }
 
-// The brief for planning an edition again just as it was asked for.
+// The brief with an edition's own customer, settings and scope.
 pub fn State.brief_for(self, edition: Edition, now: Moment) -> Brief {
   @brief(edition.mosaic, edition.customer, edition.settings, edition.scope, now)
 }

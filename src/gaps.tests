@@ -1,0 +1,127 @@
+import time
+import server/scenarios { move_clock }
+import ./clients { id_of, sign_up, with_server }
+import ./drawing { brief_for, days_ago, drawn, plan_of, scoped, today, withdrawn }
+import ./orders { Shop, cells_at, open_shop, span, summer }
+import ./samples { Order, Sample, size, width }
+import ./scene { Exclusivity }
+import ./scope { Scope }
+
+// Drafts an edition for summer, which then has a gap of each kind.
+fn with_every_reason(bobs_until: Moment) -> (Shop, Text) {
+  shop = open_shop(7)
+  shop.add("may", "05-29", "##.....")
+  shop.add("sep", "09-03", ".#.....")
+  shop.add("oct", "10-01", "#......")
+  shop.add("hazy", "07-01", ".##....")
+  shop.add("bobs", "07-01", "..##...", Exclusivity {
+    customer: id_of(sign_up("bob")),
+    until: bobs_until,
+  })
+
+  shop.add("wet", "07-01", "...~~..")
+  shop.add("bad", "07-01", ".....#.")
+  _ = shop.studio.withdraw("bad", 0)
+  id = shop.order(summer + `,"barred":["hazy"]`)
+  expect shop.row(id) == "gap gap gap gap gap gap gap"
+
+  shop.add("late", "07-15", "......#")
+  (shop, id)
+}
+
+test "each gap has its reason, and the pins under `dates` fill theirs" with scenarios {
+  with_server(() => {
+    (shop, id) = with_every_reason(time.Date { year: 2099, month: 1, day: 1 }.start_of_day())
+    shown = shop.studio.analyst.get("/editions/{id}/gaps")
+    expect cells_at(shown, "available") == [6] and cells_at(shown, "barred") == [2]
+    expect cells_at(shown, "exclusive") == [3] and cells_at(shown, "cloudy") == [4]
+    expect cells_at(shown, "uncovered") == [5]
+    expect shown.json_at("dates") == json.encode([
+      NamedPin { scene: "may", area: span(0, 0) },
+      NamedPin { scene: "sep", area: span(1, 1) },
+    ])
+
+    expect shop.replan(id, "\"pins\":{shown.json_at("dates")}").status() == 200
+    expect shop.row(id) == "may sep gap gap gap gap late"
+    expect shop.studio.analyst.get("/editions/nope/gaps").status() == 404
+  })
+}
+
+test "a release's reasons follow the periods and withdrawals as they are now" with scenarios {
+  with_server(() => {
+    (shop, id) = with_every_reason(today.start_of_day() + 24h)
+    expect shop.studio.release(id).status() == 200
+    move_clock(24h)
+    _ = shop.studio.withdraw("wet", 0)
+    shown = shop.studio.analyst.get("/editions/{id}/gaps")
+    expect cells_at(shown, "available") == [2, 3, 6] and cells_at(shown, "uncovered") == [4, 5]
+  })
+}
+
+test "a gap's pin is the scene fewest days outside the dates, then the newer, then the first" {
+  scenes = [
+    drawn("a", 12, "###."),
+    drawn("b", 8, ".##."),
+    drawn("c", 8, ".###"),
+    drawn("d", 11, "..#."),
+    drawn("e", 1, "####"),
+  ]
+
+  brief = scoped(brief_for(4, 1, scenes), Scope { from: days_ago(10), to: days_ago(10) })
+  expect explain(brief, plan_of("....")).dates.map(pin => "{pin.scene}{pin.area.x}").join(" ")
+    == "a0 b1 c3 d2"
+}
+
+// What the ticket says of a gap, given the scenes that haven't been withdrawn.
+fn plain_reason(sample: Sample, order: Order, live: [Int], cell: Int) -> Text {
+  if live.any(number => order.may_use(sample, number, cell)) { return "available" }
+  nearest = live.filter(number => order.may_pin(sample, number, cell)).min_by(number => {
+    (order.days_outside(sample.scenes[number]), sample.scenes[number].days_old, number)
+  })
+
+  if nearest is some(number) { return "dates {number}" }
+  if live.any(number => sample.is_usable(number, cell)) { return "barred" }
+  if live.any(number => sample.is_clear(number, cell)) { return "exclusive" }
+  if live.any(number => sample.scenes[number].sky[cell] is :cloudy) {
+    "cloudy"
+  } else {
+    "uncovered"
+  }
+}
+
+// A reason for each area that has the cell.
+fn Reasons.listing(self, cell: Int) -> List<Text> {
+  listed: List<(Text, Area)> = @available.map(area => ("available", area))
+    + @dates.map(pin => ("dates {pin.scene}", pin.area))
+    + @barred.map(area => ("barred", area))
+    + @exclusive.map(area => ("exclusive", area))
+    + @cloudy.map(area => ("cloudy", area))
+    + @uncovered.map(area => ("uncovered", area))
+  listed
+    .filter(((_, area)) => {
+      area.x <= cell % width < area.x + area.width and area.y <= cell / width < area.y + area.height
+    })
+    .map(found => copy found.0)
+}
+
+test "every gap is listed once, with its true reason, and no other cell is" (
+  sample: Sample,
+  order_seed: u64,
+  is_withdrawn: [Bool; 4],
+  is_supplied: [Bool; size],
+) {
+  order = Order(order_seed)
+  var brief = scoped(sample.brief(), order.scope())
+  for number, edit scene in brief.scenes {
+    if is_withdrawn[number] { scene = withdrawn(scene, 0) }
+  }
+
+  cells = List<Source>.filled_by(size, cell => if is_supplied[cell] { 0 } else { none })
+  reasons = explain(brief, Plan(cells, brief.bounds))
+  live = [0, 1, 2, 3].filter(number => not is_withdrawn[number])
+  for cell in 0..size {
+    is_gap = not is_supplied[cell] and not order.is_cut[cell]
+    expect reasons.listing(cell)
+      == if is_gap { [plain_reason(sample, order, live, cell)] } else { [] }
+  }
+}
