@@ -16,7 +16,10 @@ data Made is Json { id: Text }
 data Named is Json { name: Text }
 data Plan is Json { scenes: List<Named>, rows: List<List<Int?>> }
 data Pin is Json { scene: Text, area: Area }
-data Edition is Json { plan: Plan, revision: Int, repaired_by: Text? = none }
+data Edition is Json { plan: Plan, revision: Int, gap_cells: Int, repaired_by: Text? = none }
+data Speck is Json { x: Int, y: Int }
+data Scope is Json { region: List<Speck>, to: Text, barred: List<Text> }
+data Reasons is Json { dates: List<Pin> }
 
 // Starts the server, and waits until it says that it's ready.
 fn start() -> exec.Child {
@@ -102,6 +105,25 @@ fn mend_pinned_repair(api: web.Client, mosaic: Str, id: Str, names: [Text]) {
   check_repair(pinned, mended, pinned[0])
 }
 
+// Orders about as many separate cells as a request has room for, from before any scene was taken.
+// Each is then a gap, with a pin of its own among the reasons.
+fn order_specks(api: web.Client, mosaic: Str, customer: Str) {
+  region = List.filled_by(50_000, at => Speck { x: at * 5 % side, y: at * 5 / side })
+  scope = Scope { region, to: "2019-12-31", barred: ["s0"] }
+  body = json.object().put("customer", customer).put("scope", scope).finish()
+  id = api.post_json<Made>("/mosaics/{mosaic}/editions", body).id
+  _ = api.post("/editions/{id}/release", :json(`{"revision":1}`))
+  if api.get_json<Edition>("/releases/{id}").gap_cells != region.size {
+    panic("the region's cells aren't all gaps")
+  }
+
+  pins = api.get_json<Reasons>("/editions/{id}/gaps").dates
+  cells = pins.map(pin => pin.area.y * side + pin.area.x).sorted()
+  if cells != List.filled_by(region.size, at => at * 5) or pins.any(pin => pin.scene == "s0") {
+    panic("the gaps have the wrong pins")
+  }
+}
+
 fn main() {
   url = settings.url("URL") else panic("URL isn't set")
   var api = web.Client { site: web.site(url), timeout: 2m }, server = start()
@@ -110,7 +132,10 @@ fn main() {
   mosaic = api.post_json<Made>("/mosaics", `{"name":"Large","width":512,"height":512}`).id
   register_scenes(api, mosaic)
 
-  draft = json.object().put("customer", api.get_json<Made>("/me").id).finish()
+  customer = api.get_json<Made>("/me").id
+  order_specks(api, mosaic, customer)
+
+  draft = json.object().put("customer", customer).finish()
   id = api.post_json<Made>("/mosaics/{mosaic}/editions", draft).id
   _ = api.post("/editions/{id}/release", :json(`{"revision":1}`))
   released = api.get_json<Edition>("/releases/{id}").plan.names()
