@@ -32,10 +32,13 @@ pub spec fn Edition.can_keep_pins(self, brief: Brief) -> Bool {
   @holds_pins(brief.grid) and pins.are_usable(brief, @pins.filter(pin => not pin.is_lost(brief)))
 }
 
-// Whether each cell names a scene that can supply it, or is a gap because none can.
-pub spec fn is_complete(brief: Brief, plan: Plan) -> Bool {
+// Whether each cell names a scene that can supply it, or names none because none can.
+pub spec fn is_complete(brief: Brief, chosen: [Pin], plan: Plan) -> Bool {
   plan.cells.size == brief.grid.size()
-    and every cell in 0..plan.cells.size { planner.is_supplied(brief, cell, plan.cells[cell]) }
+    and plan.counts_gaps(brief.bounds)
+    and every cell in 0..plan.cells.size {
+      planner.is_planned(brief, chosen, cell, plan.cells[cell])
+    }
 }
 
 // Whether this is a repair of `before`, for the same customer and with the pins that can be kept.
@@ -46,21 +49,25 @@ pub spec fn Edition.is_mended_from(self, before: Edition, brief: Brief, original
     and @scope == before.scope
     and @pins == before.pins.filter(pin => not pin.is_lost(brief))
     and @holds_pins(brief.grid)
-    and repair.is_repair(brief, original.cells, before.plan.cells, @plan.cells)
+    and @plan.counts_gaps(brief.bounds)
+    and repair.is_repair(brief, @pins, original.cells, before.plan.cells, @plan.cells)
 }
 
 // Whether this is planned from nothing, or else as a new repair of the `original` plan.
 pub spec fn Edition.is_planned_from(self, brief: Brief, original: Plan?) -> Bool {
-  @holds_pins(brief.grid) and match original {
-    some(released) => repair.is_repair(brief, released.cells, released.cells, @plan.cells)
-    none => is_complete(brief, @plan)
+  @holds_pins(brief.grid) and @plan.counts_gaps(brief.bounds) and match original {
+    some(released) => repair.is_repair(brief, @pins, released.cells, released.cells, @plan.cells)
+    none => is_complete(brief, @pins, @plan)
   }
 }
 
 // Plans the whole region.
 pub fn fresh_plan(brief: Brief, chosen: [Pin]) -> Plan {
   claim if pins.are_usable(brief, chosen) { succeeds }
-  claim if succeeds { is_complete(brief, result) }
+  claim if succeeds {
+    is_complete(brief, chosen, result) and result.is_in_scope(brief, chosen, none)
+  }
+
   claim if succeeds {
     every pin in chosen { pin.is_held(brief.grid, result.cells) }
   }
@@ -82,6 +89,12 @@ pub fn Edition.mended(self, brief: Brief, original: Plan) -> Edition {
       and result.revision == @revision + 1
       and result.released_at == @released_at
       and result.repairs == @repairs
+  }
+
+  // If it kept to its scope, it still does.
+  spec inherited = if @repairs is none { none } else { some(original) }
+  claim if succeeds and @plan.is_in_scope(brief, @pins, inherited) {
+    result.plan.is_in_scope(brief, result.pins, inherited)
   }
 
   kept = @pins.filter(pin => brief.scenes[pin.scene].withdrawal is none)
@@ -109,6 +122,10 @@ pub fn Edition.first_repair(self, id: Str, brief: Brief) -> Edition {
       and result.repairs == id
   }
 
+  claim if succeeds and @plan.is_in_scope(brief, [], @plan) {
+    result.plan.is_in_scope(brief, result.pins, @plan)
+  }
+
   unreleased = Edition { ..self, dropped_pins: [], released_at: none, repairs: id }
   Edition { ..unreleased.mended(brief, @plan), revision: 1 }
 }
@@ -130,6 +147,12 @@ pub fn Edition.redrafted(self, brief: Brief, original: Plan?, chosen: [Pin]) -> 
       }
       and result.scope.value == brief.bounds.scope
       and result.revision == @revision + 1
+  }
+
+  // It keeps to its scope, so long as any original kept to that region and those bars.
+  claim if succeeds {
+    result.plan.is_in_scope(brief, chosen, original)
+      or (original is some(released) and not released.is_in_scope(brief, [], original))
   }
 
   plan = match original {

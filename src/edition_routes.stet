@@ -52,6 +52,18 @@ fn named(state: State, mosaic: Str, pins: [Pin]) -> List<NamedPin> {
 }
 
 fn check_scope(state: State, mosaic: Str, scope: Scope) {
+  claim succeeds
+    == (state.mosaics.row(mosaic) is some(stored)
+      and (if scope.region is some(region) {
+        region.size > 0 and every area in region {
+          area.x + area.width <= stored.grid.width and area.y + area.height <= stored.grid.height
+        }
+      })
+      and (if scope.from is some(from) and scope.to is some(to) { from <= to })
+      and (if scope.barred is some(names) {
+        every name in names { state.find_scene(mosaic, name) is not none }
+      }))
+
   grid = state.mosaic(mosaic).grid
   if scope.region is some(region) {
     error.check(not region.is_empty(), "A region has to have at least one cell.")

@@ -1,6 +1,6 @@
 // Chooses a source for each cell.
 import ./brief { Brief, Source }
-import ./pins { BadPin }
+import ./pins { BadPin, Pin }
 import ./seams
 import ./smoothing
 
@@ -54,6 +54,14 @@ pub spec fn is_sound(
 // A cell names a scene that can supply it, or names none because none can.
 pub spec fn is_supplied(brief: Brief, cell: Int, chosen: Source) -> Bool {
   if chosen is some(number) { brief.supplies(number, cell) } else { is_bare(brief, cell) }
+}
+
+// The same, or else the cell is pinned to a scene that only the dates might rule out.
+pub spec fn is_planned(brief: Brief, kept_pins: [Pin], cell: Int, chosen: Source) -> Bool {
+  is_supplied(brief, cell, chosen)
+    or (chosen is some(number)
+      and pins.is_pinned(brief.grid, kept_pins, cell, number)
+      and brief.supplies_if_pinned(number, cell))
 }
 
 spec fn is_bare(brief: Brief, cell: Int) -> Bool {

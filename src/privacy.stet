@@ -7,6 +7,7 @@ import ./edition { Edition }
 import ./paging { Wanted }
 import ./release_routes { Release }
 import ./scene { Scene, Withdrawal }
+import ./scope { Scope }
 import ./state { State }
 import ./views { Summary }
 
@@ -69,6 +70,24 @@ pub fn release_keeps_secrets(
   if not secret.is_kept_from(customer, state, now) { return proof_only(true) }
   before = outcome_of(state, customer, id, now)
   secret.apply(edit state)
+  after = outcome_of(state, customer, id, now)
+  proof_only(identical(before, after))
+}
+
+// Nor do the scenes that the customer's own edition bars.
+pub fn release_keeps_bars(
+  edit state: State,
+  customer: Str,
+  id: Str,
+  now: Moment,
+  barred: List<Text>?,
+) -> ProofOnly<Bool> fails nothing {
+  claim result
+
+  edition = state.editions.get(id) else return proof_only(true)
+  before = outcome_of(state, customer, id, now)
+  scope = Frozen.of(Scope { ..edition.scope.value, barred })
+  state.editions.put(id, Edition { ..edition, scope })
   after = outcome_of(state, customer, id, now)
   proof_only(identical(before, after))
 }

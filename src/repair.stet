@@ -27,7 +27,8 @@ pub fn mend(brief: Brief, original: Plan, current: Plan, kept_pins: [Pin]) -> Pl
   }
 
   claim if succeeds {
-    is_repair(brief, original.cells, current.cells, result.cells)
+    is_repair(brief, kept_pins, original.cells, current.cells, result.cells)
+      and result.counts_gaps(brief.bounds)
   }
 
   claim if succeeds {
@@ -64,13 +65,20 @@ pub fn stays_local(brief: Brief, original: Plan, repaired: Plan) -> Bool {
   true
 }
 
-// Each cell that the repair replans names a clear, permitted scene, or has none to name. It replans
-// the affected cells and their margins, as far as those are within the original's margins too.
-pub spec fn is_repair(brief: Brief, original: [Source], before: [Source], after: [Source]) -> Bool {
+// Each cell that the repair replans names a scene that may supply it, or has none to name. It
+// replans the affected cells and their margins, as far as those are within the original's margins
+// too.
+pub spec fn is_repair(
+  brief: Brief,
+  kept_pins: [Pin],
+  original: [Source],
+  before: [Source],
+  after: [Source],
+) -> Bool {
   before.size == after.size and every cell in 0..before.size {
     if is_lost(brief, before[cell])
         or (is_near_loss(brief, before, cell) and is_near_loss(brief, original, cell)) {
-      planner.is_supplied(brief, cell, after[cell])
+      planner.is_planned(brief, kept_pins, cell, after[cell])
     } else {
       after[cell] == before[cell]
     }

@@ -31,6 +31,11 @@ pub fn Scope.days_outside(self, date: time.Date) -> Int {
   0
 }
 
+// Returns whether each cell is in the region, which has to be inside the grid.
+pub fn region_mask(grid: Grid, region: List<Area>?) -> List<Bool> {
+  grid.mask(region else return List.filled(grid.size(), true))
+}
+
 // A scope on its grid, which answers for a cell or a scene without searching the scope's lists.
 pub type Bounds {
   pub readonly grid: Grid,
@@ -42,15 +47,10 @@ pub type Bounds {
   claim every cell, is_in in @is_inside { is_in == @scope.has_cell(@grid, cell) }
   claim every name: Text { @barred.has(name) == @scope.bars(name) }
 
-// The region has to be inside the grid.
 pub fn Bounds.new(grid: Grid, scope: Scope) -> Bounds {
   claim result.grid == grid and result.scope == scope
 
-  is_inside = match scope.region {
-    some(region) => grid.mask(region)
-    none => List.filled(grid.size(), true)
-  }
-
+  is_inside = region_mask(grid, scope.region)
   Bounds { grid, scope, is_inside, barred: Set.of(scope.barred else []) }
 }
 

@@ -7,7 +7,7 @@ import ./edition { Edition }
 import ./grid { Area, Grid }
 import ./plan { Plan }
 import ./scene { SceneName }
-import ./scope { Bounds, Scope }
+import ./scope { region_mask }
 import ./state { State }
 
 pub type Status = draft | released
@@ -82,7 +82,7 @@ pub data PlanView is Json {
 pub spec fn PlanView.shows(self, state: State, edition: Edition) -> Bool {
   grid = state.mosaics.row(edition.mosaic)?.grid else return false
   numbers = edition.plan.scenes
-  @draws(grid, edition.scope, edition.plan)
+  @draws(grid, edition.scope.region, edition.plan)
     and @scenes.size == numbers.size
     and every at, shown in @scenes {
       state.scenes.row((edition.mosaic, Int(numbers[at]))) is some(scene)
@@ -91,7 +91,7 @@ pub spec fn PlanView.shows(self, state: State, edition: Edition) -> Bool {
     }
 }
 
-spec fn PlanView.draws(self, grid: Grid, scope: Scope, stored: Plan) -> Bool {
+spec fn PlanView.draws(self, grid: Grid, region: List<Area>?, stored: Plan) -> Bool {
   cells = stored.cells.value
   @rows.size == grid.height
     and every y, row in @rows {
@@ -103,13 +103,15 @@ spec fn PlanView.draws(self, grid: Grid, scope: Scope, stored: Plan) -> Bool {
       }
     }
     and every cell in 0..grid.size() {
-      grid.is_in_any(@gaps, cell) == (cells.get(cell) is some(none) and scope.has_cell(grid, cell))
-        and grid.is_in_any(@outside, cell) == not scope.has_cell(grid, cell)
+      is_outside = region is some(areas) and not grid.is_in_any(areas, cell)
+      grid.is_in_any(@gaps, cell) == (cells.get(cell) is some(none) and not is_outside)
+        and grid.is_in_any(@outside, cell) == is_outside
     }
 }
 
-fn PlanView.new(grid: Grid, scope: Scope, stored: Plan, scenes: [SourceView]) -> PlanView {
-  claim result.draws(grid, scope, stored) and result.scenes == scenes
+// This is given just the scope's region, so that a proof sees that its bars have no part in it.
+fn PlanView.new(grid: Grid, region: List<Area>?, stored: Plan, scenes: [SourceView]) -> PlanView {
+  claim result.draws(grid, region, stored) and result.scenes == scenes
 
   var positions = Map<u16, Int>()
   for at, number in stored.scenes {
@@ -124,9 +126,9 @@ fn PlanView.new(grid: Grid, scope: Scope, stored: Plan, scenes: [SourceView]) ->
     )
   }))
 
-  bounds = Bounds(grid, scope)
-  gaps = grid.cells_where(cell => stored.cells[cell] is none and bounds.has_cell(cell))
-  outside = grid.cells_where(cell => not bounds.has_cell(cell))
+  is_inside = region_mask(grid, region)
+  gaps = grid.cells_where(cell => stored.cells[cell] is none and is_inside[cell])
+  outside = grid.cells_where(cell => not is_inside[cell])
   PlanView { scenes, rows, gaps: grid.areas(gaps), outside: grid.areas(outside) }
 }
 
@@ -138,7 +140,7 @@ pub fn plan(state: State, edition: Edition) -> PlanView {
     SourceView { name: scene.name, taken: scene.taken }
   })
 
-  PlanView(state.mosaic(edition.mosaic).grid, edition.scope, edition.plan, scenes)
+  PlanView(state.mosaic(edition.mosaic).grid, edition.scope.region, edition.plan, scenes)
 }
 
 // How a repair differs from its original. The holes are those of its cells that are now gaps.
