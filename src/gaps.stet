@@ -1,9 +1,9 @@
 // Why each of a plan's gaps is there, judging by the scenes as they are now.
 import json { Json }
 import ./brief { Brief, Source }
-import ./grid { Area }
+import ./grid { Area, Grid }
 import ./pins { NamedPin }
-import ./plan { Plan }
+import ./plan { Plan, is_gap }
 import ./scene { Scene }
 
 // A gap has the first of these that fits.
@@ -19,12 +19,68 @@ pub data Reasons is Json {
   uncovered: List<Area>,
 }
 
+spec fn Reasons.lists(self, grid: Grid, reason: Reason, cell: Int) -> Bool {
+  match reason {
+    :available => grid.is_in_any(@available, cell)
+    :dates => is_pinned(grid, @dates, cell)
+    :barred => grid.is_in_any(@barred, cell)
+    :exclusive => grid.is_in_any(@exclusive, cell)
+    :cloudy => grid.is_in_any(@cloudy, cell)
+    :uncovered => grid.is_in_any(@uncovered, cell)
+  }
+}
+
+spec fn is_pinned(grid: Grid, named: [NamedPin], cell: Int) -> Bool {
+  any pin in named { pin.area.has(cell % grid.width, cell / grid.width) }
+}
+
+// A gap's reason, as the ticket words it.
+spec fn true_reason(brief: Brief, cell: Int) -> Reason {
+  count = brief.scenes.size
+  if any number in 0..count { brief.supplies(number, cell) } { return :available }
+  if any number in 0..count { brief.supplies_if_pinned(number, cell) } { return :dates }
+  if any number in 0..count { brief.could_supply(number, cell) } { return :barred }
+  if any number in 0..count { is_clear(brief, number, cell) } { return :exclusive }
+  if is_under_cloud(brief.scenes, cell) { :cloudy } else { :uncovered }
+}
+
+spec fn is_clear(brief: Brief, number: Int, cell: Int) -> Bool {
+  scene = brief.scenes.get(number) else return false
+  scene.withdrawal is none and any clear in scene.clear.cells { clear == cell }
+}
+
+spec fn is_under_cloud(scenes: [Scene], cell: Int) -> Bool {
+  any scene in scenes {
+    scene.withdrawal is none and any cloudy in scene.cloudy.cells { cloudy == cell }
+  }
+}
+
+// Whether the pin's scene could be pinned to all of its area.
+spec fn would_fill(brief: Brief, pin: NamedPin) -> Bool {
+  any number, scene in brief.scenes {
+    scene.name == pin.scene and every cell in 0..brief.grid.size() {
+      if pin.area.has(cell % brief.grid.width, cell / brief.grid.width) {
+        brief.supplies_if_pinned(number, cell)
+      }
+    }
+  }
+}
+
 pub fn explain(brief: Brief, stored: Plan) -> Reasons {
+  // Each gap is in the list for its true reason and in no other, and no other cell is in any.
+  claim every cell in 0..brief.grid.size() {
+    every reason: Reason {
+      result.lists(brief.grid, reason, cell)
+        == (is_gap(brief.bounds, stored.cells, cell) and reason == true_reason(brief, cell))
+    }
+  }
+
+  claim every pin in result.dates { would_fill(brief, pin) }
+
   (best, is_clouded) = (best_scenes(brief), clouds(brief))
   reasons = List<Reason?>.filled_by(brief.grid.size(), cell => {
     if stored.cells[cell] is not none or not brief.bounds.has_cell(cell) { return none }
-    if best[cell] is some(number) { return reason_if_clear(brief, brief.scenes[number]) }
-    if is_clouded[cell] { :cloudy } else { :uncovered }
+    reason_at(brief, cell, best[cell], is_clouded[cell])
   })
 
   Reasons {
@@ -37,15 +93,49 @@ pub fn explain(brief: Brief, stored: Plan) -> Reasons {
   }
 }
 
+fn reason_at(brief: Brief, cell: Int, best: Source, is_clouded: Bool) -> Reason {
+  claim if brief.bounds.scope.has_cell(brief.grid, cell)
+      and is_best(brief, cell, best)
+      and is_clouded == is_under_cloud(brief.scenes, cell) {
+    result == true_reason(brief, cell)
+  }
+
+  if best is some(number) { return reason_if_clear(brief, brief.scenes[number]) }
+  if is_clouded { :cloudy } else { :uncovered }
+}
+
 fn areas_with(brief: Brief, reasons: [Reason?], wanted: Reason) -> List<Area> {
+  require reasons.size == brief.grid.size()
+  claim every cell in 0..reasons.size {
+    brief.grid.is_in_any(result, cell) == (reasons[cell] == wanted)
+  }
+
   brief.grid.areas(brief.grid.cells_where(cell => reasons[cell] == wanted))
 }
 
 fn date_pins(brief: Brief, reasons: [Reason?], best: [Source]) -> List<NamedPin> {
+  proved require reasons.size == best.size == brief.grid.size() and every cell in 0..reasons.size {
+    if reasons[cell] == :dates {
+      best[cell] is some(number) and brief.supplies_if_pinned(number, cell)
+    }
+  }
+
+  claim every cell in 0..reasons.size {
+    is_pinned(brief.grid, result, cell) == (reasons[cell] == :dates)
+  }
+
+  claim every pin in result { would_fill(brief, pin) }
+
   var found = List<NamedPin>()
   for number, scene in brief.scenes {
+    invariant every pin in found { would_fill(brief, pin) }
+    invariant every cell in 0..reasons.size {
+      is_pinned(brief.grid, found, cell)
+        == (reasons[cell] == :dates and best[cell] is some(owner) and owner < number)
+    }
+
     own = scene.clear.filter(cell => reasons[cell] == :dates and best[cell] == u16(number))
-    for area in brief.grid.areas(own) { found.push(NamedPin { scene: scene.name, area }) }
+    found += brief.grid.areas(own).map(area => NamedPin { scene: scene.name, area })
   }
 
   found
@@ -58,9 +148,24 @@ fn reason_if_clear(brief: Brief, scene: Scene) -> Reason {
   if brief.bounds.has_date(scene.taken) { :available } else { :dates }
 }
 
+// Whether `best` is clear at the cell, and gives as early a reason as any scene that is.
+spec fn is_best(brief: Brief, cell: Int, best: Source) -> Bool {
+  (if best is some(number) { is_clear(brief, number, cell) })
+    and every other in 0..brief.scenes.size {
+      if is_clear(brief, other, cell) {
+        best is some(number)
+          and Int(reason_if_clear(brief, brief.scenes[number]))
+            <= Int(reason_if_clear(brief, brief.scenes[other]))
+      }
+    }
+}
+
 // For each cell, the clear scene that gives the earliest reason. Ties go to the one that's fewest
 // days outside the dates, then to the newer one, and then to the one that was registered first.
 fn best_scenes(brief: Brief) -> List<Source> {
+  claim result.size == brief.grid.size()
+  claim every cell in 0..result.size { is_best(brief, cell, result[cell]) }
+
   ranks = brief.scenes.map(scene => {
     days_outside = brief.bounds.scope.days_outside(scene.taken)
     (Int(reason_if_clear(brief, scene)), days_outside, -scene.taken.day_number())
@@ -80,6 +185,9 @@ fn best_scenes(brief: Brief) -> List<Source> {
 
 // Whether each cell is cloudy in a scene that hasn't been withdrawn.
 fn clouds(brief: Brief) -> List<Bool> {
+  claim result.size == brief.grid.size()
+  claim every cell in 0..result.size { result[cell] == is_under_cloud(brief.scenes, cell) }
+
   var is_clouded = List.filled(brief.grid.size(), false)
   for scene in brief.scenes {
     if scene.withdrawal is not none { continue }
