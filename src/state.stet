@@ -125,6 +125,18 @@ pub fn State.brief(
 
 // The brief with an edition's own customer, settings and scope.
 pub fn State.brief_for(self, edition: Edition, now: Moment) -> Brief {
+  claim succeeds == (@mosaics.row(edition.mosaic) is not none)
+  claim if succeeds {
+    result.customer == edition.customer
+      and result.settings == edition.settings
+      and result.bounds.scope == edition.scope.value
+      and result.now == now
+      and @mosaics.row(edition.mosaic)?.grid == result.grid
+      and every number: Int {
+        result.scenes.get(number) == @scenes.row((edition.mosaic, number))
+      }
+  }
+
   @brief(edition.mosaic, edition.customer, edition.settings, edition.scope, now)
 }
 
