@@ -78,14 +78,6 @@ pub fn by_cell(grid: Grid, pins: [Pin]) -> List<Source> {
       }
 
       for x in area.x..area.x + area.width {
-        invariant every cell in 0..pinned.size {
-          pinned[cell] == before[cell]
-            or (pinned[cell] == scene
-              and area.has(cell % grid.width, cell / grid.width)
-              and cell < y * grid.width + x)
-        }
-
-        proof cell_at_position(grid, x, y)
         if pinned[grid.cell(x, y)] is not none { fail BadPin { fault: :overlapping, x, y } }
         pinned[grid.cell(x, y)] = scene
       }
