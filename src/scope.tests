@@ -122,6 +122,18 @@ test "planning again keeps the scope, unless it gives one that replaces it whole
   })
 }
 
+test "a null counts as left out, and any scene of the mosaic may be barred, or none" {
+  with_server(() => {
+    shop = three_seasons()
+    id = shop.order(`"region":null,"from":null,"barred":[]`)
+    expect shop.replan(id, no_pins + `,"scope":null`).status() == 200
+    expect shop.show(id).json_at("scope") == `{"barred":[]}`
+
+    _ = shop.studio.withdraw("aug", 0)
+    expect shop.row(shop.order(`"barred":["aug","dec"]`)) == "june june june june gap gap gap gap"
+  })
+}
+
 fn Shop.publish(self, scope: Str, fields: Str = plain) -> Text {
   id = @order(scope, fields)
   expect @studio.release(id).status() == 200
