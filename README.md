@@ -52,22 +52,56 @@ and each role may do all that those before it may.
 | `POST /mosaics/:id/scenes` | analyst | `{name, taken, coverage, cloudy?, exclusive?: {customer, until}}` |
 | `GET /mosaics/:id/scenes`, `…/scenes/:name` | analyst | |
 | `POST /mosaics/:id/scenes/:name/withdrawal` | analyst | `{reason, margin}`. Returns the editions that it's `repairing` |
-| `POST /mosaics/:id/editions` | editor | `{customer, settings?, pins?: [{scene, area}]}` |
-| `GET /mosaics/:id/editions`, `GET /editions/:id` | analyst | Drafts too, with their settings and pins |
-| `PUT /editions/:id` | editor | `{revision, settings, pins}`. Plans a draft again |
+| `POST /mosaics/:id/editions` | editor | `{customer, settings?, scope?, pins?: [{scene, area}]}` |
+| `GET /mosaics/:id/editions`, `GET /editions/:id` | analyst | Drafts too, with their settings, scope and pins |
+| `GET /editions/:id/gaps` | analyst | Why each gap is there |
+| `PUT /editions/:id` | editor | `{revision, settings, scope?, pins}`. Plans a draft again |
 | `POST /editions/:id/release` | editor | `{revision}` |
 | `DELETE /editions/:id` | editor | Discards a draft |
 
 - An area is `{x, y, width?, height?}`, from (0, 0) at the top left, and is one cell by default.
   `coverage` and `cloudy` are lists of areas. `customer` is a member's id, and `until` is a time such
   as `2027-06-01T00:00:00Z`.
-- In an edition's `plan`, `rows[y][x]` is a position in `scenes`, or null for a gap, and `gaps` lists
-  those as areas. A repair also has `changes`, with the `cells` that differ from the edition that it
-  `repairs`, and the `holes` that the withdrawal left.
+- In an edition's `plan`, `rows[y][x]` is a position in `scenes`, or null. `gaps` and `outside` list
+  the nulls inside and outside its region, as areas. A repair also has `changes`, with the `cells` that
+  differ from the edition that it `repairs`, and the `holes` that the withdrawal left.
 - A list returns `{items, next}`, and takes `?from=NEXT&limit=50`. An error is `{error, message}`.
   A write can be retried safely with an `Idempotency-Key` header.
 - A mosaic has up to 512 by 512 cells, 5,000 scenes that cover 20 million cells between them, and
   2,000 editions. Drafting a full one takes about 1 to 10 seconds.
+
+## Editions made to order
+
+A `scope` is `{region?, from?, to?, barred?}`, and a part that's left out restricts nothing.
+
+```json
+{"region": [{"x": 0, "y": 0, "width": 3, "height": 2}], "from": "2026-06-01", "to": "2026-08-31", "barred": ["july"]}
+```
+
+- `region` is a list of areas, which may overlap. Cells outside it are never gaps or holes, make no seams
+  and join no patches, but a repair's margin counts across them.
+- Scenes have to be taken between `from` and `to`, both included, and not be named in `barred`.
+- An empty region, one that leaves the grid, `from` after `to`, or an unknown scene gets 400.
+- A pin may name a scene outside the dates, which then supplies just the pinned cells. An otherwise good
+  pin of a barred scene, or with a cell outside the region, gets 409 `outside_scope`.
+- Planning again keeps the scope, unless it gives one, which replaces it whole. A repair keeps its
+  edition's scope, and planning a release's repair with a different one gets 409 `scope_fixed`.
+- A customer sees their edition's `scope` without `barred`.
+
+`GET /editions/:id/gaps` judges by the scenes and periods as they are now, and ignores withdrawn scenes.
+It returns six lists of areas, with each gap in the first that fits:
+
+| List | Meaning |
+|-|-|
+| `available` | A scene within the scope could supply it |
+| `dates` | One could, but for the dates |
+| `barred` | One could, if neither dates nor bars counted |
+| `exclusive` | A scene is clear there, but in another customer's period |
+| `cloudy` | Scenes cover it, all under cloud |
+| `uncovered` | None covers it |
+
+`dates` holds pins instead, which don't overlap. Each cell gets the scene that's fewest days outside the
+dates, then the newer, then the first registered.
 
 ## How scenes are chosen
 
@@ -78,11 +112,12 @@ and each role may do all that those before it may.
 | `seam_weight` | 20 | What each edge between cells of two scenes costs |
 | `min_patch` | 4 | A patch with fewer cells is smoothed away |
 
-Each unpinned cell starts with the cheapest scene that's clear there and permitted. Each scene then
-takes over a whole stretch that it can supply, from one other scene or from several, wherever that
-lowers the total cost. That's a local search, so the plan may not be the cheapest of all. Last, each
-small patch goes to a neighboring scene that can supply all of it. It stays if there's none, as when
-it fills a cloud's hole, or if it has a pin, or a cell outside a repair's margins.
+Each unpinned cell of the region starts with the cheapest scene within the scope that's clear there and
+permitted. A scene's cloud percent is that of all of it, whatever the region. Each such scene then takes
+over a whole stretch that it can supply, from one other scene or from several, wherever that lowers the
+total cost. That's a local search, so the plan may not be the cheapest of all. Last, each small patch
+goes to a neighboring scene that can supply all of it. It stays if there's none, as when it fills a
+cloud's hole, or if it has a pin, or a cell outside a repair's margins.
 
 ## What's proved, and what isn't
 
@@ -100,8 +135,14 @@ released to the same customer.
 
 **Proved** of drafts and repairs, whether an editor or a job plans them:
 - Each is planned from its mosaic's stored scenes, for the edition's own customer.
-- Each cell that's planned names a scene that's clear there, isn't withdrawn and isn't in another
-  customer's period. It's a gap only if there's no such scene just then.
+- Each cell of the region that's planned names a scene that's clear there, isn't withdrawn or barred,
+  isn't in another customer's period, and is within the dates unless it's pinned there. It's a gap only
+  if there's no such scene just then. No cell outside the region is given a scene.
+- A draft has the scope that the editor gave, or else the one that it had. A job keeps the scope, and a
+  release's repair is planned again only with the same cells, dates and barred scenes.
+- So a draft has no imagery outside its region, no barred scene, and a scene outside its dates only where
+  it's pinned. If that's true of an edition, it's true of its repairs, which may also have such a scene
+  just where their original does.
 - A draft plans every cell. A repair plans exactly the cells of withdrawn scenes and their margins,
   within those of the release that it repairs, if any, and leaves every other cell as it was.
 - A plan gives every cell of each pin its pinned scene. The pins are those that the editor named, and
@@ -111,29 +152,39 @@ released to the same customer.
   repair saves the one that it planned. That each of those editions has a job, which gets run and
   saved, is only tested.
 
+**Proved** of the reasons for gaps:
+- Each gap is in the list for the first reason that's true of it, and in no other. No other cell is in any.
+- Each pin under `dates` names a scene that can be pinned to all of its area. That it's the nearest to the
+  dates, and that the pins don't overlap, is only tested.
+
 **Proved** of releases:
 - A release saves the revision that the editor named, just as it was, and no route or job changes or
   removes a released edition.
-- The `rows` and `gaps` that a customer reads are the stored plan, and a repair's `changes` are just
-  where it differs from its original. A plan is made with a list of exactly the scenes that it uses,
-  and a true count of its gaps, and those are the `scenes` and `gap_cells` that they read.
+- The `rows`, `gaps` and `outside` that a customer reads are the stored plan and region. `gaps` has just
+  the region's nulls, and `outside` just the cells beyond it. A repair's `changes` are just where it
+  differs from its original. A plan is made with a list of exactly the scenes that it uses, and a true
+  count of its gaps, and those are the `scenes` and `gap_cells` that they read.
 - `GET /releases` and `GET /releases/:id` return only editions that were released to the customer, and
   the second never returns one with a scene in another customer's period.
 - Neither reply, nor a refusal, depends on a stored scene that's in another customer's period, or on a
   withdrawal's reason.
+- `GET /releases/:id` shows the stored region and dates, and doesn't depend on which scenes the edition
+  bars, beyond the plan that they led to.
 - `GET /releases/:id` doesn't depend on any draft, unreleased repair or other customer's edition. Nor
   does which editions are in the list, or what it says of each.
 
-Those last two are about reading what's stored. It's only tested that such secrets don't sway the plan
+Those last three are about reading what's stored. It's only tested that such secrets don't sway the plan
 or the id that an edition is given, and that hidden editions don't move where a page of the list ends.
 Nothing covers how long a reply or a repair takes, or the member ids that the accounts library makes.
 
 **Checked on every save,** including a release, but not proved:
-- Each cell names a clear, permitted scene that isn't withdrawn, or is a gap, and the plan holds the
+- Each cell names a clear, permitted scene that isn't withdrawn, or names none, and the plan holds the
   edition's listed pins.
-- A released edition's repair differs from it only within the margins.
-- Unless an editor is planning it again, a draft changes only within the margins, and a repair loses
-  no pin but those on withdrawn scenes, which it lists.
+- The plan has no imagery outside its region and no barred scene, and has a scene outside its dates only
+  where it's pinned, or where its original has that scene.
+- A released edition's repair differs from it only within the margins, and has the same scope.
+- Unless an editor is planning it again, a draft keeps its scope and changes only within the margins,
+  and a repair loses no pin but those on withdrawn scenes, which it lists.
 - An edition keeps its mosaic, customer and original, and changes only by a new revision or by being
   released as it is.
 - A mosaic keeps its grid, and its scenes are numbered without gaps.
@@ -141,4 +192,5 @@ Nothing covers how long a reply or a repair takes, or the member ids that the ac
 **Only tested:** that good requests are accepted; the weighing of age, clouds and seams; that small
 patches are smoothed away, and in good time; that every affected edition gets one repair, despite
 races and crashes; that withdrawn scenes and released repairs are flagged; the roles, and that lists
-are complete; and the largest sizes.
+are complete; that an edition with no scope gets the plan that it always has; which refusal a bad pin
+gets; and the largest sizes.
