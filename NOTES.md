@@ -1,14 +1,12 @@
 # Notes
 
 ## Open questions about the spec
-- **Which refusal does a pin get if it's outside the scope and has another fault?** Only an "otherwise
-  good" pin gets `outside_scope`. So `unusable_pin` and `outside_repair` come first, whichever cell or
-  pin they're about.
-- **Should a repair keep a scene from outside its dates once the pin is gone?** If an editor leaves such
-  a pin out, its cells beyond the margins stay as released. But when a later margin reaches them, they're
-  planned within the scope like any others, and may become holes. Pinning them again prevents that.
-- **Should a repair's reasons say which gaps it can't fill?** They don't. A gap beyond its margins may be
-  listed as `available` or under `dates`, though only a new edition could fill it.
+- **Is a scene in another customer's period "on offer"?** No, or a customer's reasons would tell them of
+  it, against rule 7. Until the period ends, it plays no part, whether it's clear or cloudy. So a gap that
+  only it covers is `unavailable`, and one where it's clear and the rest are under cloud is `cloudy`.
+- **May a customer work out a bar by comparing their editions?** They can. Their reasons are just what
+  they'd be if the barred scene didn't exist. But if they know that scene from another of their editions,
+  a gap that it would fill and that isn't `available` gives the bar away. Hiding that would break rule 13.
 
 ## Rules that must always hold
 1. Every cell of my edition's region names one scene that covers it, is clear there and wasn't withdrawn
@@ -32,6 +30,9 @@
 9. A repair has the same cells, dates and barred scenes as the edition that it repairs.
 10. Every gap has exactly one reason, which is the first that's true of it.
 11. An edition with no scope gets the plan that it would have got before there were scopes.
+12. In the reasons that I read as a customer, every gap of my edition is in exactly one list, and no other
+    cell is in any.
+13. A gap is `available` exactly when a new edition for me, with the same scope and no pins, would fill it.
 
 ## Other rules
 - A scene can't be edited, and a withdrawal can't be undone. To correct a scene, withdraw it and
@@ -52,6 +53,8 @@
 - Cells touch side by side for seams and patches. A margin counts diagonal steps too.
 - Weights go from 0 to 10,000, `min_patch` from 1 to 1,000, and a margin from 0 to 511.
 - Pins can't overlap. A draft with a pin that can't be honored is refused, and the reply names the cell.
+- A pin that's outside the scope and has another fault gets `unusable_pin` or `outside_repair`, whichever
+  cell or pin that's about, and not `outside_scope`.
 - Whoever withdraws a scene chooses the margin, once for all its editions.
 - A released plan stays readable when its scene is withdrawn, with the scene flagged. Its repair is a
   new edition, which an editor has to release.
@@ -63,10 +66,16 @@
   repair if it's still a draft, and otherwise drafts a repair of it. Repairs aren't held to the quota.
 - Within its margin, a repair may take newer scenes and fill old gaps. An editor who plans it again
   starts from the released edition, and can't pin a change outside the margin.
+- If an editor leaves out a repair's pin of a scene outside the dates, its cells beyond the margins stay as
+  released. When a later margin reaches them, they're planned within the scope, and may become holes.
 - A release's repair may be given its scope in other words, and then shows those. No region is the same
   as one of the whole grid, and no `barred` is the same as an empty one.
-- A gap's reason may be `exclusive` or `cloudy` because of a scene that's barred or outside the dates.
-  A cell whose scene has been withdrawn has no reason until a repair leaves it as a gap.
+- For an analyst, a gap's reason may be `exclusive` or `cloudy` because of a scene that's barred or outside
+  the dates. For a customer, only the scenes on offer count: those that aren't withdrawn, barred or in
+  another customer's period.
+- A cell whose scene has been withdrawn has no reason until a repair leaves it as a gap.
+- A repair's reasons may list a gap beyond its margins as `available` or under `dates`, though only a new
+  edition could fill it.
 - A customer sees which of their scenes were withdrawn, and hears of a repair once it's released. They
   see their edition's `revision` too, and so how many times it was planned.
 - An edition's id shows when it was asked for, or for a repair, when the scene was withdrawn. Lists of
