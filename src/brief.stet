@@ -85,6 +85,16 @@ pub fn Brief.is_candidate(self, scene: Scene) -> Bool {
   scene.is_available(@customer, @now) and @bounds.has_date(scene.taken) and not @bounds.bars(scene)
 }
 
+// The same brief with just the scenes that are on offer to its customer, whatever their dates. That
+// renumbers them, so a plan's or a pin's numbers mean nothing in it.
+pub fn Brief.on_offer(self) -> Brief {
+  Brief { ..self, scenes: @scenes.filter(scene => @offers(scene)) }
+}
+
+fn Brief.offers(self, scene: Scene) -> Bool {
+  scene.is_available(@customer, @now) and not @bounds.bars(scene)
+}
+
 // What one cell of each scene costs.
 pub fn Brief.prices(self) -> List<Int> {
   today = time.date(@now)

@@ -77,12 +77,8 @@ pub fn explain(brief: Brief, stored: Plan) -> Reasons {
 
   claim every pin in result.dates { would_fill(brief, pin) }
 
-  (best, is_clouded) = (best_scenes(brief), clouds(brief))
-  reasons = List<Reason?>.filled_by(brief.grid.size(), cell => {
-    if stored.cells[cell] is not none or not brief.bounds.has_cell(cell) { return none }
-    reason_at(brief, cell, best[cell], is_clouded[cell])
-  })
-
+  best = best_scenes(brief)
+  reasons = reasons_by_cell(brief, stored, best)
   Reasons {
     available: areas_with(brief, reasons, :available),
     dates: date_pins(brief, reasons, best),
@@ -91,6 +87,36 @@ pub fn explain(brief: Brief, stored: Plan) -> Reasons {
     cloudy: areas_with(brief, reasons, :cloudy),
     uncovered: areas_with(brief, reasons, :uncovered),
   }
+}
+
+// A customer's simpler form of the reasons, which names no scene.
+pub data CustomerReasons is Json {
+  available: List<Area>,
+  dates: List<Area>,
+  cloudy: List<Area>,
+  unavailable: List<Area>,
+}
+
+// This judges by the scenes on offer alone, so no gap is `barred` or `exclusive`, and the others
+// leave no trace.
+pub fn explain_to_customer(brief: Brief, stored: Plan) -> CustomerReasons {
+  offered = brief.on_offer()
+  reasons = reasons_by_cell(offered, stored, best_scenes(offered))
+  CustomerReasons {
+    available: areas_with(offered, reasons, :available),
+    dates: areas_with(offered, reasons, :dates),
+    cloudy: areas_with(offered, reasons, :cloudy),
+    unavailable: areas_with(offered, reasons, :uncovered),
+  }
+}
+
+// Each cell's reason, or none if it isn't a gap.
+fn reasons_by_cell(brief: Brief, stored: Plan, best: [Source]) -> List<Reason?> {
+  is_clouded = clouds(brief)
+  List<Reason?>.filled_by(brief.grid.size(), cell => {
+    if stored.cells[cell] is not none or not brief.bounds.has_cell(cell) { return none }
+    reason_at(brief, cell, best[cell], is_clouded[cell])
+  })
 }
 
 fn reason_at(brief: Brief, cell: Int, best: Source, is_clouded: Bool) -> Reason {
