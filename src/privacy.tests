@@ -3,6 +3,7 @@ import server/scenarios { Reply, TestClient, move_clock }
 import server/two_worlds
 import ./clients { Studio, id_of, open_studio, pin, sign_up, with_server }
 import ./drawing { today }
+import ./orders { Shop, open_shop, summer }
 import ./scene { Exclusivity }
 
 with scenarios
@@ -28,6 +29,46 @@ test "a customer can't tell that another has an exclusive scene" {
     _ = studio.withdraw("b", 1)
     expect studio.release(studio.repair_of(id)).status() == 200
     worlds.also_get(["/releases?limit=1"])
+  })
+}
+
+test "a customer's reasons for gaps don't tell of another's exclusive scene, clear or cloudy" {
+  day = each("07-01", "12-01")
+  two_worlds.run(with_server, worlds => {
+    (shop, bo) = (open_shop(6), sign_up("bo"))
+    shop.add("wet", "07-01", "~.~...")
+    exclusive = Exclusivity { customer: id_of(bo), until: today.start_of_day() + 48h }
+    _ = worlds.secretly(owner: shop.studio.analyst, outsiders: [shop.ann], () => {
+      shop.add("x", day, "##~~#.", exclusive)
+      shop.studio.analyst.get("{shop.studio.scenes()}/x")
+    })
+
+    shop.add("oct", "10-01", "....##")
+    id = shop.order(summer)
+    expect shop.studio.release(id).status() == 200
+    expect shop.ann.get("/releases/{id}/gaps").status() == 200
+  })
+}
+
+fn Shop.add_hazy(self, picture: Str) -> Reply {
+  @add("hazy", "07-01", picture)
+  @studio.analyst.get("{@studio.scenes()}/hazy")
+}
+
+test "a customer can't tell what a barred scene shows" {
+  two_worlds.run(with_server, worlds => {
+    shop = open_shop(4)
+    shop.add("wet", "07-01", "~.~.")
+    _ = worlds.secretly_either(
+      owner: shop.studio.analyst,
+      outsiders: [shop.ann],
+      () => shop.add_hazy("##~~"),
+      () => shop.add_hazy("~..#"),
+    )
+
+    id = shop.order(`"barred":["hazy"]`)
+    expect shop.studio.release(id).status() == 200
+    expect shop.ann.get("/releases/{id}/gaps").status() == 200
   })
 }
 

@@ -7,6 +7,7 @@ import server/store
 import server/verbs { Verbs }
 import ./access
 import ./edition { Edition }
+import ./gaps { CustomerReasons }
 import ./paging { Page, Wanted }
 import ./scope { Scope }
 import ./state { database, EditionIndexes, State }
@@ -15,6 +16,7 @@ import ./views { Changes, PlanView, Summary }
 pub fn add_routes(edit router: http.Router<Text>) {
   router.read("GET /releases", list)
   router.read("GET /releases/:id", show)
+  router.read("GET /releases/:id/gaps", show_gaps)
 }
 
 fn list(caller: SignedIn<Text>, request: Request, wanted: Wanted) -> Page<Summary> {
@@ -78,4 +80,14 @@ pub fn release(state: State, customer: Str, id: Str, now: Moment) -> Release {
     plan: views.plan(state, edition),
     changes: views.changes(state, edition),
   }
+}
+
+fn show_gaps(caller: SignedIn<Text>, request: Request, id: Str) -> CustomerReasons {
+  now = Clock.now()
+  database.read(request, state => release_gaps(state, caller.id, id, now))
+}
+
+pub fn release_gaps(state: State, customer: Str, id: Str, now: Moment) -> CustomerReasons {
+  edition = access.release_for(state, customer, id, now)
+  gaps.explain_to_customer(state.brief_for(edition, now), edition.plan)
 }

@@ -1,7 +1,11 @@
+import json
 import tasks
-import server/scenarios { kill, move_clock, start }
+import server/scenarios { anonymous, kill, move_clock, start }
 import ./clients { id_of, open_studio, pin, plan_in, sign_up, with_server }
 import ./drawing { today }
+import ./grid { Area }
+import ./orders { Shop, cells_at, open_shop, region, span, summer }
+import ./pins { NamedPin }
 import ./scene { Exclusivity }
 
 const midnight = today.start_of_day() + 24h
@@ -83,10 +87,120 @@ test "an exclusive scene is held back again if the clock turns out to have been 
     move_clock(-24h)
     expect studio.release(drafted).text_at("error") == "stale_plan"
     expect ann.get("/releases/{released}").text_at("error") == "embargoed"
+    expect ann.get("/releases/{released}/gaps").text_at("error") == "embargoed"
 
     _ = studio.withdraw("b", 0)
     expect ann.get("/releases").json_at("items.0.withdrawn_scenes") == "[]"
     move_clock(24h)
     expect ann.get("/releases").json_at("items.0.withdrawn_scenes") == `["b"]`
+  })
+}
+
+// Drafts an edition for Ann that has six gaps.
+fn with_gaps() -> (Shop, Text) {
+  shop = open_shop(8)
+  shop.add("june", "06-15", "#~~.....")
+  shop.add("sep", "09-03", ".#......")
+  shop.add("wet", "12-01", "...~....")
+  shop.add("hazy", "07-01", "..#.#...")
+  id = shop.order("{region([span(0, 6)])},{summer},\"barred\":[\"hazy\"]")
+  expect shop.row(id) == "june gap gap gap gap gap gap out"
+  (shop, id)
+}
+
+// The x of each cell in each list that Ann is given.
+fn Shop.reasons(self, id: Str) -> Text {
+  shown = @ann.get("/releases/{id}/gaps")
+  ["available", "dates", "cloudy", "unavailable"]
+    .map(name => "{name} {cells_at(shown, name)}")
+    .join(", ")
+}
+
+test "a release's gaps are refused just as the release is" with scenarios {
+  with_server(() => {
+    (shop, id) = with_gaps()
+    expect shop.ann.get("/releases/{id}/gaps").status() == 404
+    expect shop.studio.release(id).status() == 200
+    for (caller, wanted, status) in [
+      (sign_up("bob"), id, 404),
+      (shop.studio.editor, id, 404),
+      (shop.ann, "nope", 404),
+      (anonymous(), id, 401),
+    ] {
+      refusal = caller.get("/releases/{wanted}/gaps")
+      expect refusal.status() == status and refusal.body == caller.get("/releases/{wanted}").body
+    }
+  })
+}
+
+test "a customer gets four lists of areas, and an analyst still gets six" with scenarios {
+  with_server(() => {
+    (shop, id) = with_gaps()
+    expect shop.studio.release(id).status() == 200
+    expect shop.ann.get("/releases/{id}/gaps").body
+      == json.object()
+        .put("available", List<Area>())
+        .put("dates", [span(1, 1)])
+        .put("cloudy", [span(2, 3)])
+        .put("unavailable", [span(4, 6)])
+        .finish()
+
+    full = shop.studio.analyst.get("/editions/{id}/gaps")
+    expect full.json_at("dates") == json.encode([NamedPin { scene: "sep", area: span(1, 1) }])
+    expect cells_at(full, "barred") == [2, 4] and cells_at(full, "cloudy") == [3]
+    expect cells_at(full, "uncovered") == [5, 6]
+    expect full.json_at("available") == "[]" and full.json_at("exclusive") == "[]"
+  })
+}
+
+test "a customer's reasons follow new imagery, withdrawals and repairs" with scenarios {
+  with_server(() => {
+    (shop, id) = with_gaps()
+    expect shop.studio.release(id).status() == 200
+    released = shop.ann.get("/releases/{id}")
+    shop.add("late", "07-15", "......##")
+    expect shop.reasons(id) == "available [6], dates [1], cloudy [2, 3], unavailable [4, 5]"
+    expect shop.ann.get("/releases/{id}").body == released.body
+    expect released.int_at("gap_cells") == 6
+
+    _ = shop.studio.withdraw("sep", 0)
+    expect shop.reasons(id) == "available [6], dates [], cloudy [1, 2, 3], unavailable [4, 5]"
+
+    _ = shop.studio.withdraw("june", 0)
+    of_original = "available [6], dates [], cloudy [3], unavailable [1, 2, 4, 5]"
+    expect shop.reasons(id) == of_original
+
+    repair = shop.studio.repair_of(id)
+    expect shop.ann.get("/releases/{repair}/gaps").status() == 404
+    expect shop.studio.release(repair).status() == 200
+    of_repair = "available [6], dates [], cloudy [3], unavailable [0, 1, 2, 4, 5]"
+    expect shop.reasons(repair) == of_repair
+
+    kill()
+    start([])
+    expect shop.reasons(id) == of_original and shop.reasons(repair) == of_repair
+
+    whole = shop.order(region([span(6, 7)]))
+    expect shop.studio.release(whole).status() == 200
+    expect shop.reasons(whole) == "available [], dates [], cloudy [], unavailable []"
+  })
+}
+
+test "a customer's reasons count their own exclusive scene, and another's once its period ends"
+    with scenarios {
+  with_server(() => {
+    shop = open_shop(6)
+    id = shop.order(summer)
+    expect shop.studio.release(id).status() == 200
+    shop.add("wet", "07-01", "~.....")
+    shop.add("bobs", "07-01", "##~...", Exclusivity {
+      customer: id_of(sign_up("bob")),
+      until: midnight,
+    })
+
+    shop.add("anns", "07-01", "...#~.", Exclusivity { customer: id_of(shop.ann), until: midnight })
+    expect shop.reasons(id) == "available [3], dates [], cloudy [0, 4], unavailable [1, 2, 5]"
+    move_clock(24h)
+    expect shop.reasons(id) == "available [0, 1, 3], dates [], cloudy [2, 4], unavailable [5]"
   })
 }
