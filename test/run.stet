@@ -20,6 +20,7 @@ data Edition is Json { plan: Plan, revision: Int, gap_cells: Int, repaired_by: T
 data Speck is Json { x: Int, y: Int }
 data Scope is Json { region: List<Speck>, to: Text, barred: List<Text> }
 data Reasons is Json { dates: List<Pin> }
+data CustomerReasons is Json { dates: List<Area> }
 
 // Starts the server, and waits until it says that it's ready.
 fn start() -> exec.Child {
@@ -121,6 +122,11 @@ fn order_specks(api: web.Client, mosaic: Str, customer: Str) {
   cells = pins.map(pin => pin.area.y * side + pin.area.x).sorted()
   if cells != List.filled_by(region.size, at => at * 5) or pins.any(pin => pin.scene == "s0") {
     panic("the gaps have the wrong pins")
+  }
+
+  areas = api.get_json<CustomerReasons>("/releases/{id}/gaps").dates
+  if areas != region.map(speck => Area { x: speck.x, y: speck.y }) {
+    panic("the customer is given the wrong reasons")
   }
 }
 
