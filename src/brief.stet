@@ -46,6 +46,12 @@ pub spec fn Brief.supplies(self, number: Int, cell: Int) -> Bool {
   @supplies_if_pinned(number, cell) and @bounds.scope.has_date(@scenes[number].taken)
 }
 
+// Whether a scene is on offer to the customer, whatever its date.
+pub spec fn Brief.is_offered(self, scene: Scene) -> Bool {
+  is_reserved = scene.exclusive is some(held) and held.customer != @customer and @now < held.until
+  scene.withdrawal is none and not is_reserved and not @bounds.scope.bars(scene.name)
+}
+
 pub spec fn Brief.are_inside(self, is_free: [Bool]) -> Bool {
   every cell in 0..is_free.size {
     if is_free[cell] { @bounds.scope.has_cell(@grid, cell) }
@@ -88,10 +94,15 @@ pub fn Brief.is_candidate(self, scene: Scene) -> Bool {
 // The same brief with just the scenes that are on offer to its customer, whatever their dates. That
 // renumbers them, so a plan's or a pin's numbers mean nothing in it.
 pub fn Brief.on_offer(self) -> Brief {
+  claim identical(result, Brief { ..self, scenes: result.scenes })
+  claim result.scenes == @scenes.filter(scene => @is_offered(scene))
+
   Brief { ..self, scenes: @scenes.filter(scene => @offers(scene)) }
 }
 
 fn Brief.offers(self, scene: Scene) -> Bool {
+  claim result == @is_offered(scene)
+
   scene.is_available(@customer, @now) and not @bounds.bars(scene)
 }
 

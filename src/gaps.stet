@@ -1,6 +1,7 @@
 // Why each of a plan's gaps is there, judging by the scenes as they are now.
 import json { Json }
-import ./brief { Brief, Source }
+import ./brief { Brief, Settings, Source }
+import ./edition { fresh_plan }
 import ./grid { Area, Grid }
 import ./pins { NamedPin }
 import ./plan { Plan, is_gap }
@@ -97,9 +98,37 @@ pub data CustomerReasons is Json {
   unavailable: List<Area>,
 }
 
+// Whether each gap is in the list for its true reason and in no other, and no other cell is in any.
+pub spec fn CustomerReasons.explains(self, brief: Brief, stored: Plan) -> Bool {
+  every cell in 0..brief.grid.size() {
+    is_listed = is_gap(brief.bounds, stored.cells, cell)
+    reason = true_customer_reason(brief, cell)
+    brief.grid.is_in_any(@available, cell) == (is_listed and reason is :available)
+      and brief.grid.is_in_any(@dates, cell) == (is_listed and reason is :dates)
+      and brief.grid.is_in_any(@cloudy, cell) == (is_listed and reason is :cloudy)
+      and brief.grid.is_in_any(@unavailable, cell) == (is_listed and reason is :unavailable)
+  }
+}
+
+type CustomerReason = available | dates | cloudy | unavailable
+
+// What a customer is told of a gap, as the ticket words it.
+spec fn true_customer_reason(brief: Brief, cell: Int) -> CustomerReason {
+  count = brief.scenes.size
+  if any number in 0..count { brief.supplies(number, cell) } { return :available }
+  if any number in 0..count { brief.supplies_if_pinned(number, cell) } { return :dates }
+  is_clouded = any scene in brief.scenes {
+    brief.is_offered(scene) and any cloudy in scene.cloudy.cells { cloudy == cell }
+  }
+
+  if is_clouded { :cloudy } else { :unavailable }
+}
+
 // This judges by the scenes on offer alone, so no gap is `barred` or `exclusive`, and the others
 // leave no trace.
 pub fn explain_to_customer(brief: Brief, stored: Plan) -> CustomerReasons {
+  claim result.explains(brief, stored)
+
   offered = brief.on_offer()
   reasons = reasons_by_cell(offered, stored, best_scenes(offered))
   CustomerReasons {
@@ -110,8 +139,35 @@ pub fn explain_to_customer(brief: Brief, stored: Plan) -> CustomerReasons {
   }
 }
 
+// A gap is `available` exactly when a new edition, with the same scope and no pins, would fill it.
+// Nothing calls this.
+pub fn available_means_fillable(brief: Brief, stored: Plan, settings: Settings) -> ProofOnly<Bool> {
+  claim succeeds and result
+
+  available = explain_to_customer(brief, stored).available
+  fresh = fresh_plan(Brief { ..brief, settings }, [])
+  proof_only(
+    every cell in 0..brief.grid.size() {
+      brief.grid.is_in_any(available, cell)
+        == (is_gap(brief.bounds, stored.cells, cell) and fresh.cells[cell] is not none)
+    }
+  )
+}
+
 // Each cell's reason, or none if it isn't a gap.
 fn reasons_by_cell(brief: Brief, stored: Plan, best: [Source]) -> List<Reason?> {
+  proved require best.size == brief.grid.size()
+    and every cell in 0..best.size { is_best(brief, cell, best[cell]) }
+  claim result.size == brief.grid.size()
+  claim every cell in 0..result.size {
+    result[cell]
+      == if is_gap(brief.bounds, stored.cells, cell) {
+        some(true_reason(brief, cell))
+      } else {
+        none
+      }
+  }
+
   is_clouded = clouds(brief)
   List<Reason?>.filled_by(brief.grid.size(), cell => {
     if stored.cells[cell] is not none or not brief.bounds.has_cell(cell) { return none }

@@ -2,7 +2,6 @@ import time
 import server/scenarios { move_clock }
 import ./clients { id_of, sign_up, with_server }
 import ./drawing { brief_for, days_ago, drawn, plan_of, scoped, today, withdrawn }
-import ./edition { fresh_plan }
 import ./orders { Shop, cells_at, open_shop, span, summer }
 import ./samples { Order, Sample, size, width }
 import ./scene { Exclusivity }

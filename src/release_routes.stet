@@ -88,6 +88,15 @@ fn show_gaps(caller: SignedIn<Text>, request: Request, id: Str) -> CustomerReaso
 }
 
 pub fn release_gaps(state: State, customer: Str, id: Str, now: Moment) -> CustomerReasons {
+  // What's explained is the stored plan of an edition that was released to this customer.
+  claim if succeeds {
+    state.editions.row(id) is some(edition)
+      and edition.customer == customer
+      and edition.released_at is not none
+      and state.brief_for(edition, now) returns brief
+      and result.explains(brief, edition.plan)
+  }
+
   edition = access.release_for(state, customer, id, now)
   gaps.explain_to_customer(state.brief_for(edition, now), edition.plan)
 }
