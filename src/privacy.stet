@@ -3,8 +3,11 @@
 //
 // A new route that shows a customer a scene or an edition needs a proof of its own here.
 import error
+import ./brief { Brief }
 import ./edition { Edition }
+import ./gaps { CustomerReasons }
 import ./paging { Wanted }
+import ./plan { Plan }
 import ./release_routes { Release }
 import ./scene { Scene, Withdrawal }
 import ./scope { Scope }
@@ -90,6 +93,103 @@ pub fn release_keeps_bars(
   state.editions.put(id, Edition { ..edition, scope })
   after = outcome_of(state, customer, id, now)
   proof_only(identical(before, after))
+}
+
+type GapsOutcome = shown(CustomerReasons) | refused(error.Error)
+
+fn gaps_outcome_of(state: State, customer: Str, id: Str, now: Moment) -> GapsOutcome {
+  :shown(release_routes.release_gaps(state, customer, id, now) catch refusal {
+    return :refused(refusal)
+  })
+}
+
+// `GET /releases/:id/gaps` is refused just when `GET /releases/:id` is, and in the same way.
+pub fn gaps_are_refused_alike(state: State, customer: Str, id: Str, now: Moment) -> ProofOnly<Bool>
+    fails nothing {
+  claim result
+
+  of_gaps = gaps_outcome_of(state, customer, id, now)
+  match outcome_of(state, customer, id, now) {
+    :shown(_) => proof_only(of_gaps is :shown(_))
+    :refused(refusal) => proof_only(of_gaps is :refused(same) and identical(same, refusal))
+  }
+}
+
+// No secret makes a difference to `GET /releases/:id/gaps`, or to how it's refused.
+pub fn gaps_keep_secrets(
+  edit state: State,
+  customer: Str,
+  id: Str,
+  now: Moment,
+  secret: Secret,
+) -> ProofOnly<Bool> fails nothing {
+  claim result
+
+  if not secret.is_kept_from(customer, state, now) { return proof_only(true) }
+  before = gaps_outcome_of(state, customer, id, now)
+  first = brief_of(state, id, now)
+  secret.apply(edit state)
+  after = gaps_outcome_of(state, customer, id, now)
+  second = brief_of(state, id, now)
+  if before is :shown(_) and first is some(brief) and second is some(other) {
+    prove offer_alike(brief, brief.scenes, other.scenes)
+    proof same_offer(brief, other)
+    prove identical(brief.on_offer(), other.on_offer())
+  }
+
+  proof_only(identical(before, after))
+}
+
+fn brief_of(state: State, id: Str, now: Moment) -> Brief? {
+  state.brief_for(try state.editions.get(id), now) catch _ { return none }
+}
+
+// Nor does what's in a barred or withdrawn scene, or whether there is one, make a difference to a
+// customer's reasons, even to how their areas are cut up.
+pub fn gaps_depend_on_offer_alone(brief: Brief, scenes: [Scene], stored: Plan) -> ProofOnly<Bool>
+    fails nothing {
+  claim result
+
+  other = Brief { ..brief, scenes }
+  before = gaps.explain_to_customer(brief, stored)
+  after = gaps.explain_to_customer(other, stored)
+  proof same_offer(brief, other)
+  proof_only(if offer_alike(brief, brief.scenes, scenes) { identical(before, after) })
+}
+
+// Whether two lists differ only in scenes that aren't on offer.
+spec fn offer_alike(brief: Brief, these: [Scene], those: [Scene]) -> Bool {
+  every at in 0..max(these.size, those.size) {
+    identical(these.get(at), those.get(at))
+      or (not (these.get(at) is some(this) and brief.is_offered(this))
+        and not (those.get(at) is some(that) and brief.is_offered(that)))
+  }
+}
+
+proof fn same_offer(brief: Brief, other: Brief) {
+  require identical(other, Brief { ..brief, scenes: other.scenes })
+  claim if offer_alike(brief, brief.scenes, other.scenes) {
+    identical(brief.on_offer(), other.on_offer())
+  }
+
+  if offer_alike(brief, brief.scenes, other.scenes) {
+    same_scenes_offered(brief, brief.scenes, other.scenes)
+    filter_same(other.scenes, scene => brief.is_offered(scene), scene => other.is_offered(scene))
+  }
+}
+
+proof fn same_scenes_offered(brief: Brief, these: [Scene], those: [Scene]) {
+  require offer_alike(brief, these, those)
+  claim identical(
+    these.filter(scene => brief.is_offered(scene)),
+    those.filter(scene => brief.is_offered(scene)),
+  )
+  decreases these.size + those.size
+
+  last = max(these.size, those.size) - 1
+  if last >= 0 {
+    same_scenes_offered(brief, these[..min(last, these.size)], those[..min(last, those.size)])
+  }
 }
 
 // No secret about a scene makes a difference to any page of `GET /releases`.
