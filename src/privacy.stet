@@ -174,7 +174,6 @@ proof fn same_offer(brief: Brief, other: Brief) {
 
   if offer_alike(brief, brief.scenes, other.scenes) {
     same_scenes_offered(brief, brief.scenes, other.scenes)
-    filter_same(other.scenes, scene => brief.is_offered(scene), scene => other.is_offered(scene))
   }
 }
 
