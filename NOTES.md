@@ -76,6 +76,7 @@
 - A cell whose scene has been withdrawn has no reason until a repair leaves it as a gap.
 - A repair's reasons may list a gap beyond its margins as `available` or under `dates`, though only a new
   edition could fill it.
+- A gap is `available` even if its mosaic has no room for another edition.
 - A customer sees which of their scenes were withdrawn, and hears of a repair once it's released. They
   see their edition's `revision` too, and so how many times it was planned.
 - An edition's id shows when it was asked for, or for a repair, when the scene was withdrawn. Lists of

@@ -46,6 +46,7 @@ and each role may do all that those before it may.
 | `POST /join`, `POST /login` | anyone | `{name, password}`. Returns a bearer `token` |
 | `GET /me`, `POST /logout` | customer | |
 | `GET /releases`, `GET /releases/:id` | customer | Their own released editions |
+| `GET /releases/:id/gaps` | customer | Why each gap of one of those is there |
 | `GET /members`, `GET /mosaics` | analyst | |
 | `PUT /members/:id/role` | admin | `{role}` |
 | `POST /mosaics` | editor | `{name, width, height}` |
@@ -103,6 +104,17 @@ It returns six lists of areas, with each gap in the first that fits:
 `dates` holds pins instead, which don't overlap. Each cell gets the scene that's fewest days outside the
 dates, then the newer, then the first registered.
 
+`GET /releases/:id/gaps` is the customer's simpler form, and is refused just as `GET /releases/:id` is. It
+judges by the scenes that are on offer to them now, which leaves out any that's withdrawn, barred by the
+edition or in another customer's period. It returns four lists of areas, and names no scene:
+
+| List | Meaning | What to do |
+|-|-|-|
+| `available` | A scene within the scope could supply it | Ask for a new edition, even if this one is a repair |
+| `dates` | One could, but for the dates | Widen the dates |
+| `cloudy` | The imagery on offer there, of any date, is under cloud | Wait for clear weather |
+| `unavailable` | Any other gap | Order imagery |
+
 ## How scenes are chosen
 
 | Setting | Default | Meaning |
@@ -153,9 +165,17 @@ released to the same customer.
   saved, is only tested.
 
 **Proved** of the reasons for gaps:
-- Each gap is in the list for the first reason that's true of it, and in no other. No other cell is in any.
+- In an analyst's report and in a customer's, each gap is in the list for the first reason that's true of
+  it, and in no other. No other cell is in any.
+- A customer's gap is `available` exactly when planning a new edition for them just then, with the same
+  scope, no pins and any settings, would fill it.
 - Each pin under `dates` names a scene that can be pinned to all of its area. That it's the nearest to the
   dates, and that the pins don't overlap, is only tested.
+- `GET /releases/:id/gaps` explains the stored plan of an edition that was released to the customer, and is
+  refused just when and how `GET /releases/:id` is.
+- Neither its reply nor its refusal depends on a stored scene that's in another customer's period, a
+  withdrawal's reason, a draft, an unreleased repair or another customer's edition. For a given plan, its
+  lists don't depend on what's in a barred or withdrawn scene, even in how their areas are cut up.
 
 **Proved** of releases:
 - A release saves the revision that the editor named, just as it was, and no route or job changes or
