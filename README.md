@@ -133,11 +133,11 @@ cloud's hole, or if it has a pin, or a cell outside a repair's margins.
 
 ## What's proved, and what isn't
 
-The proofs cover calls that don't panic, and take the store's word for what its tables do. They stop
-at the functions that the handlers and jobs call. Signing in, reading a request, passing on its caller
-and the time, and writing a reply as JSON are only tested. They lean on two facts that are checked on
-every read: that a mosaic's scenes are numbered without gaps, and that a repair's original was
-released to the same customer.
+The proofs cover the functions that the routes and jobs call, when they don't panic, and take the store's
+word for what its tables do. The code around those is only tested: signing in, reading a request, passing
+on its caller and the time, saving an editor's new draft, and writing a reply as JSON. The proofs also lean
+on two facts that are checked on every read: that a mosaic's scenes are numbered with none missing, and
+that a repair's original, the edition that it repairs, was released to the same customer.
 
 **Proved** of scenes:
 - A new scene's clear cells are exactly its registered coverage less its cloudy cells, and it's
@@ -145,59 +145,58 @@ released to the same customer.
 - A withdrawal marks the scene that was named, with the margin that was chosen.
 - No route or job removes a scene, or changes one except to withdraw it.
 
-**Proved** of drafts and repairs, whether an editor or a job plans them:
+**Proved** of drafts and repairs, whether an editor or a background job plans them:
 - Each is planned from its mosaic's stored scenes, for the edition's own customer.
-- Each cell of the region that's planned names a scene that's clear there, isn't withdrawn or barred,
-  isn't in another customer's period, and is within the dates unless it's pinned there. It's a gap only
-  if there's no such scene just then. No cell outside the region is given a scene.
-- A draft has the scope that the editor gave, or else the one that it had. A job keeps the scope, and a
-  release's repair is planned again only with the same cells, dates and barred scenes.
-- So a draft has no imagery outside its region, no barred scene, and a scene outside its dates only where
-  it's pinned. If that's true of an edition, it's true of its repairs, which may also have such a scene
-  just where their original does.
-- A draft plans every cell. A repair plans exactly the cells of withdrawn scenes and their margins,
-  within those of the release that it repairs, if any, and leaves every other cell as it was.
-- A plan gives every cell of each pin its pinned scene. The pins are those that the editor named, and
-  a job drops just the ones on withdrawn scenes, and lists them.
-- A job's planning refuses a repair only if a pin that it has to keep can't be honored.
-- A withdrawal picks every edition that has the scene and no repair yet, and a job that saves a
-  repair saves the one that it planned. That each of those editions has a job, which gets run and
-  saved, is only tested.
+- A draft plans every cell. A repair plans just the cells of withdrawn scenes and their margins, and
+  leaves the rest as they were. However often a release's repair is planned, it stays within the margins
+  of the withdrawn scenes in that release.
+- A cell that's planned gets a scene that's clear there, isn't withdrawn or barred, isn't in another
+  customer's period, and is within the dates unless it's pinned there. It's a gap only if there's no such
+  scene just then. A cell outside the region gets none.
+- A draft has the scope that the editor gave, or else the one that it had. A job keeps the scope, and an
+  editor can't change the region, dates or barred scenes of a release's repair.
+- So no draft or repair gains imagery outside its region, or a barred scene. It has a scene outside its
+  dates only where that's pinned, or where its original has it.
+- Every pinned cell gets the scene that the editor named. A job drops just the pins on withdrawn scenes,
+  and lists them.
+- A withdrawal picks every edition that has the scene and no repair yet. A job can plan the repair unless
+  a pin that it has to keep can't be honored, and what it saves is what it planned. That each of those
+  editions gets a job, which runs and is saved, is only tested.
 
 **Proved** of the reasons for gaps:
 - In an analyst's report and in a customer's, each gap is in the list for the first reason that's true of
   it, and in no other. No other cell is in any.
-- A customer's gap is `available` exactly when planning a new edition for them just then, with the same
-  scope, no pins and any settings, would fill it.
-- Each pin under `dates` names a scene that can be pinned to all of its area. That it's the nearest to the
-  dates, and that the pins don't overlap, is only tested.
-- `GET /releases/:id/gaps` explains the stored plan of an edition that was released to the customer, and is
-  refused just when and how `GET /releases/:id` is.
-- Neither its reply nor its refusal depends on a stored scene that's in another customer's period, a
-  withdrawal's reason, a draft, an unreleased repair or another customer's edition. For a given plan, its
-  lists don't depend on what's in a barred or withdrawn scene, even in how their areas are cut up.
+- A customer's gap is `available` exactly when a new edition for them, planned just then with the same
+  scope and no pins, would fill it. That leaves out whether the mosaic has room for another edition.
+- Each pin under `dates` could be honored in a new edition with the same scope, though a repair refuses
+  one that reaches beyond its margins. That its scene is the nearest to the dates, and that the pins don't
+  overlap, is only tested.
+- `GET /releases/:id/gaps` explains the stored plan, and is refused just when and how `GET /releases/:id` is.
 
 **Proved** of releases:
 - A release saves the revision that the editor named, just as it was, and no route or job changes or
   removes a released edition.
-- The `rows`, `gaps` and `outside` that a customer reads are the stored plan and region. `gaps` has just
-  the region's nulls, and `outside` just the cells beyond it. A repair's `changes` are just where it
-  differs from its original. A plan is made with a list of exactly the scenes that it uses, and a true
-  count of its gaps, and those are the `scenes` and `gap_cells` that they read.
-- `GET /releases` and `GET /releases/:id` return only editions that were released to the customer, and
-  the second never returns one with a scene in another customer's period.
-- Neither reply, nor a refusal, depends on a stored scene that's in another customer's period, or on a
-  withdrawal's reason.
-- `GET /releases/:id` shows the stored region and dates, and doesn't depend on which scenes the edition
-  bars, beyond the plan that they led to.
-- `GET /releases/:id` doesn't depend on any draft, unreleased repair or other customer's edition. Nor
-  does which editions are in the list, or what it says of each.
+- A customer reads only editions that were released to them, and never a plan with a scene in another
+  customer's period.
+- `GET /releases/:id` shows the stored plan, region and dates. Its `scenes` are just those that the plan
+  uses, `gaps` and `gap_cells` are the nulls in the region, and `outside` is the cells beyond it.
+- A repair's `changes` are worked out as just the cells where it differs from its original. That they're
+  put in the reply is only tested.
 
-Those last three are about reading what's stored. It's only tested that such secrets don't sway the plan
-or the id that an edition is given, and that hidden editions don't move where a page of the list ends.
-Nothing covers how long a reply or a repair takes, or the member ids that the accounts library makes.
+**Proved** of what's kept from a customer, on the three `/releases` routes:
+- No reply or refusal depends on a withdrawal's reason, a draft, an unreleased repair or another
+  customer's edition. For the list, that's proved of which editions it has and what it says of each.
+  Where a page ends is only tested.
+- None depends on what's in a scene that's in another customer's period. But if the clock is set back, so
+  that their own edition has such a scene, they get 409 `embargoed`.
+- `GET /releases/:id` doesn't depend on which scenes are barred, and their gap reasons don't depend on
+  what's in a barred or withdrawn scene. They may still work out a bar by comparing two of their editions.
 
-**Checked on every save,** including a release, but not proved:
+Those three take the stored plan as given. It's only tested that another customer's scenes and editions
+don't sway the plan or the id that an edition gets. Nothing covers what could be learned from how long a
+reply or a repair takes, or from a member's id.
+
+**Checked again whenever an edition is saved** or released, so that a change that breaks one is refused:
 - Each cell names a clear, permitted scene that isn't withdrawn, or names none, and the plan holds the
   edition's listed pins.
 - The plan has no imagery outside its region and no barred scene, and has a scene outside its dates only
@@ -207,7 +206,9 @@ Nothing covers how long a reply or a repair takes, or the member ids that the ac
   and a repair loses no pin but those on withdrawn scenes, which it lists.
 - An edition keeps its mosaic, customer and original, and changes only by a new revision or by being
   released as it is.
-- A mosaic keeps its grid, and its scenes are numbered without gaps.
+
+Every save is also checked to keep each mosaic's grid, and the numbering of its scenes. It isn't proved
+that these checks always pass.
 
 **Only tested:** that good requests are accepted; the weighing of age, clouds and seams; that small
 patches are smoothed away, and in good time; that every affected edition gets one repair, despite
