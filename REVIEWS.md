@@ -1,5 +1,63 @@
 # Reviews
 
+## 2027-01-09, a second look, of commit e064a0c
+
+Two bugs, one of them small. The code hasn't changed since the review below, so its bug and its questions
+are still open.
+
+### Bug: whoever is made an admin stays one for good
+
+**Input.** Dan joins, and `root` sends `PUT /members/:id/role` for him with `{"role":"admin"}`. Then Dan
+leaves, or it turns out to be the wrong id, so `root` sends the same request with `{"role":"customer"}`.
+
+**The right answer** is 204, with Dan a customer, or else some other way for whoever runs the service to
+shut him out. README.md gives admins this route with no exception, and it does demote an editor. An admin
+sees every exclusive scene, and can withdraw any scene, which can't be undone.
+
+**What it did.** It answered 403 `outranked`, and did so for `analyst` and `editor` too. So it did when Dan
+asked for himself, and when a new admin asked, after a restart with another `ADMIN_NAME`. No route removes
+a member or changes a password. Dan went on to read another customer's exclusive scene, withdraw it, and
+make someone else an admin.
+
+### Small bug: when a patch is smoothed away, a tie doesn't go to the newer scene
+
+**Input.** On a mosaic of 11 by 1, register these in order, and draft with the default settings:
+`old` (2026-05-01, x 0 to 4), `new` (2026-05-29, x 4 to 10, cloudy at 9 and 10) and `speck` (2026-09-01, x 4).
+`new` is 28 days newer than `old` and 28% cloudy, so they cost the same, and each has one edge with x 4.
+
+**The right answer** is `new` at x 4, once `speck` is smoothed away. NOTES.md says that between scenes of
+equal cost, the newer one is tried first, and then the one registered first.
+
+**What it did.** It gave x 4 to `old`. It gives it to `new` if `new` is registered first, or if there's no
+`speck`.
+
+### For the owner to decide
+
+**May a plan keep a seam that one takeover would heal at a lower cost?** It's settled that a plan needn't be
+the cheapest, but README.md says that a scene takes over a stretch "wherever that lowers the total cost".
+With `min_patch` 1, such a stretch was left in 3 of 120 random drafts of up to 100 by 100, all with
+`seam_weight` 10,000. On 512 by 512 with 1,500 scenes, over 20 were left at 10,000, one of 400 cells, and some
+at 1,000. I saw it now and then at 100, and never at the default of 20. The editor isn't told.
+
+### What I tried
+
+I looked where the review below didn't. The clock and the disk were simulated, in scenario tests that I
+didn't commit, and the rest was through the built server. Nothing else went wrong.
+
+- A clock set back ten days, with repairs waiting across a kill, and to before the scenes were taken.
+- A full disk, and then a power failure. Writes got 507, even a withdrawal, and reads went on. Once there
+  was room, the withdrawal went through and was repaired.
+- Changes of role, an editor demoted during a draft, look-alike names, and a logout followed by a kill.
+- Ids and names of 100 KB, times beyond year 9999, extreme revisions, paging one at a time, and one list's
+  cursor or one customer's used in another's.
+- A caller who hangs up during a draft, and SIGTERM during twelve drafts and a repair. Each retry with its
+  `Idempotency-Key` left one draft.
+- The largest replies (42 MB of reasons), extreme settings on a full mosaic (up to about 4 s), and a draft beside
+  64 busy readers.
+- 1,000 of 5,000 scenes withdrawn in a row under 200 releases, and three rounds of repairs of 2,000
+  releases with 25,000 pins each.
+- About 5,500 random drafts, searched for a takeover that would lower their cost.
+
 ## 2027-01-09, of commit 35576d9
 
 One bug, which shows only when memory is nearly full. No plan or gap reason was wrong, and nothing
