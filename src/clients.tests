@@ -5,9 +5,9 @@ import ./drawing { drawn, grid_of }
 import ./main
 import ./scene { Exclusivity }
 
-pub fn with_server(steps: fn()) {
-  scenarios.run(main.main, settings: ["ADMIN_NAME=root", "ADMIN_PASSWORD=root password"], steps)
-}
+pub const root_settings: [Str] = ["ADMIN_NAME=root", "ADMIN_PASSWORD=root password"]
+
+pub fn with_server(steps: fn()) { scenarios.run(main.main, settings: root_settings, steps) }
 
 pub fn sign_up(name: Str) -> TestClient {
   as_user(name).with_login(anonymous().post("/join", "name={name}&password={name}+password", :form))
