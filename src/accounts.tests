@@ -93,3 +93,45 @@ test "an admin from a new ADMIN_NAME can demote those in earlier data" with scen
     }
   })
 }
+
+// ADMIN_NAME adds the first two.
+type Person = root | boss | dan | eve
+data RoleChange { by: Person, to: Person, role: Role }
+
+// Whether a client can reach just the routes that are for this role. No mosaic or member has the id
+// "none", so 404 means that the caller was let in.
+fn has_rights_of(client: TestClient, role: Role) -> Bool {
+  statuses = [
+    client.post("/mosaics/none/scenes/a/withdrawal", `{"reason":"x","margin":0}`).status(),
+    client.delete("/editions/none").status(),
+    client.put("/members/none/role", `{"role":"customer"}`).status(),
+  ]
+
+  needed: [Role; 3] = [:analyst, :editor, :admin]
+  client.get("/me").text_at("role") == role.name
+    and statuses[..] == needed.map(least => if role.level >= least.level { 404 } else { 403 })
+}
+
+test "after any changes of role, everyone has just the rights that they were last allowed" (
+  appointed: (Role, Role),
+  changes: [RoleChange; 6],
+) with scenarios {
+  set_time_limit(2m)
+  with_server(() => {
+    (dan, eve) = (hire("dan", appointed.0.name), hire("eve", appointed.1.name))
+    clients = [logged_in("root"), restart_with_admin("boss"), dan, eve]
+    var roles: [Role; 4] = [:admin, :admin, appointed.0, appointed.1]
+    for RoleChange { by, to, role } in changes {
+      is_allowed = if by is :root | :boss {
+        to is :dan | :eve
+      } else {
+        roles[Int(by)] is :admin and roles[Int(to)] is not :admin
+      }
+
+      status = give_role(clients[Int(by)], clients[Int(to)], role).status()
+      expect status == if is_allowed { 204 } else { 403 }
+      if is_allowed { roles[Int(to)] = role }
+      expect has_rights_of(clients[Int(to)], roles[Int(to)])
+    }
+  })
+}
