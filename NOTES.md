@@ -33,6 +33,7 @@
 12. In the reasons that I read as a customer, every gap of my edition is in exactly one list, and no other
     cell is in any.
 13. A gap is `available` exactly when a new edition for me, with the same scope and no pins, would fill it.
+14. Once I've demoted someone, they can do only what their new role allows.
 
 ## Other rules
 - A scene can't be edited, and a withdrawal can't be undone. To correct a scene, withdraw it and

@@ -39,7 +39,14 @@ api /editions/$repair       # "rows":[[0,0,0,0],[0,0,0,null]], with a hole at (3
 ## The API
 
 Whoever joins is a **customer**. An admin can make them an **analyst**, an **editor** or an **admin**,
-and each role may do all that those before it may.
+and each role may do all that those before it may. A new role applies from its member's next request.
+
+There are two kinds of admin, and both show as `admin`. One whom `ADMIN_NAME` added may change the role
+of one who was appointed through the API. Nobody may change their own role or that of an admin whom
+`ADMIN_NAME` added, and an appointed admin can't change another admin's. Those get 403 `outranked`.
+
+In data from before there were two kinds, every admin counts as appointed, even the first. To demote
+one, start the server with a new `ADMIN_NAME` and `ADMIN_PASSWORD`, which adds an admin who can.
 
 | Route | Who | Body, or what it returns |
 |-|-|-|

@@ -15,7 +15,12 @@ pub table Role | level: Int {
 
 pub Role is Json
 
+// The level of an admin whom ADMIN_NAME added. An admin may change the role of anyone below their
+// own level, and no Role gives this one, so these admins outrank all others and can't be demoted.
+pub const founder_level = Role.admin.level + 1
+
 pub fn Role.at_level(level: Int) -> Role {
+  if level == founder_level { return :admin }
   Role.all.first_where(role => role.level == level) else panic("only a Role's level is ever saved")
 }
 

@@ -27,7 +27,10 @@ fn join(_: Anyone<NoLimit>, request: Request) -> Response {
 }
 
 fn log_in(_: Anyone<NoLimit>, request: Request) -> Response {
-  members.log_in_by_name(request, database)
+  members.log_in(request, members.login_in(request, "name"), database, (_, member) => {
+    // Both kinds of admin are shown the same level.
+    members.Member { ..member, role: Role.at_level(member.role).level }.to_response()
+  })
 }
 
 fn log_out(caller: SignedIn<Text>, request: Request) -> Response {
