@@ -1,4 +1,4 @@
-// Withdraws a scene of many editions while the built server's memory is nearly full, which a
+// Withdraws scenes of many editions while the built server's memory is full, or nearly so, which a
 // simulated server's never is. It runs as run.stet does.
 import exec
 import json { Json }
@@ -6,16 +6,16 @@ import settings
 import tasks
 import web
 
-const side = 512
-
+data Area is Json { x: Int, y: Int, width: Int, height: Int }
+data NewMosaic is Json { name: Text = "Square", width: Int, height: Int }
 data Session is Json { token: Text }
 data Made is Json { id: Text }
 data Withdrawn is Json { repairing: List<Text> }
 data Summary is Json { id: Text, revision: Int, gap_cells: Int }
 data Page is Json { items: List<Summary>, next: Text? }
 
-// Starts the server with this much memory, and waits until it says that it's ready.
-fn start(memory: Setting) -> exec.Child {
+// Starts the server on a folder with this much memory, and waits until it says that it's ready.
+fn start(folder: Setting, memory: Setting) -> exec.Child {
   program = settings.program("PROGRAM") else panic("PROGRAM isn't set")
   options = exec.Start {
     output: :pipe,
@@ -24,6 +24,7 @@ fn start(memory: Setting) -> exec.Child {
     settings: [
       exec.EnvVar { name: "ADMIN_NAME", value: "root" },
       exec.EnvVar { name: "ADMIN_PASSWORD", value: "a long password" },
+      exec.EnvVar { name: "DATA", value: folder },
       exec.EnvVar { name: "STET_MEMORY", value: memory },
     ],
   }
@@ -33,61 +34,138 @@ fn start(memory: Setting) -> exec.Child {
   server
 }
 
-fn editions(api: web.Client, mosaic: Str) -> List<Summary> {
+fn signed_in(route: Url, name: Str) -> web.Client {
+  url = settings.url("URL") else panic("URL isn't set")
+  var api = web.Client { site: web.site(url), timeout: 2m }
+  login = json.object().put("name", name).put("password", "a long password").finish()
+  api.auth = web.bearer_from_secret(api.post_json<Session>(route, login).token, url)
+  api
+}
+
+// An admin's small changes would use up the reserve that a full store keeps.
+fn hire_editor() -> web.Client {
+  (root, editor) = (signed_in("/login", "root"), signed_in("/join", "eve"))
+  promotion = web.Request { method: "PUT", body: :json(`{"role":"editor"}`) }
+  _ = root.request("/members/{editor.get_json<Made>("/me").id}/role", promotion)
+  editor
+}
+
+fn posting(body: json.Whole) -> web.Request { web.Request { method: "POST", body: :json(body) } }
+
+// A square mosaic whose one scene, `bad`, is clear everywhere.
+data Mosaic { id: Text, side: Int }
+
+fn Mosaic.new(api: web.Client, side: Int) -> Mosaic {
+  id = api.post_json<Made>("/mosaics", json.encode(NewMosaic { width: side, height: side })).id
+  scene = json.object()
+    .put("name", "bad")
+    .put("taken", "2026-01-02")
+    .put("coverage", [Area { x: 0, y: 0, width: side, height: side }])
+  _ = api.post("/mosaics/{id}/scenes", :json(scene.finish()))
+  Mosaic { id, side }
+}
+
+fn Mosaic.editions(self, api: web.Client) -> List<Summary> {
   var all = List<Summary>(), from = ""
   loop {
-    page = api.get_json<Page>("/mosaics/{mosaic}/editions?limit=200&from={from}")
+    page = api.get_json<Page>("/mosaics/{@id}/editions?limit=200&from={from}")
     all += page.items
     from = page.next else return all
   }
 }
 
-// Drafts 930 editions, which is about as many as fit, or stops at the first that doesn't.
-fn fill_memory(api: web.Client, mosaic: Str) -> List<Text> {
-  body = json.object().put("customer", api.get_json<Made>("/me").id).finish()
-  draft = web.Request { method: "POST", body: :json(body) }
-  for _ in 0..930 {
-    if api.send("/mosaics/{mosaic}/editions", draft).status() != 201 { break }
+// Drafts this many editions, or stops at the first that's refused. Returns whether they all fitted.
+fn Mosaic.draft(self, api: web.Client, count: Int) -> Bool {
+  draft = posting(json.object().put("customer", api.get_json<Made>("/me").id).finish())
+  for _ in 0..count {
+    if api.send("/mosaics/{@id}/editions", draft).status() != 201 { return false }
   }
 
-  editions(api, mosaic).map(edition => copy edition.id)
+  true
 }
 
-fn wait_for_repairs(api: web.Client, mosaic: Str, count: Int) {
+fn Mosaic.withdraw(self, api: web.Client, drafts: [Summary], has_key: Bool = false) {
+  headers: List<(Str, Str)> = if has_key { [("idempotency-key", @id)] } else { [] }
+  request = web.Request { method: "POST", body: :json(`{"reason":"striped","margin":0}`), headers }
+  reply = api.request("/mosaics/{@id}/scenes/bad/withdrawal", request)
+  if json.decode<Withdrawn>(reply.body).repairing != drafts.map(draft => copy draft.id) {
+    panic("the wrong editions are listed")
+  }
+}
+
+fn Mosaic.wait_for_repairs(self, api: web.Client) {
   for _ in 0..600 {
-    repaired = editions(api, mosaic).count(it => it.revision == 2 and it.gap_cells == side * side)
-    if repaired == count { return }
+    if @editions(api).all(it => it.revision == 2 and it.gap_cells == @side * @side) { return }
     _ = tasks.sleep(500ms)
   }
 
   panic("not every draft was repaired")
 }
 
-fn main() {
-  url = settings.url("URL") else panic("URL isn't set")
-  var api = web.Client { site: web.site(url), timeout: 2m }, server = start("1G")
-  token = api.post_json<Session>("/login", `{"name":"root","password":"a long password"}`).token
-  api.auth = web.bearer_from_secret(copy token, url)
-  mosaic = api.post_json<Made>("/mosaics", `{"name":"Large","width":512,"height":512}`).id
-  scene = `{"name":"bad","taken":"2026-01-02","coverage":[{"x":0,"y":0,"width":512,"height":512}]}`
-  _ = api.post("/mosaics/{mosaic}/scenes", :json(scene))
+// Starts the server again with enough memory, and waits for the repairs without asking for them.
+fn repair_with_room(folder: Setting, api: web.Client, mosaics: [Mosaic]) {
+  var server = start(folder, "2G")
+  for mosaic in mosaics { mosaic.wait_for_repairs(api) }
+  if exec.stop(server, :term, 10s) is not :exited(0) { panic("the server didn't stop cleanly") }
+}
 
-  drafts = fill_memory(api, mosaic)
+fn withdraw_from_large_drafts() {
+  var server = start("large", "1G")
+  api = hire_editor()
+  mosaic = Mosaic(api, 512)
+
+  // That's about as many as fit, so the last few may not.
+  _ = mosaic.draft(api, 930)
+  drafts = mosaic.editions(api)
   if drafts.size < 600 { panic("only {drafts.size} editions were drafted") }
 
-  why = `{"reason":"striped","margin":0}`
-  withdrawn = api.post_json<Withdrawn>("/mosaics/{mosaic}/scenes/bad/withdrawal", why)
-  if withdrawn.repairing.sorted() != drafts { panic("the wrong editions are listed") }
-
-  release = web.Request { method: "POST", body: :json(`{"revision":1}`) }
-  for id in [drafts[0], drafts[drafts.size - 1]] {
-    if api.send("/editions/{id}/release", release).status() != 409 {
+  mosaic.withdraw(api, drafts)
+  for draft in [drafts[0], drafts[drafts.size - 1]] {
+    if api.send("/editions/{draft.id}/release", posting(`{"revision":1}`)).status() != 409 {
       panic("a plan with the withdrawn scene wasn't refused")
     }
   }
 
   _ = exec.stop(server, :kill, 0s)
-  server = start("2G")
-  wait_for_repairs(api, mosaic, drafts.size)
-  if exec.stop(server, :term, 10s) is not :exited(0) { panic("the server didn't stop cleanly") }
+  repair_with_room("large", api, [mosaic])
+}
+
+// Adds mosaics until the store refuses even one of those.
+fn fill_store(api: web.Client) {
+  tiny = posting(json.encode(NewMosaic { width: 1, height: 1 }))
+  for _ in 0..200_000 {
+    if api.send("/mosaics", tiny).status() == 507 { return }
+  }
+
+  panic("the store didn't fill up")
+}
+
+// A full store takes only a change that adds about 2 KB, and keeps a reply for a repeat only up to
+// about that size. So this tries counts on each side of those limits, up to the whole quota.
+fn withdraw_from_any_number() {
+  var server = start("small", "64M")
+  api = hire_editor()
+  var mosaics = List<Mosaic>()
+  for count in [0, 1, 10, 30, 40, 50, 60, 100, 300, 2_000] {
+    for _ in 0..2 {
+      mosaic = Mosaic(api, 1)
+      if not mosaic.draft(api, count) { panic("a small edition didn't fit") }
+      mosaics.push(mosaic)
+    }
+  }
+
+  drafts = mosaics.map(mosaic => mosaic.editions(api))
+  for ballast in [Mosaic(api, 256), Mosaic(api, 64)] { _ = ballast.draft(api, 2_000) }
+  for at, mosaic in mosaics {
+    fill_store(api)
+    mosaic.withdraw(api, drafts[at], has_key: at % 2 == 1)
+  }
+
+  _ = exec.stop(server, :kill, 0s)
+  repair_with_room("small", api, mosaics)
+}
+
+fn main() {
+  withdraw_from_any_number()
+  withdraw_from_large_drafts()
 }
