@@ -34,6 +34,8 @@
     cell is in any.
 13. A gap is `available` exactly when a new edition for me, with the same scope and no pins, would fill it.
 14. Once I've demoted someone, they can do only what their new role allows.
+15. A withdrawal is never refused because of how many editions have the scene, and each of them gets its
+    repair once there's room.
 
 ## Other rules
 - A scene can't be edited, and a withdrawal can't be undone. To correct a scene, withdraw it and
@@ -59,8 +61,11 @@
 - Whoever withdraws a scene chooses the margin, once for all its editions.
 - A released plan stays readable when its scene is withdrawn, with the scene flagged. Its repair is a
   new edition, which an editor has to release.
-- Repairs are drafted in the background, just after the withdrawal. Meanwhile an edition shows the
-  scene in `withdrawn_scenes`, and can't be released.
+- Repairs are drafted in the background, just after the withdrawal, or once there's room if memory or the
+  disk is full. Meanwhile an edition shows the scene in `withdrawn_scenes`, and can't be released.
+- When memory is so full that other writes get 507, a withdrawal uses a small reserve, which may not hold
+  a `reason` of much over 1,000 bytes. Its reply may not be kept either, and then a repeat with the same
+  `Idempotency-Key` gets 409 `already_done` or `withdrawn`.
 - A draft is repaired where it is, as its next revision, and its holes are among its `gaps`. Pins on
   the withdrawn scene move to `dropped_pins`, until an editor plans it again.
 - A released edition has at most one repair, which can't be discarded. A later withdrawal mends that

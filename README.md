@@ -77,6 +77,8 @@ one, start the server with a new `ADMIN_NAME` and `ADMIN_PASSWORD`, which adds a
   A write can be retried safely with an `Idempotency-Key` header.
 - A mosaic has up to 512 by 512 cells, 5,000 scenes that cover 20 million cells between them, and
   2,000 editions. Drafting a full one takes about 1 to 10 seconds.
+- A withdrawal takes effect at once, however many editions have the scene. If memory is short, their
+  repairs wait for room, and are then drafted without another request, even after a restart.
 
 ## Editions made to order
 
@@ -149,7 +151,8 @@ that a repair's original, the edition that it repairs, was released to the same 
 **Proved** of scenes:
 - A new scene's clear cells are exactly its registered coverage less its cloudy cells, and it's
   stored with the date and the exclusive period that it was given.
-- A withdrawal marks the scene that was named, with the margin that was chosen.
+- A withdrawal marks the scene that was named, with the margin that was chosen. It's turned down only if
+  there's no such scene, or that's already withdrawn. That a full store still saves it is only tested.
 - No route or job removes a scene, or changes one except to withdraw it.
 
 **Proved** of drafts and repairs, whether an editor or a background job plans them:

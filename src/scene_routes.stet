@@ -4,12 +4,13 @@ import format
 import json { Json }
 import time
 import server/http { Created, Reply, Request, Response }
+import server/saved_state { Tx }
 import server/verbs { Verbs }
 import ./access { Analyst }
 import ./grid { Area, Grid }
 import ./paging { Page, Wanted }
 import ./scene { Exclusivity, Scene, SceneName, Withdrawal }
-import ./state { database }
+import ./state { database, State }
 import ./withdrawals
 
 pub fn add_routes(edit router: http.Router<Text>) {
@@ -139,10 +140,20 @@ fn show(_: Analyst, request: Request, id: Str, name: Str) -> Details {
 
 data Withdrawn is Json { repairing: List<Text> }
 
+// A full store may have no room to keep a long reply for a repeat of the request, so a second try
+// does without that.
 fn withdraw(analyst: Analyst, request: Request, id: Str, name: Str, why: Withdrawal) -> Response {
-  database.write(request, analyst.caller, (state, tx) => {
-    tx.allow_when_full()  // A faulty scene has to be stopped even if its repairs have to wait.
-    repairing = withdrawals.withdraw(edit state, edit tx, id, name, why)
-    http.json_of(202, Withdrawn { repairing })
-  })
+  database.write(
+    request,
+    analyst.caller,
+    (state, tx) => stop_scene(edit state, edit tx, id, name, why),
+  ) catch error.Error { status: 507, .. } {
+    database.change(analyst.caller, (state, tx) => stop_scene(edit state, edit tx, id, name, why))
+  }
+}
+
+fn stop_scene(edit state: State, edit tx: Tx, id: Str, name: Str, why: Withdrawal) -> Response {
+  tx.allow_when_full()  // A faulty scene has to be stopped even if its repairs have to wait.
+  repairing = withdrawals.withdraw(edit state, id, name, why, tx.now)
+  http.json_of(202, Withdrawn { repairing })
 }

@@ -43,12 +43,18 @@ pub EditionIndexes is store.Indexes<Text, Edition> {
   }
 }
 
+// A withdrawal whose editions haven't all been given their jobs. They're taken in order of id.
+pub data Backlog { withdrawn_at: Moment, done_through: Text = "" }
+
 pub type State {
   pub mosaics: store.Table<Text, Mosaic> = store.Table(),
 
   // By mosaic and number. A mosaic's scenes are numbered from 0, in the order that they came.
   pub scenes: store.Table<(Text, Int), Scene, store.InMemory, SceneIndexes> = store.Table(),
   pub editions: store.Table<Text, Edition, store.InMemory, EditionIndexes> = store.Table(),
+
+  // By the withdrawn scene's mosaic and number.
+  pub backlogs: store.Table<(Text, Int), Backlog> = store.Table(),
 }
 
 pub State is store.Tables
@@ -151,6 +157,9 @@ pub fn State.withdrawn_scenes(self, edition: Edition) -> List<Scene> {
 
 // The repair of a released edition, with its id.
 pub fn State.repair_of(self, id: Str) -> (Text, Edition)? { @editions.find(it => it.repairs, id) }
+
+// This reads no edition, so a withdrawal can pass over any number that have been repaired.
+pub fn State.has_repair(self, id: Str) -> Bool { @editions.count_by(it => it.repairs, id) > 0 }
 
 pub spec fn State.stored_original(self, edition: Edition) -> Plan? {
   @editions.row(try edition.repairs)?.plan
@@ -283,7 +292,7 @@ pub State is saved_state.Stored {
   // saved.
   fn rules(before: State, after: State, edit tx: Tx) {
     // A new table won't compile until it's listed here.
-    State { mosaics, scenes, editions } = after
+    State { mosaics, scenes, editions, backlogs: _ } = after
 
     // Cells are stored by number, so they would move if their grid did.
     grids_are_fixed = mosaics.all_changes(before.mosaics, (_, was, now) => {

@@ -1,28 +1,50 @@
 // Withdrawing a scene, and the jobs that then repair its editions. A withdrawal takes effect at
-// once, however many editions there are to repair.
+// once, and saves no more for many editions than for one, so that it fits when memory is full. It
+// leaves a backlog, from which each edition gets its job when there's room.
 import cores
 import error
+import json { Json }
 import tasks
 import server/http
 import server/jobs
+import server/rules
 import server/saved_state { Tx }
 import ./edition { Edition }
 import ./ids
 import ./scene { Scene, Withdrawal }
-import ./state { database, State }
+import ./state { Backlog, database, State }
 
-// Each job holds an edition's id.
+// A job with no `withdrawn_at` was added by the withdrawal itself, as in earlier releases.
+data Repair { edition: Text, withdrawn_at: Moment? = none }
+Repair is Json { is_saved = true }
+
 data Repairs {}
-Repairs is jobs.Queue { name = "repairs" }
+
+Repairs is jobs.Queue {
+  name = "repairs"
+  Value = Repair
+
+  // Earlier releases saved just the edition's id.
+  fn read(saved: jobs.SavedJson) -> Repair {
+    if saved.text().starts_with("\{") {
+      saved.read<Repair>()
+    } else {
+      Repair { edition: saved.text() }
+    }
+  }
+}
+
+// How many jobs one change adds. When memory is short, the store keeps only about 100.
+const batch_size = 25
 
 // Returns the ids of the editions that will be repaired. If one already has a repair, that's what
 // gets repaired in its place.
 pub fn withdraw(
   edit state: State,
-  edit tx: Tx,
   mosaic: Str,
   name: Str,
   withdrawal: Withdrawal,
+  now: Moment,
 ) -> List<Text> {
   // The named scene is withdrawn with the chosen margin, and no edition that has it is overlooked.
   claim if succeeds {
@@ -32,20 +54,23 @@ pub fn withdraw(
       and every id: Text {
         if needs_repair(state, id, mosaic, u16(number)) { result.has(id) }
       }
+      and (result.is_empty()
+        or state.backlogs.row((mosaic, number)) == Backlog { withdrawn_at: now })
   }
+
+  // Only the scene can be a reason to refuse, however many editions have it.
+  claim succeeds
+    == ((old state).find_scene(mosaic, name) is some((_, scene)) and scene.withdrawal is none)
 
   (number, scene) = error.found(state.find_scene(mosaic, name))
   if scene.withdrawal is not none {
     fail error.conflict("The scene has already been withdrawn.", code: "withdrawn")
   }
 
-  was_withdrawn = state.scenes_of(mosaic).map(other => other.withdrawal is not none)
   state.scenes.put((mosaic, number), Scene { ..scene, withdrawal })
   affected = editions_to_repair(state, mosaic, u16(number))
-  for id in affected {
-    // A job lasts until its edition has a plan with no withdrawn scene, so one is enough.
-    has_job = state.edition(id).plan.scenes.any(other => was_withdrawn[other])
-    if not has_job { Repairs {}.add(edit tx, mosaic, id) }
+  if not affected.is_empty() {
+    state.backlogs.put((mosaic, number), Backlog { withdrawn_at: now })
   }
 
   affected
@@ -65,7 +90,7 @@ fn editions_to_repair(state: State, mosaic: Str, number: u16) -> List<Text> {
     }
 
     id = row.key()
-    if row.value().plan.scenes.has(number) and state.repair_of(id) is none { affected.push(id) }
+    if not state.has_repair(id) and row.value().plan.scenes.has(number) { affected.push(id) }
   }
 
   affected
@@ -89,17 +114,76 @@ pub fn add_repair_jobs(edit router: http.Router<Text>) {
     limits: tasks.Limits { cpu: :total(2m) },
   }
 
+  router.background(() => clear_backlogs())
   router.background(() => Repairs {}.run(database, :exact, plan_repair, save_repair, options))
+}
+
+// Runs until the server stops. `jobs.when_due` would do, but may hold a repair up for a second.
+fn clear_backlogs() {
+  while not tasks.is_canceled() {
+    news = database.watch(state => state.backlogs.size() > 0)
+    _ = news.key.wait_until(forever, () => news.is_due())
+    scenes = database.state().backlogs.all().keys()
+    for (mosaic, number) in scenes {
+      // If the store has no room, this backlog waits for the next round.
+      clear_backlog(mosaic, number) catch _ { _ = tasks.sleep(1s) }
+    }
+  }
+}
+
+fn clear_backlog(mosaic: Str, number: Int) {
+  while database.state().backlogs.has((mosaic, number)) {
+    database.change(rules.no_caller(), (state, tx) => add_jobs(edit state, edit tx, mosaic, number))
+  }
+}
+
+// Adds the next batch of jobs for a withdrawn scene, and removes its backlog after the last.
+fn add_jobs(edit state: State, edit tx: Tx, mosaic: Str, number: Int) {
+  backlog = state.backlogs.get((mosaic, number)) else return
+  batch = next_batch(state, mosaic, u16(number), backlog.done_through)
+  for job in batch { Repairs {}.add(edit tx, mosaic, job) }
+
+  if batch.size == batch_size {
+    done_through = batch[batch.size - 1].edition
+    state.backlogs.put((mosaic, number), Backlog { ..backlog, done_through })
+  } else {
+    state.backlogs.remove((mosaic, number))
+  }
+}
+
+fn next_batch(state: State, mosaic: Str, number: u16, done_through: Str) -> List<Repair> {
+  is_withdrawn = state.scenes_of(mosaic).map(scene => scene.withdrawal is not none)
+  var batch = List<Repair>()
+  for row in state.editions.all_with_key(it => it.mosaic, mosaic).after(done_through) {
+    id = row.key()
+    if state.has_repair(id) { continue }
+    used = row.value().plan.scenes
+    if not used.has(number) { continue }
+
+    // If another of its withdrawn scenes has no backlog left, the edition got a job for that one. A
+    // job lasts until its edition has a plan with no withdrawn scene, so one is enough.
+    lost = used.filter(other => is_withdrawn[other])
+    times = lost.filter_map(other => state.backlogs.get((mosaic, Int(other)))?.withdrawn_at)
+    if times.size < lost.size { continue }
+
+    batch.push(Repair { edition: id, withdrawn_at: times.min() })
+    if batch.size == batch_size { break }
+  }
+
+  batch
 }
 
 // `new_id` is for the draft, if it's a released edition's first repair.
 data Planned { draft: Edition?, new_id: Text }
 
-fn plan_repair(job: jobs.Job<Text>) -> Planned {
+fn plan_repair(job: jobs.Job<Repair>) -> Planned {
   (state, now) = (database.state(), Clock.now())
-  draft = cores.compute(() => repair_for(state, job.value, now))
+  draft = cores.compute(() => repair_for(state, job.value.edition, now))
     else fail error.unavailable("the server is too busy to plan a repair")
-  Planned { draft, new_id: ids.for_repair(job.value, job.added_at) }
+  Planned {
+    draft,
+    new_id: ids.for_repair(job.value.edition, job.value.withdrawn_at else job.added_at),
+  }
 }
 
 // Returns none if there's nothing left to repair.
@@ -165,20 +249,21 @@ fn repair_for(state: State, id: Str, now: Moment) -> Edition? {
   }
 }
 
-fn save_repair(edit state: State, edit tx: Tx, id: Text, planned: Planned) {
+fn save_repair(edit state: State, edit tx: Tx, job: Repair, planned: Planned) {
   // What was planned is saved as it is, unless the edition has got a repair in the meantime.
   claim if succeeds and planned.draft is some(repaired) {
-    if repaired.repairs != id {
-      state.editions.row(id) == repaired
+    if repaired.repairs != job.edition {
+      state.editions.row(job.edition) == repaired
     } else {
-      (old state).repair_of(id) is not none or state.editions.row(planned.new_id) == repaired
+      (old state).repair_of(job.edition) is not none
+        or state.editions.row(planned.new_id) == repaired
     }
   }
 
   draft = planned.draft else return
-  if draft.repairs != id {
-    state.revise_draft(id, draft, tx.now)
-  } else if state.repair_of(id) is none {  // Another withdrawal's job may have drafted it.
+  if draft.repairs != job.edition {
+    state.revise_draft(job.edition, draft, tx.now)
+  } else if state.repair_of(job.edition) is none {  // Another withdrawal's job may have drafted it.
     state.add_draft(planned.new_id, draft, tx.now)
   }
 }

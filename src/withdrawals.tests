@@ -1,13 +1,15 @@
 import tasks
+import server/rules
 import server/scenarios { TestClient }
 import ./edition { fresh_plan }
 import ./grid { Area }
 import ./pins { Pin }
-import ./drawing { brief_for, drawn, scoped, today }
+import ./drawing { brief_for, drawn, plan_of, scoped, today }
 import ./scene { Exclusivity }
 import ./samples { Order, Sample, size, width }
 import ./state { Mosaic }
-import ./clients { Studio, id_of, open_studio, pin, plan_in, sign_up, with_server }
+import ./clients { Studio, id_of, open_studio, pin, plan_in, root_settings, sign_up, with_server }
+import ./main
 
 test "a withdrawn scene says why, and is left out of new drafts and pins" with scenarios {
   with_server(() => {
@@ -266,7 +268,7 @@ test "whatever fails, an acknowledged withdrawal is kept and gets one repair" wi
 
 type Number = Int where 0 <= it < 4
 type Narrow = Int where 0 <= it <= 2
-type Step = withdraw(Number, Narrow) | start_job(u8) | finish_job(u8) | release
+type Step = withdraw(Number, Narrow) | add_jobs(u8) | start_job(u8) | finish_job(u8) | release
 
 // A job that has started has its plan, which other steps may make stale before it's saved.
 data Pending { id: Text, planned: Planned? = none }
@@ -281,7 +283,12 @@ fn Pending.start(edit self, state: State, edit tx: Tx) {
 fn Pending.finish(edit self, edit state: State, edit tx: Tx) -> Bool {
   had_started = @planned is not none
   @start(state, edit tx)
-  save_repair(edit state, edit tx, @id, @planned.take() else panic("it has started")) catch e {
+  save_repair(
+    edit state,
+    edit tx,
+    Repair { edition: @id },
+    @planned.take() else panic("it has started"),
+  ) catch e {
     expect had_started and e.status == 409
     return false
   }
@@ -289,10 +296,14 @@ fn Pending.finish(edit self, edit state: State, edit tx: Tx) -> Bool {
   true
 }
 
-fn take_jobs(edit tx: Tx) -> List<Pending> {
+// Adds a batch of jobs from a backlog, if there is one, and takes them out of the queue.
+fn take_jobs(edit state: State, edit tx: Tx, at: Int) -> List<Pending> {
+  keys = state.backlogs.all().keys()
+  if not keys.is_empty() { add_jobs(edit state, edit tx, "m", keys[at % keys.size].1) }
+
   var taken = List<Pending>()
   while Repairs {}.first_for(tx, "m") is some(job) {
-    taken.push(Pending { id: job.value })
+    taken.push(Pending { id: job.value.edition })
     Repairs {}.cancel(edit tx, job)
   }
 
@@ -315,7 +326,7 @@ test "in any order of withdrawals, jobs and releases, repairs are local, complet
   sample: Sample,
   order_seed: u64?,
   pinned: Number,
-  steps: [Step; 8],
+  steps: [Step; 10],
 ) {
   order = order_seed.map(seed => Order(seed)) else Order {}
   brief = scoped(sample.brief(), order.scope())
@@ -342,14 +353,16 @@ test "in any order of withdrawals, jobs and releases, repairs are local, complet
   state.add_draft("first", first, tx.now)
 
   var latest = "first", waiting = List<Pending>(), margins = Map<u16, Int>()
-  for step in copy steps[..] + List.filled(8, Step.finish_job(0)) {
+  for step in copy steps[..]
+      + List.filled(4, Step.add_jobs(0))
+      + List.filled(8, Step.finish_job(0)) {
     (before, was) = (copy state, state.edition(latest).plan.cells)
     match step {
       :withdraw(number, margin) => if not margins.has(u16(number)) {
         margins[u16(number)] = margin
-        _ = withdraw(edit state, edit tx, "m", "{number}", Withdrawal { reason: "x", margin })
-        waiting += take_jobs(edit tx)
+        _ = withdraw(edit state, "m", "{number}", Withdrawal { reason: "x", margin }, tx.now)
       }
+      :add_jobs(at) => waiting += take_jobs(edit state, edit tx, at)
       :start_job(at) => if not waiting.is_empty() {
         waiting[Int(at) % waiting.size].start(state, edit tx)
       }
@@ -366,9 +379,12 @@ test "in any order of withdrawals, jobs and releases, repairs are local, complet
     expect tx.broken_rule is none
     if state.repair_of(latest) is some((id, _)) { latest = id }
 
-    // There's one job while there's something to repair, and otherwise none.
+    // There's one job while there's something to repair, and otherwise none. It may be yet to come
+    // from a backlog.
     is_sound = state.withdrawn_scenes(state.edition(latest)).is_empty()
-    expect waiting.map(job => copy job.id) == if is_sound { [] } else { [copy latest] }
+    is_yet_to_come = waiting.is_empty() and state.backlogs.size() > 0
+    expect waiting.map(job => copy job.id)
+      == if is_sound or is_yet_to_come { [] } else { [copy latest] }
 
     for cell, source in state.edition(latest).plan.cells.value {
       expect source == was[cell] or is_in_margin(was, margins, cell)
@@ -407,8 +423,86 @@ test "an edition that loses several scenes in a row waits on just one job" {
   state.add_draft("e", draft, tx.now)
 
   faulty = Withdrawal { reason: "x", margin: 0 }
-  for scene in brief.scenes {
-    expect withdraw(edit state, edit tx, "m", scene.name, faulty) == ["e"]
+  for number, scene in brief.scenes {
+    expect withdraw(edit state, "m", scene.name, faulty, tx.now) == ["e"]
+    add_jobs(edit state, edit tx, "m", number)
     expect Repairs {}.count_for(tx, "m") == 1
   }
+}
+
+type Count = Int where 0 <= it <= 150
+type Half = Int where 0 <= it <= 1
+
+test "however two backlogs take turns, each edition gets a job, dated by its first withdrawal" (
+  count: Count,
+  turns: [Half; 6],
+) {
+  var state = State {}, tx = saved_state.fake_tx("eve", today.start_of_day())
+  brief = brief_for(2, 1, [drawn("a", 1, "#."), drawn("b", 1, ".#")])
+  state.mosaics.insert("m", Mosaic { name: "Pair", grid: brief.grid })
+  for scene in brief.scenes { state.add_scene("m", scene) }
+  for number in 0..count {
+    plan = plan_of(["ab", "a.", ".b", ".."][number % 4])
+    draft = Edition { mosaic: "m", customer: "ann", settings: brief.settings, pins: [], plan }
+    state.add_draft(number.zero_pad(3), draft, tx.now)
+  }
+
+  // A scene's first turn withdraws it, and each of its others adds a batch of jobs.
+  var wanted = Map<Text, Moment?>()
+  for at, number in copy turns[..] + List.filled_by(10, turn => turn % 2) {
+    if state.scene("m", number).withdrawal is none {
+      (name, now) = (brief.scenes[number].name, tx.now + 1h * at)
+      affected = withdraw(edit state, "m", name, Withdrawal { reason: "x", margin: 0 }, now)
+      for id in affected { _ = wanted.get_or_insert(id, now) }
+    } else {
+      add_jobs(edit state, edit tx, "m", number)
+    }
+  }
+
+  var queued = Set<Text>()
+  while Repairs {}.first_for(tx, "m") is some(job) {
+    expect wanted.get(job.value.edition) == some(job.value.withdrawn_at)
+    queued.add(job.value.edition)
+    Repairs {}.cancel(edit tx, job)
+  }
+
+  expect queued.size == count - count / 4 and state.backlogs.size() == 0
+}
+
+// The queue as earlier releases had it.
+data EarlierRepairs {}
+EarlierRepairs is jobs.Queue { name = "repairs" }
+
+// Withdraws scene c while the server is stopped, so that its repairs are waiting when it starts.
+fn withdraw_offline(is_earlier_release: Bool) {
+  with saved_state.Store = database.open() {
+    database.change(rules.no_caller(), (state, tx) => {
+      mosaic = state.mosaics.all().keys()[0]
+      faulty = Withdrawal { reason: "x", margin: 1 }
+      affected = withdraw(edit state, mosaic, "c", faulty, tx.now)
+      if is_earlier_release {
+        state.backlogs.clear()
+        for id in affected { EarlierRepairs {}.add(edit tx, mosaic, id) }
+      }
+    })
+
+    database.close()
+  }
+}
+
+fn main_with_waiting_repairs() -> u8 {
+  if Env.get("WITHDRAW") is some(release) {
+    withdraw_offline(release == "earlier") catch _ { return 1 }
+  }
+
+  main.main()
+}
+
+test "repairs that are waiting at a start are drafted, whichever release left them" with scenarios {
+  release = each("earlier", "this")
+  scenarios.run(main_with_waiting_repairs, settings: root_settings, () => {
+    (studio, id) = release_strip(sign_up("ann"))
+    scenarios.start(["WITHDRAW={release}"])
+    expect studio.picture(studio.repair_of(id)) == "bbaaaaadd.."
+  })
 }
