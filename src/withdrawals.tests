@@ -266,6 +266,40 @@ test "whatever fails, an acknowledged withdrawal is kept and gets one repair" wi
   })
 }
 
+test "the repairs of 1,000 releases leave room for 1,000 more editions" {
+  var state = State {}, tx = saved_state.fake_tx("eve", today.start_of_day())
+  brief = brief_for(1, 1, [drawn("a", 1, "#")])
+  state.mosaics.insert("m", Mosaic { name: "Dot", grid: brief.grid })
+  state.add_scene("m", brief.scenes[0])
+  draft = Edition {
+    mosaic: "m",
+    customer: "ann",
+    settings: brief.settings,
+    pins: [],
+    plan: plan_of("a"),
+  }
+
+  for number in 0..1_000 {
+    state.add_draft("release {number}", draft, tx.now)
+    state.release("release {number}", 1, tx.now)
+  }
+
+  for id in withdraw(edit state, "m", "a", Withdrawal { reason: "x", margin: 0 }, tx.now) {
+    var job = Pending { id }
+    expect job.finish(edit state, edit tx)
+  }
+
+  (repair, _) = state.repair_of("release 0") else panic("it has been repaired")
+  state.release(repair, 1, tx.now)
+  expect state.editions.size() == 2_000
+
+  blank = Edition { ..draft, plan: plan_of(".") }
+  for number in 0..1_000 { state.add_draft("draft {number}", blank, tx.now) }
+  expect state.add_draft("extra", blank, tx.now) fails error.Error { status: 409, .. }
+  state.discard_draft("draft 0")
+  state.add_draft("extra", blank, tx.now)
+}
+
 type Number = Int where 0 <= it < 4
 type Narrow = Int where 0 <= it <= 2
 type Step = withdraw(Number, Narrow) | add_jobs(u8) | start_job(u8) | finish_job(u8) | release
