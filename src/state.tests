@@ -103,6 +103,28 @@ test "a mosaic has at most 2,000 editions" {
   }
 }
 
+data StoredEdition { is_repair: Bool, is_released: Bool, is_revised: Bool, is_elsewhere: Bool }
+
+test "a mosaic has room for just 2,000 editions of its own besides repairs, whatever it holds" (
+  stored: [StoredEdition; 8],
+) {
+  var state = with_scenes()
+  blank = edition_of("......")
+  for at, kind in stored {
+    var edition = copy blank
+    if kind.is_repair { edition.repairs = "original {at}" }
+    if kind.is_released { edition.released_at = Moment.epoch() }
+    if kind.is_revised { edition.revision = 2 }
+    if kind.is_elsewhere { edition.mosaic = "n" }
+    state.editions.put("stored {at}", edition)
+  }
+
+  room = 2_000 - stored.count(kind => not kind.is_repair and not kind.is_elsewhere)
+  for number in 0..room { state.add_draft("{number}", blank, Moment.epoch()) }
+  expect state.add_draft("extra", blank, Moment.epoch()) fails error.Error { status: 409, .. }
+  state.add_draft("repair", Edition { ..blank, repairs: "0" }, Moment.epoch())
+}
+
 test "a released edition never changes" {
   var before = with_scenes()
   before.editions.put("e", edition_of("aaaabb"))
