@@ -36,6 +36,7 @@
 14. Once I've demoted someone, they can do only what their new role allows.
 15. A withdrawal is never refused because of how many editions have the scene, and each of them gets its
     repair once there's room.
+16. Repairs never take up room in a mosaic's quota of editions.
 
 ## Other rules
 - A scene can't be edited, and a withdrawal can't be undone. To correct a scene, withdraw it and
@@ -69,7 +70,7 @@
 - A draft is repaired where it is, as its next revision, and its holes are among its `gaps`. Pins on
   the withdrawn scene move to `dropped_pins`, until an editor plans it again.
 - A released edition has at most one repair, which can't be discarded. A later withdrawal mends that
-  repair if it's still a draft, and otherwise drafts a repair of it. Repairs aren't held to the quota.
+  repair if it's still a draft, and otherwise drafts a repair of it.
 - Within its margin, a repair may take newer scenes and fill old gaps. An editor who plans it again
   starts from the released edition, and can't pin a change outside the margin.
 - If an editor leaves out a repair's pin of a scene outside the dates, its cells beyond the margins stay as

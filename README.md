@@ -77,6 +77,8 @@ one, start the server with a new `ADMIN_NAME` and `ADMIN_PASSWORD`, which adds a
   A write can be retried safely with an `Idempotency-Key` header.
 - A mosaic has up to 512 by 512 cells, 5,000 scenes that cover 20 million cells between them, and
   2,000 editions. Drafting a full one takes about 1 to 10 seconds.
+- A release's repair, released or not, doesn't count toward the 2,000. Every other edition does, even a
+  draft that was repaired in place.
 - A withdrawal takes effect at once, however many editions have the scene. If memory is short, their
   repairs wait for room, and are then drafted without another request, even after a restart.
 

@@ -21,7 +21,7 @@ pub data Mosaic { name: MosaicName, grid: Grid }
 const max_scenes = 5_000
 const max_covered_cells = 20_000_000
 
-const max_editions = 2_000  // for each mosaic, though a repair is never refused
+const max_editions = 2_000  // for each mosaic, not counting its releases' repairs
 
 pub data SceneIndexes { name: store.Index<(Text, Text)> }
 
@@ -31,6 +31,7 @@ pub SceneIndexes is store.Indexes<(Text, Int), Scene> {
 
 pub data EditionIndexes {
   mosaic: store.Index<Text>,
+  quota: store.Index<Text>,  // the mosaic whose quota the edition counts toward
   released_to: store.Index<Text>,
   repairs: store.Index<Text>,
 }
@@ -38,6 +39,7 @@ pub data EditionIndexes {
 pub EditionIndexes is store.Indexes<Text, Edition> {
   fn add_keys(edit self, _id: Text, edition: Edition) {
     @mosaic.add(edition.mosaic)
+    if edition.repairs is none { @quota.add(edition.mosaic) }
     if edition.is_released() { @released_to.add(edition.customer) }
     if edition.repairs is some(original) { @repairs.add_unique(original) }
   }
@@ -176,7 +178,7 @@ pub fn State.original_plan(self, edition: Edition) -> Plan? {
 }
 
 pub fn State.add_draft(edit self, id: Str, draft: Edition, now: Moment) {
-  if draft.repairs is none and @editions.count_by(it => it.mosaic, draft.mosaic) >= max_editions {
+  if draft.repairs is none and @editions.count_by(it => it.quota, draft.mosaic) >= max_editions {
     fail error.conflict("This mosaic has no room for another edition.", code: "over_quota")
   }
 
