@@ -2,7 +2,7 @@ import time
 import server/scenarios { move_clock }
 import ./clients { id_of, sign_up, with_server }
 import ./drawing { brief_for, days_ago, drawn, plan_of, scoped, today, withdrawn }
-import ./orders { Shop, cells_at, open_shop, span, summer }
+import ./orders { Shop, cells_at, open_shop, pinning, span, summer }
 import ./samples { Order, Sample, size, width }
 import ./scene { Exclusivity }
 import ./scope { Scope }
@@ -55,6 +55,27 @@ test "a release's reasons follow the periods and withdrawals as they are now" wi
     _ = shop.studio.withdraw("wet", 0)
     shown = shop.studio.analyst.get("/editions/{id}/gaps")
     expect cells_at(shown, "available") == [2, 3, 6] and cells_at(shown, "uncovered") == [4, 5]
+  })
+}
+
+test "a repair's pins under `dates` stop at its margin, so the one for its hole can be used"
+    with scenarios {
+  margin = each(0, 1)
+  with_server(() => {
+    shop = open_shop(4)
+    shop.add("june", "06-15", "#...")
+    shop.add("dec", "12-01", "####")
+    id = shop.order(summer)
+    expect shop.studio.release(id).status() == 200
+    _ = shop.studio.withdraw("june", margin)
+    repair = shop.studio.repair_of(id)
+
+    (within, beyond) = (span(0, margin), span(margin + 1, 3))
+    expect shop.studio.analyst.get("/editions/{repair}/gaps").json_at("dates")
+      == json.encode([within, beyond].map(area => NamedPin { scene: "dec", area }))
+    expect shop.replan(repair, pinning("dec", beyond)).text_at("error") == "outside_repair"
+    expect shop.replan(repair, pinning("dec", within)).status() == 200
+    expect shop.row(repair) == if margin == 0 { "dec gap gap gap" } else { "dec dec gap gap" }
   })
 }
 
