@@ -253,6 +253,6 @@ fn show_gaps(_: Analyst, request: Request, id: Str) -> Reasons {
   now = Clock.now()
   database.read(request, state => {
     edition = state.edition(id)
-    gaps.explain(state.brief_for(edition, now), edition.plan)
+    gaps.explain(state.brief_for(edition, now), edition.plan, state.original_plan(edition))
   })
 }

@@ -5,6 +5,7 @@ import ./edition { fresh_plan }
 import ./grid { Area, Grid }
 import ./pins { NamedPin }
 import ./plan { Plan, is_gap }
+import ./repair
 import ./scene { Scene }
 
 // A gap has the first of these that fits.
@@ -67,7 +68,27 @@ spec fn would_fill(brief: Brief, pin: NamedPin) -> Bool {
   }
 }
 
-pub fn explain(brief: Brief, stored: Plan) -> Reasons {
+// Whether the pin is wholly within the margins of the `original` plan, or wholly beyond them.
+spec fn is_on_one_side(brief: Brief, original: Plan?, pin: NamedPin) -> Bool {
+  lies_where(brief, original, pin, true) or lies_where(brief, original, pin, false)
+}
+
+spec fn lies_where(brief: Brief, original: Plan?, pin: NamedPin, is_within: Bool) -> Bool {
+  every cell in 0..brief.grid.size() {
+    if pin.area.has(cell % brief.grid.width, cell / brief.grid.width) {
+      may_change(brief, original, cell) == is_within
+    }
+  }
+}
+
+// Whether an editor who plans the edition again may change this cell.
+spec fn may_change(brief: Brief, original: Plan?, cell: Int) -> Bool {
+  released = original else return true
+  repair.is_near_loss(brief, released.cells, cell)
+}
+
+// `original` is the released plan that `stored` is a repair of, if it's a repair.
+pub fn explain(brief: Brief, stored: Plan, original: Plan?) -> Reasons {
   // Each gap is in the list for its true reason and in no other, and no other cell is in any.
   claim every cell in 0..brief.grid.size() {
     every reason: Reason {
@@ -77,6 +98,7 @@ pub fn explain(brief: Brief, stored: Plan) -> Reasons {
   }
 
   claim every pin in result.dates { would_fill(brief, pin) }
+  claim every pin in result.dates { is_on_one_side(brief, original, pin) }
 
   best = best_scenes(brief)
   reasons = reasons_by_cell(brief, stored, best)

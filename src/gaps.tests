@@ -3,7 +3,8 @@ import server/scenarios { move_clock }
 import ./clients { id_of, sign_up, with_server }
 import ./drawing { brief_for, days_ago, drawn, plan_of, scoped, today, withdrawn }
 import ./orders { Shop, cells_at, open_shop, pinning, span, summer }
-import ./samples { Order, Sample, size, width }
+import ./pins { Pin }
+import ./samples { Few, Order, Sample, area_at, size, width }
 import ./scene { Exclusivity }
 import ./scope { Scope }
 
@@ -89,7 +90,7 @@ test "a gap's pin is the scene fewest days outside the dates, then the newer, th
   ]
 
   brief = scoped(brief_for(4, 1, scenes), Scope { from: days_ago(10), to: days_ago(10) })
-  expect explain(brief, plan_of("....")).dates.map(pin => "{pin.scene}{pin.area.x}").join(" ")
+  expect explain(brief, plan_of("...."), none).dates.map(pin => "{pin.scene}{pin.area.x}").join(" ")
     == "a0 b1 c3 d2"
 }
 
@@ -147,12 +148,46 @@ test "every gap is listed once, with its true reason, and no other cell is" (
   order = Order(order_seed)
   brief = brief_now(sample, order, is_withdrawn)
   cells = List<Source>.filled_by(size, cell => if is_supplied[cell] { 0 } else { none })
-  reasons = explain(brief, Plan(cells, brief.bounds))
+  reasons = explain(brief, Plan(cells, brief.bounds), none)
   live = [0, 1, 2, 3].filter(number => not is_withdrawn[number])
   for cell in 0..size {
     is_gap = not is_supplied[cell] and not order.is_cut[cell]
     expect reasons.listing(cell)
       == if is_gap { [plain_reason(sample, order, live, cell)] } else { [] }
+  }
+}
+
+type Number = Int where 0 <= it < 4
+type Narrow = Int where 0 <= it <= 2
+
+// Whether an editor could plan a repair again with just this pin. A sample's scenes are named by
+// their numbers.
+fn accepts(brief: Brief, released: Plan, scene: Str, area: Area) -> Bool {
+  pin = Pin { area, scene: u16(scene.to_int() else panic("that's a number")) }
+  _ = repair.mend(brief, released, released, [pin]) catch _ { return false }
+  true
+}
+
+test "a repair takes each pin under `dates` whole or in no part, and takes any that covers a hole" (
+  sample: Sample,
+  oldest: Few,
+  faulty: Number,
+  margin: Narrow,
+) {
+  var brief = scoped(sample.brief(), Order { oldest }.scope())
+  released = fresh_plan(brief, [])
+  brief.scenes[faulty] = withdrawn(brief.scenes[faulty], margin)
+  repaired = repair.mend(brief, released, released, [])
+
+  (reasons, uncut) = (explain(brief, repaired, released), explain(brief, repaired, none))
+  for cell in 0..size { expect reasons.listing(cell) == uncut.listing(cell) }
+  for pin in reasons.dates {
+    is_accepted = accepts(brief, released, pin.scene, pin.area)
+    for cell in 0..size {
+      if labels_at([(pin.scene, pin.area)], cell).is_empty() { continue }
+      expect accepts(brief, released, pin.scene, area_at(cell)) == is_accepted
+      if released.cells[cell] is not none { expect is_accepted }
+    }
   }
 }
 

@@ -99,7 +99,7 @@ spec fn reaches(brief: Brief, cells: [Source], origin: Int, cell: Int) -> Bool {
     and (origin / width - cell / width).abs() <= withdrawal.margin
 }
 
-spec fn is_near_loss(brief: Brief, cells: [Source], cell: Int) -> Bool {
+pub spec fn is_near_loss(brief: Brief, cells: [Source], cell: Int) -> Bool {
   any origin in 0..cells.size { reaches(brief, cells, origin, cell) }
 }
 
