@@ -113,7 +113,9 @@ It returns six lists of areas, with each gap in the first that fits:
 | `uncovered` | None covers it |
 
 `dates` holds pins instead, which don't overlap. Each cell gets the scene that's fewest days outside the
-dates, then the newer, then the first registered.
+dates, then the newer, then the first registered. For a release's repair, each pin lies wholly within the
+margins where an editor may change it, or wholly beyond them. So any pin that covers a hole can be used as
+it is, and one beyond the margins gets 409 `outside_repair`.
 
 `GET /releases/:id/gaps` is the customer's simpler form, and is refused just as `GET /releases/:id` is. It
 judges by the scenes that are on offer to them now, which leaves out any that's withdrawn, barred by the
@@ -180,9 +182,10 @@ that a repair's original, the edition that it repairs, was released to the same 
   it, and in no other. No other cell is in any.
 - A customer's gap is `available` exactly when a new edition for them, planned just then with the same
   scope and no pins, would fill it. That leaves out whether the mosaic has room for another edition.
-- Each pin under `dates` could be honored in a new edition with the same scope, though a repair refuses
-  one that reaches beyond its margins. That its scene is the nearest to the dates, and that the pins don't
-  overlap, is only tested.
+- Each pin under `dates` could be honored in a new edition with the same scope. For a release's repair,
+  it's wholly within the margins of the original that it's worked out from, or wholly beyond them. It's only
+  tested that the route passes the right original, that a repair accepts a pin that covers a hole, that a
+  pin's scene is the nearest to the dates, and that the pins don't overlap.
 - `GET /releases/:id/gaps` explains the stored plan, and is refused just when and how `GET /releases/:id` is.
 
 **Proved** of releases:

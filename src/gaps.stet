@@ -104,7 +104,7 @@ pub fn explain(brief: Brief, stored: Plan, original: Plan?) -> Reasons {
   reasons = reasons_by_cell(brief, stored, best)
   Reasons {
     available: areas_with(brief, reasons, :available),
-    dates: date_pins(brief, reasons, best),
+    dates: date_pins(brief, reasons, best, original),
     barred: areas_with(brief, reasons, :barred),
     exclusive: areas_with(brief, reasons, :exclusive),
     cloudy: areas_with(brief, reasons, :cloudy),
@@ -217,7 +217,8 @@ fn areas_with(brief: Brief, reasons: [Reason?], wanted: Reason) -> List<Area> {
   brief.grid.areas(brief.grid.cells_where(cell => reasons[cell] == wanted))
 }
 
-fn date_pins(brief: Brief, reasons: [Reason?], best: [Source]) -> List<NamedPin> {
+// An editor can't pin a change beyond a repair's margins, so each pin stops at their edge.
+fn date_pins(brief: Brief, reasons: [Reason?], best: [Source], original: Plan?) -> List<NamedPin> {
   proved require reasons.size == best.size == brief.grid.size() and every cell in 0..reasons.size {
     if reasons[cell] == :dates {
       best[cell] is some(number) and brief.supplies_if_pinned(number, cell)
@@ -228,21 +229,37 @@ fn date_pins(brief: Brief, reasons: [Reason?], best: [Source]) -> List<NamedPin>
     is_pinned(brief.grid, result, cell) == (reasons[cell] == :dates)
   }
 
-  claim every pin in result { would_fill(brief, pin) }
+  claim every pin in result {
+    would_fill(brief, pin) and is_on_one_side(brief, original, pin)
+  }
 
+  is_open = open_cells(brief, original)
   var found = List<NamedPin>()
   for number, scene in brief.scenes {
-    invariant every pin in found { would_fill(brief, pin) }
+    invariant every pin in found {
+      would_fill(brief, pin) and is_on_one_side(brief, original, pin)
+    }
+
     invariant every cell in 0..reasons.size {
       is_pinned(brief.grid, found, cell)
         == (reasons[cell] == :dates and best[cell] is some(owner) and owner < number)
     }
 
     own = scene.clear.filter(cell => reasons[cell] == :dates and best[cell] == u16(number))
-    found += brief.grid.areas(own).map(area => NamedPin { scene: scene.name, area })
+    within = brief.grid.areas(own.filter(cell => is_open[cell]))
+    beyond = brief.grid.areas(own.filter(cell => not is_open[cell]))
+    found += (within + beyond).map(area => NamedPin { scene: scene.name, area })
   }
 
   found
+}
+
+fn open_cells(brief: Brief, original: Plan?) -> List<Bool> {
+  claim result.size == brief.grid.size()
+  claim every cell in 0..result.size { result[cell] == may_change(brief, original, cell) }
+
+  released = original else return List.filled(brief.grid.size(), true)
+  repair.zone(brief, released.cells)
 }
 
 // The reason that a gap would have if just this scene were clear there.

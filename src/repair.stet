@@ -110,7 +110,7 @@ pub spec fn is_local(brief: Brief, before: [Source], after: [Source]) -> Bool {
 }
 
 // Returns whether each cell names a withdrawn scene, or is within the margin of one that does.
-fn zone(brief: Brief, cells: [Source]) -> List<Bool> {
+pub fn zone(brief: Brief, cells: [Source]) -> List<Bool> {
   require cells.size == brief.grid.size()
   claim result.size == cells.size
   claim every cell in 0..cells.size { result[cell] == is_near_loss(brief, cells, cell) }
