@@ -28,6 +28,20 @@ test "a tie goes to the newer scene, and then to the one that was registered fir
     == "ba"
 }
 
+test "when a patch is smoothed away at equal cost, it goes to the newer scene" {
+  // n is 28 days newer than o, and 28% cloudy.
+  var scenes = [drawn("o", 304, "#####......"), drawn("n", 276, "....#####~~")]
+  if each(false, true) { scenes.reverse() }
+  expect drafted(brief_for(11, 1, scenes[..] + [drawn("s", 181, "....#......")])) == "oooonnnnn.."
+}
+
+test "when a patch is smoothed away at equal cost and date, it goes to the first registered" {
+  (a, b) = (drawn("a", 304, "#####...."), drawn("b", 304, "....#####"))
+  speck = drawn("s", 181, "....#....")
+  expect drafted(brief_for(9, 1, [a, b, speck])) == "aaaaabbbb"
+  expect drafted(brief_for(9, 1, [b, a, speck])) == "aaaabbbbb"
+}
+
 test "an exclusive scene is only for its customer, until the moment that its period ends" {
   until = today.start_of_day() + 12h
   scene = Scene { ..drawn("b", 1, "#"), exclusive: Exclusivity { customer: "bo", until } }
