@@ -138,3 +138,25 @@ test "a scope gives the plan that there would be with no imagery beyond it" (
   expect drafted(scoped(Brief { ..sample.brief(), settings }, order.scope()))
     == drafted(Brief { ..cropped.brief(), settings })
 }
+
+test "the order of registration plays no part in a draft or a repair, unless dates are equal" (
+  seeds: (u64, u64),
+  is_scoped: Bool,
+  min_patch: Few,
+  is_repair: Bool,
+) {
+  // With no weight on age or clouds, every scene costs the same, so ties are common.
+  var sample = Sample { ..Sample.speckled(seeds.0), age_weight: 0, is_cloud_weighed: false }
+  for number, edit scene in sample.scenes { scene.days_old = scene.days_old % 3 * 4 + number }
+  var brief = scoped(sample.brief(), if is_scoped { Order(seeds.1).scope() } else { Scope {} })
+  brief.settings.min_patch = min_patch + 1
+
+  // A repair plans just some cells, and begins with what the others have.
+  blank = List<Source>.filled(size, none)
+  zone = List.filled_by(size, cell => not is_repair or cell % 5 > 0)
+  start = if is_repair { sample.first_fit() } else { copy blank }
+  mirror = Brief { ..brief, scenes: brief.scenes.reversed() }
+  mirrored_start = start.map(source => source.map(number => 3 - number))
+  expect picture_of(brief, arrange(brief, start, zone, blank))
+    == picture_of(mirror, arrange(mirror, mirrored_start, zone, blank))
+}

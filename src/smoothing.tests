@@ -59,6 +59,27 @@ test "large patches stay, and no small one is left that a neighbor could take" (
   }
 }
 
+test "a small patch goes to the neighbor that costs least in all, then the newer, then the first" (
+  seed: u64,
+  is_age_weighed: Bool,
+  cell: Few,
+) {
+  sample = Sample { ..Sample.speckled(seed), age_weight: if is_age_weighed { 1 } else { 0 } }
+  var cells = sample.first_fit()
+  beside = List.filled_by(size, it => it).filter(it => touch(cell, it)).filter_map(it => cells[it])
+  if cells[cell] is none or beside.any(number => cells[cell] == number) { return }
+
+  heir = beside.filter(number => sample.is_usable(number, cell)).min_by(number => {
+    cost =
+      sample.cost(List.filled_by(size, it => if it == cell { some(number) } else { cells[it] }))
+    (cost, sample.scenes[number].days_old, number)
+  })
+
+  wanted = heir else cells[cell]
+  absorb_small_patches(sample.brief(), List.filled_by(size, it => it == cell), edit cells)
+  expect cells[cell] == wanted
+}
+
 const length = 500
 
 type Place = Int where 0 <= it < length
