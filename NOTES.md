@@ -29,7 +29,8 @@
    it descends from by repairs.
 9. A repair has the same cells, dates and barred scenes as the edition that it repairs.
 10. Every gap has exactly one reason, which is the first that's true of it.
-11. An edition with no scope gets the plan that it would have got before there were scopes.
+11. An edition with no scope gets the plan that it would have got before there were scopes, except
+    where rule 17 breaks a tie differently.
 12. In the reasons that I read as a customer, every gap of my edition is in exactly one list, and no other
     cell is in any.
 13. A gap is `available` exactly when a new edition for me, with the same scope and no pins, would fill it.
@@ -37,6 +38,8 @@
 15. A withdrawal is never refused because of how many editions have the scene, and each of them gets its
     repair once there's room.
 16. Repairs never take up room in a mosaic's quota of editions.
+17. When neighbors would take a small patch at the same total cost, the newer gets it, and then the first
+    registered. That holds with or without a scope, and for repairs.
 
 ## Other rules
 - A scene can't be edited, and a withdrawal can't be undone. To correct a scene, withdraw it and

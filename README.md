@@ -141,8 +141,9 @@ Each unpinned cell of the region starts with the cheapest scene within the scope
 permitted. A scene's cloud percent is that of all of it, whatever the region. Each such scene then takes
 over a whole stretch that it can supply, from one other scene or from several, wherever that lowers the
 total cost. That's a local search, so the plan may not be the cheapest of all. Last, each small patch
-goes to a neighboring scene that can supply all of it. It stays if there's none, as when it fills a
-cloud's hole, or if it has a pin, or a cell outside a repair's margins.
+goes to a neighboring scene that can supply all of it: the one with the least total cost, then the newer,
+then the first registered. It stays if there's none, as when it fills a cloud's hole, or if it has a pin,
+or a cell outside a repair's margins.
 
 ## What's proved, and what isn't
 
@@ -228,5 +229,5 @@ that these checks always pass.
 **Only tested:** that good requests are accepted; the weighing of age, clouds and seams; that small
 patches are smoothed away, and in good time; that every affected edition gets one repair, despite
 races and crashes; that withdrawn scenes and released repairs are flagged; the roles, and that lists
-are complete; that an edition with no scope gets the plan that it always has; which refusal a bad pin
-gets; and the largest sizes.
+are complete; that an edition with no scope gets the plan that it always has, apart from ties in
+smoothing; which refusal a bad pin gets; and the largest sizes.

@@ -4,8 +4,8 @@ import ./drawing { picture_of, withdrawn }
 import ./grid { Area }
 import ./samples { Sample }
 
-// The digest was recorded before there were scopes. Only a ticket that changes how scenes are
-// chosen may change it.
+// These are the plans from before there were scopes, apart from a tie in seed 208's draft (rule
+// 17). Only a ticket that changes how scenes are chosen may change the digest.
 test "with no scope, drafts and repairs get the plans that they always have" {
   var pictures = ""
   for seed in 0..300 {
@@ -28,5 +28,5 @@ test "with no scope, drafts and repairs get the plans that they always have" {
   }
 
   expect codec.hex(sha256.sha256(pictures))
-    == "6ac285603a54edc7503e4e473b24d3795f8ca0e6d87df11a2fed970914a01512"
+    == "a692c7145815701a27405f718d0064d1febb05faf2e70d1a12a71e42c796d66d"
 }

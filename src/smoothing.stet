@@ -29,7 +29,8 @@ pub fn absorb_small_patches(brief: Brief, is_free: [Bool], edit cells: List<Sour
   }
 }
 
-// The scene beside a patch that can take all of it at the least cost.
+// The scene beside a patch that can take all of it at the least cost. Ties go to the newer one, and
+// then to the one that was registered first.
 //
 // `ruled_out` has the scenes that each cell has turned away. A patch only grows, so one that can't
 // take it now never will, and is never tried on it again.
@@ -51,10 +52,11 @@ fn best_heir(
   }
 
   bids = shared_edges.map((number, edges) => {
-    (patch.cells.size * prices[number] - brief.settings.seam_weight * edges, number)
+    cost = patch.cells.size * prices[number] - brief.settings.seam_weight * edges
+    (cost, -brief.scenes[number].taken.day_number(), number)
   })
 
-  for (_, heir) in bids.sorted() {
+  for (_, _, heir) in bids.sorted() {
     obstacle = patch.cells.first_where(cell => not brief.may_use(heir, cell)) else return heir
     ruled_out[obstacle].push(heir)
   }
