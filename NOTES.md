@@ -1,12 +1,7 @@
 # Notes
 
 ## Open questions about the spec
-- **Is a scene in another customer's period "on offer"?** No, or a customer's reasons would tell them of
-  it, against rule 7. Until the period ends, it plays no part, whether it's clear or cloudy. So a gap that
-  only it covers is `unavailable`, and one where it's clear and the rest are under cloud is `cloudy`.
-- **May a customer work out a bar by comparing their editions?** They can. Their reasons are just what
-  they'd be if the barred scene didn't exist. But if they know that scene from another of their editions,
-  a gap that it would fill and that isn't `available` gives the bar away. Hiding that would break rule 13.
+None.
 
 ## Rules that must always hold
 1. Every cell of my edition's region names one scene that covers it, is clear there and wasn't withdrawn
@@ -83,6 +78,11 @@
 - For an analyst, a gap's reason may be `exclusive` or `cloudy` because of a scene that's barred or outside
   the dates. For a customer, only the scenes on offer count: those that aren't withdrawn, barred or in
   another customer's period.
+- Until another customer's period ends, its scene plays no part in a customer's reasons, whether it's clear
+  or cloudy. So a gap that only it covers is `unavailable`, and one where it's clear and the rest are under
+  cloud is `cloudy`.
+- A customer's reasons are just what they'd be if a barred scene didn't exist. If they know that scene from
+  another of their editions, they may work out the bar, since hiding that would break rule 13.
 - A cell whose scene has been withdrawn has no reason until a repair leaves it as a gap.
 - A repair's reasons may list a gap beyond its margins as `available` or under `dates`, though only a new
   edition could fill it.

@@ -81,6 +81,8 @@ one, start the server with a new `ADMIN_NAME` and `ADMIN_PASSWORD`, which adds a
   draft that was repaired in place.
 - A withdrawal takes effect at once, however many editions have the scene. If memory is short, their
   repairs wait for room, and are then drafted without another request, even after a restart.
+- A later withdrawal mends an unreleased repair only within its release's margins, which are those of the
+  withdrawn scenes in that release. So its own margin may be cut short.
 
 ## Editions made to order
 
@@ -115,7 +117,8 @@ It returns six lists of areas, with each gap in the first that fits:
 `dates` holds pins instead, which don't overlap. Each cell gets the scene that's fewest days outside the
 dates, then the newer, then the first registered. For a release's repair, each pin lies wholly within the
 margins where an editor may change it, or wholly beyond them. So any pin that covers a hole can be used as
-it is, and one beyond the margins gets 409 `outside_repair`.
+it is, and one beyond the margins gets 409 `outside_repair`. A request to draft or plan again is at most
+1 MiB, so a very long list of `dates` pins may not fit.
 
 `GET /releases/:id/gaps` is the customer's simpler form, and is refused just as `GET /releases/:id` is. It
 judges by the scenes that are on offer to them now, which leaves out any that's withdrawn, barred by the
@@ -139,11 +142,13 @@ edition or in another customer's period. It returns four lists of areas, and nam
 
 Each unpinned cell of the region starts with the cheapest scene within the scope that's clear there and
 permitted. A scene's cloud percent is that of all of it, whatever the region. Each such scene then takes
-over a whole stretch that it can supply, from one other scene or from several, wherever that lowers the
-total cost. That's a local search, so the plan may not be the cheapest of all. Last, each small patch
-goes to a neighboring scene that can supply all of it: the one with the least total cost, then the newer,
-then the first registered. It stays if there's none, as when it fills a cloud's hole, or if it has a pin,
-or a cell outside a repair's margins.
+over a whole stretch that it can supply, from one other scene or from several, where that lowers the
+total cost. That's a local search, so the plan may not be the cheapest of all. With a high `seam_weight`,
+it may stop while a takeover would still lower the cost.
+
+Last, each small patch goes to a neighboring scene that can supply all of it: the one with the least
+total cost, then the newer, then the first registered. It stays if there's none, as when it fills a
+cloud's hole, or if it has a pin, or a cell outside a repair's margins.
 
 ## What's proved, and what isn't
 
@@ -227,7 +232,8 @@ Every save is also checked to keep each mosaic's grid, and the numbering of its 
 that these checks always pass.
 
 **Only tested:** that good requests are accepted; the weighing of age, clouds and seams; that small
-patches are smoothed away, and in good time; that every affected edition gets one repair, despite
-races and crashes; that withdrawn scenes and released repairs are flagged; the roles, and that lists
-are complete; that an edition with no scope gets the plan that it always has, apart from ties in
-smoothing; which refusal a bad pin gets; and the largest sizes.
+patches are smoothed away, to the right neighbor and in good time; that every affected edition gets one
+repair, despite races, crashes and full memory; the quotas; that withdrawn scenes and released repairs
+are flagged; the roles, and who may change whose; that lists are complete; that an edition with no scope
+gets the plan that it always has, apart from ties in smoothing; which refusal a bad pin gets; and the
+largest sizes.
