@@ -1,8 +1,5 @@
 # Notes
 
-## Open questions about the spec
-None.
-
 ## Rules that must always hold
 1. Every cell of my edition's region names one scene that covers it, is clear there and wasn't withdrawn
    when the edition was released, or else is marked as a gap. Every other cell is marked as outside,
@@ -23,18 +20,17 @@ None.
    It has a scene outside its dates only in cells where an editor pinned it, in this edition or one that
    it descends from by repairs.
 9. A repair has the same cells, dates and barred scenes as the edition that it repairs.
-10. Every gap has exactly one reason, which is the first that's true of it.
-11. An edition with no scope gets the plan that it would have got before there were scopes, except
-    where rule 17 breaks a tie differently.
-12. In the reasons that I read as a customer, every gap of my edition is in exactly one list, and no other
-    cell is in any.
-13. A gap is `available` exactly when a new edition for me, with the same scope and no pins, would fill it.
-14. Once I've demoted someone, they can do only what their new role allows.
-15. A withdrawal is never refused because of how many editions have the scene, and each of them gets its
+10. Every gap has exactly one reason, which is the first that's true of it, and no other cell has any.
+    That holds in an analyst's report and in a customer's.
+11. In a customer's report, a gap is `available` exactly when a new edition for them, with the same scope
+    and no pins, would fill it.
+12. Once I've demoted someone, they can do only what their new role allows.
+13. A withdrawal is never refused because of how many editions have the scene, and each of them gets its
     repair once there's room.
-16. Repairs never take up room in a mosaic's quota of editions.
-17. When neighbors would take a small patch at the same total cost, the newer gets it, and then the first
-    registered. That holds with or without a scope, and for repairs.
+14. Releases' repairs never take up room in a mosaic's quota of editions.
+15. Between scenes of equal cost, the newer one comes first, and then the one registered first. That's the
+    order in which they're tried, and it decides which neighbor gets a small patch. It holds with or
+    without a scope, and for repairs.
 
 ## Other rules
 - A scene can't be edited, and a withdrawal can't be undone. To correct a scene, withdraw it and
@@ -51,7 +47,6 @@ None.
 - A plan needn't be the cheapest. A scene takes a whole stretch or none of it, so a seam can stay if the
   scene that would heal it also lies over much fresher imagery, and a small patch stays if it could only
   be split between neighbors. An editor can pin either away.
-- Between scenes of equal cost, the newer one is tried first, and then the one registered first.
 - Cells touch side by side for seams and patches. A margin counts diagonal steps too.
 - Weights go from 0 to 10,000, `min_patch` from 1 to 1,000, and a margin from 0 to 511.
 - Pins can't overlap. A draft with a pin that can't be honored is refused, and the reply names the cell.
@@ -82,7 +77,7 @@ None.
   or cloudy. So a gap that only it covers is `unavailable`, and one where it's clear and the rest are under
   cloud is `cloudy`.
 - A customer's reasons are just what they'd be if a barred scene didn't exist. If they know that scene from
-  another of their editions, they may work out the bar, since hiding that would break rule 13.
+  another of their editions, they may work out the bar, since hiding that would break rule 11.
 - A cell whose scene has been withdrawn has no reason until a repair leaves it as a gap.
 - A repair's reasons may list a gap beyond its margins as `available` or under `dates`, though only a new
   edition could fill it.
