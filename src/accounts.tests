@@ -23,6 +23,17 @@ test "only an admin gives roles, and a new role applies at once" with scenarios 
   })
 }
 
+test "logging out ends just that token, for good" with scenarios {
+  with_server(() => {
+    (leaving, staying) = (sign_up("ann"), logged_in("ann"))
+    expect leaving.post("/logout", "").status() == 204
+
+    kill()
+    start([])
+    expect leaving.get("/me").status() == 401 and staying.get("/me").status() == 200
+  })
+}
+
 fn give_role(by: TestClient, to: TestClient, role: Role) -> Reply {
   by.put("/members/{id_of(to)}/role", json.object().put("role", role).finish())
 }

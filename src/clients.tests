@@ -68,8 +68,8 @@ pub fn Studio.release(self, id: Str, revision: Int = 1) -> Reply {
   @editor.post("/editions/{id}/release", json.object().put("revision", revision).finish())
 }
 
-pub fn Studio.withdraw(self, scene: Str, margin: Int) -> Reply {
-  body = json.object().put("reason", "striped").put("margin", margin).finish()
+pub fn Studio.withdraw(self, scene: Str, margin: Int, reason: Str = "striped") -> Reply {
+  body = json.object().put("reason", reason).put("margin", margin).finish()
   @analyst.post("{@scenes()}/{scene}/withdrawal", body)
 }
 

@@ -5,7 +5,8 @@ import ./grid { Area }
 import ./samples { Sample }
 
 // These are the plans from before there were scopes, apart from seed 208's draft, which NOTES.md's
-// rule on ties has since changed. Change the digest only if you mean to change how scenes are chosen.
+// rule on ties has since changed. Change the digest only if you mean to change how scenes are
+// chosen.
 test "with no scope, drafts and repairs get the plans that they always have" {
   var pictures = ""
   for seed in 0..300 {

@@ -56,6 +56,57 @@ test "a draft changes only when it's drafted again, and can be discarded" with s
   })
 }
 
+test "settings have limits, and one that's left out goes back to its default" with scenarios {
+  with_server(() => {
+    (studio, ann) = (open_studio(1, 1), id_of(sign_up("ann")))
+    extremes = `"settings":{"age_weight":10000,"cloud_weight":0,"seam_weight":0,"min_patch":1000}`
+    drafted = studio.try_draft(ann, extremes)
+    expect drafted.status() == 201
+
+    path = "/editions/{drafted.text_at("id")}"
+    for (name, value, status) in [
+      ("seam_weight", 10_001, 400),
+      ("age_weight", -1, 400),
+      ("min_patch", 0, 400),
+      ("min_patch", 1_001, 400),
+      ("age_weight", 5, 200),
+    ] {
+      body = "\{\"revision\":1,\"settings\":\{\"{name}\":{value}},\"pins\":[]}"
+      expect studio.editor.put(path, body).status() == status
+    }
+
+    expect studio.analyst.get(path).json_at("settings")
+      == `{"age_weight":5,"cloud_weight":1,"seam_weight":20,"min_patch":4}`
+  })
+}
+
+test "editions are listed by when they were asked for, and a repair by its withdrawal"
+    with scenarios {
+  with_server(() => {
+    (studio, ann) = (open_studio(1, 1), id_of(sign_up("ann")))
+    studio.add("a", 90, "#")
+    released = studio.draft(ann)
+    expect studio.release(released).status() == 200
+    before = studio.draft(ann)
+    _ = studio.withdraw("a", 0)
+    after = studio.draft(ann)
+    repair = studio.repair_of(released)
+
+    path = "/mosaics/{studio.mosaic}/editions"
+    first = studio.analyst.get("{path}?limit=3")
+    second = studio.analyst.get("{path}?limit=3&from={first.text_at("next")}")
+    expect ids_in(first) == [released, before, repair]
+    expect ids_in(second) == [after] and second.json_at("next") == "null"
+    for (limit, status) in [(0, 400), (200, 200), (201, 400)] {
+      expect studio.analyst.get("{path}?limit={limit}").status() == status
+    }
+  })
+}
+
+fn ids_in(page: scenarios.Reply) -> List<Text> {
+  List.filled_by(page.int_at("items.size"), at => page.text_at("items.{at}.id"))
+}
+
 test "a repeated request gets its first response, though the revision has moved on" with scenarios {
   with_server(() => {
     var studio = open_studio(5, 1)

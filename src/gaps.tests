@@ -80,6 +80,27 @@ test "a repair's pins under `dates` stop at its margin, so the one for its hole 
   })
 }
 
+test "a repair with two margins has a pin for each, and one for the cells between" with scenarios {
+  with_server(() => {
+    shop = open_shop(7)
+    shop.add("p", "06-15", "#......")
+    shop.add("q", "06-15", "......#")
+    shop.add("dec", "12-01", "#######")
+    id = shop.studio.draft(id_of(shop.ann), orders.scope_of(summer))
+    expect shop.studio.release(id).status() == 200
+    for (name, margin) in [("p", 1), ("q", 0)] {
+      _ = shop.studio.withdraw(name, margin)
+      shop.studio.wait_for_repairs()
+    }
+
+    repair = shop.studio.repair_of(id)
+    pins = [span(0, 1), span(6, 6), span(2, 5)].map(area => NamedPin { scene: "dec", area })
+    expect shop.studio.analyst.get("/editions/{repair}/gaps").json_at("dates") == json.encode(pins)
+    expect shop.studio.redraft(repair, 2, "\"pins\":{json.encode(pins[..2])}").status() == 200
+    expect shop.row(repair) == "dec dec gap gap gap gap dec"
+  })
+}
+
 test "a gap's pin is the scene fewest days outside the dates, then the newer, then the first" {
   scenes = [
     drawn("a", 12, "###."),

@@ -3,7 +3,7 @@ import server/rules
 import server/scenarios { TestClient }
 import ./edition { fresh_plan }
 import ./grid { Area }
-import ./pins { Pin }
+import ./pins { NamedPin, Pin }
 import ./drawing { brief_for, drawn, plan_of, scoped, today }
 import ./scene { Exclusivity }
 import ./samples { Order, Sample, size, width }
@@ -44,6 +44,50 @@ test "a draft is repaired where it is, and says which pins it dropped" with scen
     shown = studio.editor.get("/editions/{id}")
     expect shown.json_at("pins") == "[]" and shown.text_at("dropped_pins.0.scene") == "b"
     expect studio.release(id, 2).status() == 200
+  })
+}
+
+test "a withdrawal has limits, and only a repeat with its key gets the same reply" with scenarios {
+  with_server(() => {
+    studio = open_studio(1, 1)
+    studio.add("a", 90, "#")
+    id = studio.draft(id_of(sign_up("ann")))
+    expect studio.withdraw("a", 0, "").status() == 400
+    expect studio.withdraw("a", 0, "x".repeat(2_001)).status() == 400
+    expect studio.withdraw("a", 512).status() == 400
+
+    longest = "x".repeat(2_000)
+    keyed = Studio { ..studio, analyst: studio.analyst.with_header("idempotency-key", "k") }
+    first = keyed.withdraw("a", 511, longest)
+    expect first.status() == 202 and first.json_at("repairing") == json.encode([id])
+
+    studio.wait_for_repairs()
+    repeat = keyed.withdraw("a", 511, longest)
+    expect repeat.status() == 202 and repeat.body == first.body
+    unkeyed = studio.withdraw("a", 511, longest)
+    expect unkeyed.status() == 409 and unkeyed.text_at("error") == "withdrawn"
+    expect studio.analyst.get("/editions/{id}").int_at("revision") == 2
+  })
+}
+
+test "dropped pins add up, until an editor plans the draft again" with scenarios {
+  with_server(() => {
+    (studio, ann) = (open_studio(3, 1), id_of(sign_up("ann")))
+    for name in ["a", "b", "c"] { studio.add(name, 424, "###") }
+    pins = List.filled_by(3, x => NamedPin { scene: ["a", "b", "c"][x], area: Area { x, y: 0 } })
+    id = studio.draft(ann, "\"pins\":{json.encode(pins)}")
+    for name in ["b", "a"] {
+      _ = studio.withdraw(name, 0)
+      studio.wait_for_repairs()
+    }
+
+    shown = studio.analyst.get("/editions/{id}")
+    expect shown.int_at("revision") == 3 and plan_in(shown) == "ccc"
+    expect shown.json_at("pins") == json.encode([pins[2]])
+    expect shown.json_at("dropped_pins") == json.encode([pins[1], pins[0]])
+
+    expect studio.redraft(id, 3).status() == 200
+    expect studio.analyst.get("/editions/{id}").json_at("dropped_pins") == "[]"
   })
 }
 
