@@ -78,7 +78,7 @@ test "both kinds of admin are told the same role when they log in" with scenario
   })
 }
 
-// Earlier releases added an admin at the same level as an appointed one.
+// Older builds of this program added an admin at the same level as an appointed one.
 fn add_root_as_before() {
   with saved_state.Store = database.open() {
     members.add_admin_from_env("ADMIN_NAME", "ADMIN_PASSWORD", database, 3)

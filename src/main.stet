@@ -11,13 +11,14 @@ import server/members
 import server/saved_state
 import ./access { Role }
 import ./accounts
+import ./backlogs
 import ./edition_routes
 import ./mosaic_routes
 import ./privacy
 import ./release_routes
+import ./repair_jobs
 import ./scene_routes
 import ./state { database }
-import ./withdrawals
 
 fn add_routes(edit router: http.Router<Text>) {
   accounts.add_routes(edit router)
@@ -25,7 +26,8 @@ fn add_routes(edit router: http.Router<Text>) {
   scene_routes.add_routes(edit router)
   edition_routes.add_routes(edit router)
   release_routes.add_routes(edit router)
-  withdrawals.add_repair_jobs(edit router)
+  router.background(() => backlogs.run())
+  router.background(() => repair_jobs.run())
   router.health("/healthz", () => true)
 }
 
