@@ -6,6 +6,7 @@ import server/rules
 import server/saved_state { Tx }
 import ./repair_jobs { RepairJob, RepairQueue }
 import ./state { Backlog, database, State }
+import ./withdrawals
 
 // How many jobs one change adds. When memory is short, the store keeps only about 100.
 const batch_size = 25
@@ -47,18 +48,15 @@ fn next_batch(state: State, mosaic: Str, number: u16, done_through: Str) -> List
   is_withdrawn = state.scenes_of(mosaic).map(scene => scene.withdrawal is not none)
   var batch = List<RepairJob>()
   for row in state.editions.all_with_key(it => it.mosaic, mosaic).after(done_through) {
-    id = row.key()
-    if state.has_repair(id) { continue }
-    used = row.value().plan.scenes
-    if not used.has(number) { continue }
+    if not withdrawals.needs_repair(state, row, number) { continue }
 
     // If another of its withdrawn scenes has no backlog left, the edition got a job for that one. A
     // job lasts until its edition has a plan with no withdrawn scene, so one is enough.
-    lost = used.filter(other => is_withdrawn[other])
+    lost = row.read(edition => edition.plan.scenes.filter(other => is_withdrawn[other]))
     times = lost.filter_map(other => state.backlogs.get((mosaic, Int(other)))?.withdrawn_at)
     if times.size < lost.size { continue }
 
-    batch.push(RepairJob { edition: id, withdrawn_at: times.min() })
+    batch.push(RepairJob { edition: row.key(), withdrawn_at: times.min() })
     if batch.size == batch_size { break }
   }
 

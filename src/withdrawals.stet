@@ -2,6 +2,8 @@
 // so that it fits when memory is full. It leaves a backlog, which backlogs.stet turns into a job
 // for each edition, and repair_jobs.stet runs those.
 import error
+import server/store
+import ./edition { Edition }
 import ./scene { Scene, Withdrawal }
 import ./state { Backlog, State }
 
@@ -20,7 +22,7 @@ pub fn withdraw(
       and scene.name == name
       and state.scenes.row((mosaic, number)) == Scene { ..scene, withdrawal }
       and every id: Text {
-        if needs_repair(state, id, mosaic, u16(number)) { result.has(id) }
+        if needs_repair_spec(state, id, mosaic, u16(number)) { result.has(id) }
       }
       and (result.is_empty()
         or state.backlogs.row((mosaic, number)) == Backlog { withdrawn_at: now })
@@ -46,28 +48,32 @@ pub fn withdraw(
 
 fn editions_to_repair(state: State, mosaic: Str, number: u16) -> List<Text> {
   claim every id: Text {
-    if needs_repair(state, id, mosaic, number) { result.has(id) }
+    if needs_repair_spec(state, id, mosaic, number) { result.has(id) }
   }
 
   var affected = List<Text>()
   for row in state.editions.all_with_key(it => it.mosaic, mosaic) {
     invariant every id: Text {
-      if needs_repair(state, id, mosaic, number) {
+      if needs_repair_spec(state, id, mosaic, number) {
         affected.has(id) or _rest.rows_left().get(id) is not none
       }
     }
 
-    id = row.key()
-    if not state.has_repair(id) and row.value().plan.scenes.has(number) { affected.push(id) }
+    if needs_repair(state, row, number) { affected.push(row.key()) }
   }
 
   affected
 }
 
 // Whether an edition lists the scene, and no other is a repair of it.
-spec fn needs_repair(state: State, id: Str, mosaic: Str, number: u16) -> Bool {
+spec fn needs_repair_spec(state: State, id: Str, mosaic: Str, number: u16) -> Bool {
   state.editions.row(id) is some(edition)
     and edition.mosaic == mosaic
     and edition.plan.scenes.has(number)
     and every other: Text { state.editions.row(other)?.repairs != id }
+}
+
+// Whether an edition needs a repair once the scene with this number is withdrawn from its mosaic.
+pub fn needs_repair(state: State, row: store.IndexRow<Text, Text, Edition>, number: u16) -> Bool {
+  not state.has_repair(row.key()) and row.read(edition => edition.plan.scenes.has(number))
 }
