@@ -44,37 +44,40 @@ pub fn run() {
   RepairQueue {}.run(database, :exact, plan_repair, save_repair, options)
 }
 
-// `new_id` is for the draft, if it's a released edition's first repair.
-data Planned { draft: Edition?, new_id: Text }
+// A draft is repaired in place, as its next revision. A release never changes, so its repair is a
+// new edition, with this id.
+type Placement = in_place | new_edition(Text)
 
-fn plan_repair(job: jobs.Job<RepairJob>) -> Planned {
+data Planned { draft: Edition, placement: Placement }
+
+fn plan_repair(job: jobs.Job<RepairJob>) -> Planned? {
   (state, now) = (database.state(), Clock.now())
-  draft = cores.compute(() => repair_for(state, job.value.edition, now))
+  new_id = ids.for_repair(job.value.edition, job.value.withdrawn_at else job.added_at)
+  cores.compute(() => repair_for(state, job.value.edition, new_id, now))
     else fail error.unavailable("the server is too busy to plan a repair")
-  Planned {
-    draft,
-    new_id: ids.for_repair(job.value.edition, job.value.withdrawn_at else job.added_at),
-  }
 }
 
-// Returns none if there's nothing left to repair.
-fn repair_for(state: State, id: Str, now: Moment) -> Edition? {
+// Returns none if there's nothing left to repair. `new_id` is used only for a release's repair.
+fn repair_for(state: State, id: Str, new_id: Str, now: Moment) -> Planned? {
   // The repair is planned for the edition's own customer, from its own plan and pins.
-  claim if succeeds and result is some(repaired) {
+  claim if succeeds and result is some(Planned { draft: repaired, placement }) {
     state.editions.row(id) is some(before)
       and state.brief_for(before, now) returns brief
       and repaired.released_at is none
       and if before.is_released() {
-        repaired.repairs == id and repaired.is_mended_from(before, brief, before.plan)
+        placement == :new_edition(new_id)
+          and repaired.repairs == id
+          and repaired.is_mended_from(before, brief, before.plan)
       } else {
-        repaired.repairs == before.repairs
+        placement is :in_place
+          and repaired.repairs == before.repairs
           and repaired.revision == before.revision + 1
           and repaired.is_mended_from(before, brief, state.stored_original(before) else before.plan)
       }
   }
 
   // It names no withdrawn scene, and brings in none from another customer's period.
-  claim if succeeds and result is some(repaired) and state.editions.row(id) is some(before) {
+  claim if succeeds and result?.draft is some(repaired) and state.editions.row(id) is some(before) {
     every cell, source in repaired.plan.cells.value {
       if source is some(number) and state.scenes.row((before.mosaic, Int(number))) is some(scene) {
         scene.withdrawal is none
@@ -87,7 +90,7 @@ fn repair_for(state: State, id: Str, now: Moment) -> Edition? {
   }
 
   // No pin is lost without being listed.
-  claim if succeeds and result is some(repaired) and state.editions.row(id) is some(before) {
+  claim if succeeds and result?.draft is some(repaired) and state.editions.row(id) is some(before) {
     every pin in before.pins { repaired.pins.has(pin) or repaired.dropped_pins.has(pin) }
   }
 
@@ -111,30 +114,33 @@ fn repair_for(state: State, id: Str, now: Moment) -> Edition? {
   brief = state.brief_for(current, now)
   {
     if current.is_released() {
-      current.first_repair(id, brief)
+      Planned { draft: current.first_repair(id, brief), placement: :new_edition(new_id) }
     } else {
-      current.mended(brief, state.original_plan(current) else current.plan)
+      draft = current.mended(brief, state.original_plan(current) else current.plan)
+      Planned { draft, placement: :in_place }
     }
   } catch bad {
     fail error.other("the pin at ({bad.x}, {bad.y}) can't be kept")
   }
 }
 
-fn save_repair(edit state: State, edit tx: Tx, job: RepairJob, planned: Planned) {
+fn save_repair(edit state: State, edit tx: Tx, job: RepairJob, planned: Planned?) {
   // What was planned is saved as it is, unless the edition has got a repair in the meantime.
-  claim if succeeds and planned.draft is some(repaired) {
-    if repaired.repairs != job.edition {
-      state.editions.row(job.edition) == repaired
-    } else {
-      (old state).repair_of(job.edition) is not none
-        or state.editions.row(planned.new_id) == repaired
+  claim if succeeds and planned is some(Planned { draft, placement }) {
+    match placement {
+      :in_place => state.editions.row(job.edition) == draft
+      :new_edition(new_id) =>
+        (old state).repair_of(job.edition) is not none or state.editions.row(new_id) == draft
     }
   }
 
-  draft = planned.draft else return
-  if draft.repairs != job.edition {
-    state.revise_draft(job.edition, draft, tx.now)
-  } else if state.repair_of(job.edition) is none {  // Another withdrawal's job may have drafted it.
-    state.add_draft(planned.new_id, draft, tx.now)
+  Planned { draft, placement } = planned else return
+  match placement {
+    :in_place => state.revise_draft(job.edition, draft, tx.now)
+
+    // Another withdrawal's job may have drafted it already.
+    :new_edition(new_id) => if state.repair_of(job.edition) is none {
+      state.add_draft(new_id, draft, tx.now)
+    }
   }
 }

@@ -48,24 +48,19 @@ type Narrow = Int where 0 <= it <= 2
 type Step = withdraw(Number, Narrow) | add_jobs(u8) | start_job(u8) | finish_job(u8) | release
 
 // A job that has started has its plan, which other steps may make stale before it's saved.
-data Pending { id: Text, planned: Planned? = none }
+data Pending { id: Text, has_started: Bool = false, planned: Planned? = none }
 
 fn Pending.start(edit self, state: State, edit tx: Tx) {
-  if @planned is none {
-    @planned = Planned { draft: repair_for(state, @id, tx.now), new_id: tx.new_id() }
-  }
+  if not @has_started { @planned = repair_for(state, @id, tx.new_id(), tx.now) }
+  @has_started = true
 }
 
 // Returns false if the job has to be tried again, which only one that had already started may.
 fn Pending.finish(edit self, edit state: State, edit tx: Tx) -> Bool {
-  had_started = @planned is not none
+  had_started = @has_started
   @start(state, edit tx)
-  save_repair(
-    edit state,
-    edit tx,
-    RepairJob { edition: @id },
-    @planned.take() else panic("it has started"),
-  ) catch e {
+  @has_started = false
+  save_repair(edit state, edit tx, RepairJob { edition: @id }, @planned.take()) catch e {
     expect had_started and e.status == 409
     return false
   }
