@@ -2,6 +2,7 @@
 import json
 import server/scenarios { Reply, TestClient, anonymous, as_user }
 import ./drawing { drawn, grid_of }
+import ./grid { Area }
 import ./main
 import ./scene { Exclusivity }
 
@@ -85,7 +86,7 @@ pub fn Studio.wait_for_repairs(self) {
 
 pub fn Studio.repair_of(self, id: Str) -> Text {
   @wait_for_repairs()
-  @editor.get("/editions/{id}").text_at("repaired_by")
+  @show(id).text_at("repaired_by")
 }
 
 pub fn Studio.editions(self) -> Reply { @editor.get("/mosaics/{@mosaic}/editions") }
@@ -95,19 +96,48 @@ pub fn pin(scene: Str, x: Int, y: Int) -> Text {
   "\"pins\":[{json.object().put("scene", scene).object("area", area).finish()}]"
 }
 
-pub fn Studio.picture(self, id: Str) -> Text { plan_in(@editor.get("/editions/{id}")) }
+pub fn Studio.show(self, id: Str) -> Reply { @analyst.get("/editions/{id}") }
 
-pub fn rows_in(reply: Reply) -> List<List<Int?>> {
-  json.decode<List<List<Int?>>>(reply.json_at("plan.rows")) catch _ { panic("bad rows") }
+pub fn Studio.gaps(self, id: Str) -> Reply { @analyst.get("/editions/{id}/gaps") }
+
+pub fn Studio.picture(self, id: Str) -> Text { picture_in(@show(id)) }
+
+// Draws the plan in a reply, with a space between rows. A cell is the first letter of its scene's
+// name, so give a test's scenes different ones. A gap is a dot, and a cell outside the region is a
+// dash. No cell may be two of those.
+pub fn picture_in(reply: Reply) -> Text {
+  rows = json.decode<List<List<Int?>>>(reply.json_at("plan.rows")) catch _ { panic("bad rows") }
+  (gaps, outside) = (cells_at(reply, "plan.gaps"), cells_at(reply, "plan.outside"))
+  expect reply.int_at("gap_cells") == gaps.size
+
+  var lines = List<Text>()
+  for y, row in rows {
+    var line = ""
+    for x, position in row {
+      if position is some(at) { line.add(reply.text_at("plan.scenes.{at}.name")[..1]) }
+      if gaps.has((x, y)) { line.add(".") }
+      if outside.has((x, y)) { line.add("-") }
+      expect line.size == x + 1
+    }
+
+    lines.push(line)
+  }
+
+  lines.join(" ")
 }
 
-// Draws the plan in a reply, with each cell as its scene's name and a gap as a dot.
-pub fn plan_in(reply: Reply) -> Text {
-  rows_in(reply)
-    .map(row => {
-      row
-        .map(cell => if cell is some(at) { reply.text_at("plan.scenes.{at}.name") } else { "." })
-        .join("")
-    })
-    .join(" ")
+// The x and y of each cell in a list of areas, however it's cut up.
+fn cells_at(reply: Reply, path: Str) -> List<(Int, Int)> {
+  areas = json.decode<List<Area>>(reply.json_at(path)) catch _ { panic("bad areas") }
+  areas.flat_map(area => {
+    List.filled_by(
+      area.width * area.height,
+      at => (area.x + at % area.width, area.y + at / area.width),
+    )
+  })
+}
+
+// The x of each of those cells, in order, for a mosaic of one row.
+pub fn columns_at(reply: Reply, path: Str) -> List<Int> {
+  cells_at(reply, path).map(((x, _)) => x).sorted()
 }

@@ -1,6 +1,6 @@
 import tasks
 import server/scenarios
-import ./clients { id_of, logged_in, open_studio, pin, plan_in, sign_up, with_server }
+import ./clients { id_of, logged_in, open_studio, pin, picture_in, sign_up, with_server }
 
 const unsmoothed = `"settings":{"seam_weight":0,"min_patch":1}`
 
@@ -13,10 +13,10 @@ test "a draft names a scene for each cell, and lists its gaps" with scenarios {
     drafted = studio.try_draft(ann, unsmoothed)
     expect drafted.status() == 201 and drafted.int_at("gap_cells") == 2
 
-    shown = studio.analyst.get("/editions/{drafted.text_at("id")}")
+    shown = studio.show(drafted.text_at("id"))
     expect shown.json_at("plan.rows") == "[[0,1,0,null],[0,1,1,null]]"
     expect shown.json_at("plan.gaps") == `[{"x":3,"y":0,"width":1,"height":2}]`
-    expect plan_in(shown) == "aba. abb." and not shown.contains(`"name":"x"`)
+    expect picture_in(shown) == "aba. abb." and not shown.contains(`"name":"x"`)
     expect studio.try_draft("nobody").status() == 400
   })
 }
@@ -28,7 +28,7 @@ test "a draft honors its pins, or says which it can't" with scenarios {
     studio.add("b", 90, "##~.")
     id = studio.draft(ann, pin("b", 0, 0))
     expect studio.picture(id) == "baaa"
-    expect studio.editor.get("/editions/{id}").text_at("pins.0.scene") == "b"
+    expect studio.show(id).text_at("pins.0.scene") == "b"
 
     cloudy = studio.try_draft(ann, pin("b", 2, 0))
     expect cloudy.text_at("error") == "unusable_pin" and cloudy.contains("(2, 0)")

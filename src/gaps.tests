@@ -1,8 +1,8 @@
 import time
 import server/scenarios { move_clock }
-import ./clients { id_of, sign_up, with_server }
+import ./clients { columns_at, id_of, sign_up, with_server }
 import ./drawing { brief_for, days_ago, drawn, plan_of, scoped, today, withdrawn }
-import ./orders { Shop, cells_at, open_shop, pinning, span, summer }
+import ./orders { Shop, open_shop, pinning, span, summer }
 import ./pins { Pin }
 import ./samples { Few, Order, Sample, area_at, size, width }
 import ./scene { Exclusivity }
@@ -24,7 +24,7 @@ fn with_every_reason(bobs_until: Moment) -> (Shop, Text) {
   shop.add("bad", "07-01", ".....#.")
   _ = shop.studio.withdraw("bad", 0)
   id = shop.order(summer + `,"barred":["hazy"]`)
-  expect shop.row(id) == "gap gap gap gap gap gap gap"
+  expect shop.studio.picture(id) == "......."
 
   shop.add("late", "07-15", "......#")
   (shop, id)
@@ -33,18 +33,18 @@ fn with_every_reason(bobs_until: Moment) -> (Shop, Text) {
 test "each gap has its reason, and the pins under `dates` fill theirs" with scenarios {
   with_server(() => {
     (shop, id) = with_every_reason(time.Date { year: 2099, month: 1, day: 1 }.start_of_day())
-    shown = shop.studio.analyst.get("/editions/{id}/gaps")
-    expect cells_at(shown, "available") == [6] and cells_at(shown, "barred") == [2]
-    expect cells_at(shown, "exclusive") == [3] and cells_at(shown, "cloudy") == [4]
-    expect cells_at(shown, "uncovered") == [5]
+    shown = shop.studio.gaps(id)
+    expect columns_at(shown, "available") == [6] and columns_at(shown, "barred") == [2]
+    expect columns_at(shown, "exclusive") == [3] and columns_at(shown, "cloudy") == [4]
+    expect columns_at(shown, "uncovered") == [5]
     expect shown.json_at("dates") == json.encode([
       NamedPin { scene: "may", area: span(0, 0) },
       NamedPin { scene: "sep", area: span(1, 1) },
     ])
 
     expect shop.replan(id, "\"pins\":{shown.json_at("dates")}").status() == 200
-    expect shop.row(id) == "may sep gap gap gap gap late"
-    expect shop.studio.analyst.get("/editions/nope/gaps").status() == 404
+    expect shop.studio.picture(id) == "ms....l"
+    expect shop.studio.gaps("nope").status() == 404
   })
 }
 
@@ -54,8 +54,8 @@ test "a release's reasons follow the periods and withdrawals as they are now" wi
     expect shop.studio.release(id).status() == 200
     move_clock(24h)
     _ = shop.studio.withdraw("wet", 0)
-    shown = shop.studio.analyst.get("/editions/{id}/gaps")
-    expect cells_at(shown, "available") == [2, 3, 6] and cells_at(shown, "uncovered") == [4, 5]
+    shown = shop.studio.gaps(id)
+    expect columns_at(shown, "available") == [2, 3, 6] and columns_at(shown, "uncovered") == [4, 5]
   })
 }
 
@@ -72,11 +72,11 @@ test "a repair's pins under `dates` stop at its margin, so the one for its hole 
     repair = shop.studio.repair_of(id)
 
     (within, beyond) = (span(0, margin), span(margin + 1, 3))
-    expect shop.studio.analyst.get("/editions/{repair}/gaps").json_at("dates")
+    expect shop.studio.gaps(repair).json_at("dates")
       == json.encode([within, beyond].map(area => NamedPin { scene: "dec", area }))
     expect shop.replan(repair, pinning("dec", beyond)).text_at("error") == "outside_repair"
     expect shop.replan(repair, pinning("dec", within)).status() == 200
-    expect shop.row(repair) == if margin == 0 { "dec gap gap gap" } else { "dec dec gap gap" }
+    expect shop.studio.picture(repair) == if margin == 0 { "d..." } else { "dd.." }
   })
 }
 
@@ -95,9 +95,9 @@ test "a repair with two margins has a pin for each, and one for the cells betwee
 
     repair = shop.studio.repair_of(id)
     pins = [span(0, 1), span(6, 6), span(2, 5)].map(area => NamedPin { scene: "dec", area })
-    expect shop.studio.analyst.get("/editions/{repair}/gaps").json_at("dates") == json.encode(pins)
+    expect shop.studio.gaps(repair).json_at("dates") == json.encode(pins)
     expect shop.studio.redraft(repair, 2, "\"pins\":{json.encode(pins[..2])}").status() == 200
-    expect shop.row(repair) == "dec dec gap gap gap gap dec"
+    expect shop.studio.picture(repair) == "dd....d"
   })
 }
 

@@ -3,7 +3,7 @@
 import json
 import time
 import server/scenarios { Reply, TestClient }
-import ./clients { Studio, id_of, open_studio, rows_in, sign_up }
+import ./clients { Studio, id_of, open_studio, sign_up }
 import ./drawing { today }
 import ./grid { Area }
 import ./scene { Exclusivity }
@@ -52,32 +52,6 @@ pub fn Shop.order(self, scope: Str, fields: Str = plain) -> Text {
 
 // Plans a draft again, from the revision that it's at.
 pub fn Shop.replan(self, id: Str, fields: Str) -> Reply {
-  revision = @show(id).int_at("revision")
+  revision = @studio.show(id).int_at("revision")
   @studio.editor.put("/editions/{id}", "\{\"revision\":{revision},{plain},{fields}}")
-}
-
-pub fn Shop.show(self, id: Str) -> Reply { @studio.analyst.get("/editions/{id}") }
-
-pub fn Shop.row(self, id: Str) -> Text { row_in(@show(id)) }
-
-// The x of each cell in a list of areas, however it's cut up.
-pub fn cells_at(reply: Reply, path: Str) -> List<Int> {
-  areas = json.decode<List<Area>>(reply.json_at(path)) catch _ { panic("bad areas") }
-  areas.flat_map(area => List.filled_by(area.width, at => area.x + at)).sorted()
-}
-
-// Names each cell's scene, or says `gap` or `out`. No cell may be two of those.
-pub fn row_in(reply: Reply) -> Text {
-  (gaps, outside) = (cells_at(reply, "plan.gaps"), cells_at(reply, "plan.outside"))
-  expect reply.int_at("gap_cells") == gaps.size
-
-  var words = List<Text>()
-  for x, position in rows_in(reply)[0] {
-    if position is some(at) { words.push(reply.text_at("plan.scenes.{at}.name")) }
-    if gaps.has(x) { words.push("gap") }
-    if outside.has(x) { words.push("out") }
-    expect words.size == x + 1
-  }
-
-  words.join(" ")
 }

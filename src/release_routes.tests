@@ -1,10 +1,10 @@
 import json
 import tasks
 import server/scenarios { anonymous, kill, move_clock, start }
-import ./clients { id_of, open_studio, pin, plan_in, sign_up, with_server }
+import ./clients { columns_at, id_of, open_studio, pin, picture_in, sign_up, with_server }
 import ./drawing { today }
 import ./grid { Area }
-import ./orders { Shop, cells_at, open_shop, region, span, summer }
+import ./orders { Shop, open_shop, region, span, summer }
 import ./pins { NamedPin }
 import ./scene { Exclusivity }
 
@@ -22,7 +22,7 @@ test "a customer sees an edition once it's released, and nobody else does" with 
     expect studio.release(id).text_at("status") == "released"
     kill()
     start([])
-    expect plan_in(ann.get("/releases/{id}")) == "aaa."
+    expect picture_in(ann.get("/releases/{id}")) == "aaa."
     expect ann.get("/releases").text_at("items.0.id") == id
     expect bo.get("/releases/{id}").status() == 404
     expect bo.get("/releases").int_at("items.size") == 0
@@ -52,7 +52,7 @@ test "a release that races with a redraft has the plan that was approved, or is 
     })
 
     if released.status() == 200 {
-      expect redrafted.status() == 409 and plan_in(ann.get("/releases/{id}")) == "aaaa"
+      expect redrafted.status() == 409 and picture_in(ann.get("/releases/{id}")) == "aaaa"
     } else {
       expect redrafted.status() == 200 and ann.get("/releases/{id}").status() == 404
     }
@@ -71,7 +71,7 @@ test "an exclusive scene reaches other customers only after its period" with sce
     move_clock(24h)
     _ = studio.redraft(for_ann, 1)
     expect studio.release(for_ann, 2).status() == 200
-    expect plan_in(ann.get("/releases/{for_ann}")) == "bbbb"
+    expect picture_in(ann.get("/releases/{for_ann}")) == "bbbb"
   })
 }
 
@@ -104,7 +104,7 @@ fn with_gaps() -> (Shop, Text) {
   shop.add("wet", "12-01", "...~....")
   shop.add("hazy", "07-01", "..#.#...")
   id = shop.order("{region([span(0, 6)])},{summer},\"barred\":[\"hazy\"]")
-  expect shop.row(id) == "june gap gap gap gap gap gap out"
+  expect shop.studio.picture(id) == "j......-"
   (shop, id)
 }
 
@@ -112,7 +112,7 @@ fn with_gaps() -> (Shop, Text) {
 fn Shop.reasons(self, id: Str) -> Text {
   shown = @ann.get("/releases/{id}/gaps")
   ["available", "dates", "cloudy", "unavailable"]
-    .map(name => "{name} {cells_at(shown, name)}")
+    .map(name => "{name} {columns_at(shown, name)}")
     .join(", ")
 }
 
@@ -145,10 +145,10 @@ test "a customer gets four lists of areas, and an analyst still gets six" with s
         .put("unavailable", [span(4, 6)])
         .finish()
 
-    full = shop.studio.analyst.get("/editions/{id}/gaps")
+    full = shop.studio.gaps(id)
     expect full.json_at("dates") == json.encode([NamedPin { scene: "sep", area: span(1, 1) }])
-    expect cells_at(full, "barred") == [2, 4] and cells_at(full, "cloudy") == [3]
-    expect cells_at(full, "uncovered") == [5, 6]
+    expect columns_at(full, "barred") == [2, 4] and columns_at(full, "cloudy") == [3]
+    expect columns_at(full, "uncovered") == [5, 6]
     expect full.json_at("available") == "[]" and full.json_at("exclusive") == "[]"
   })
 }

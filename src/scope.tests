@@ -1,9 +1,8 @@
 import tasks
 import server/scenarios { kill, start }
-import ./clients { id_of, with_server }
+import ./clients { columns_at, id_of, picture_in, with_server }
 import ./orders {
-  Shop, cells_at, no_pins, open_shop, pinning, plain, region, row_in, scope_of, smooth, span,
-  summer, three_seasons,
+  Shop, no_pins, open_shop, pinning, plain, region, scope_of, smooth, span, summer, three_seasons,
 }
 
 with scenarios
@@ -14,8 +13,8 @@ fn west_in_summer() -> Text { "{region([span(0, 3), span(2, 5)])},{summer}" }
 test "an edition with no scope is the whole grid, from scenes of any date" {
   with_server(() => {
     shop = three_seasons()
-    shown = shop.show(shop.studio.draft(id_of(shop.ann), plain))
-    expect row_in(shown) == "dec dec dec dec dec dec dec dec"
+    shown = shop.studio.show(shop.studio.draft(id_of(shop.ann), plain))
+    expect picture_in(shown) == "dddddddd"
     expect shown.json_at("scope") == `{}` and shown.json_at("plan.outside") == "[]"
   })
 }
@@ -23,15 +22,13 @@ test "an edition with no scope is the whole grid, from scenes of any date" {
 test "an edition keeps to its dates, both included, and does without its barred scenes" {
   with_server(() => {
     shop = three_seasons()
-    expect shop.row(shop.order(summer)) == "june june aug aug aug gap aug gap"
-    expect shop.row(shop.order(`"from":"2026-06-02","to":"2026-08-31"`))
-      == "gap gap aug aug aug gap aug gap"
-    expect shop.row(shop.order(`"from":"2026-08-31","to":"2026-08-31"`))
-      == "gap gap aug aug aug gap aug gap"
+    expect shop.studio.picture(shop.order(summer)) == "jjaaa.a."
+    expect shop.studio.picture(shop.order(`"from":"2026-06-02","to":"2026-08-31"`)) == "..aaa.a."
+    expect shop.studio.picture(shop.order(`"from":"2026-08-31","to":"2026-08-31"`)) == "..aaa.a."
 
     barring = summer + `,"barred":["aug"]`
-    shown = shop.show(shop.order(barring))
-    expect row_in(shown) == "june june june june gap gap gap gap"
+    shown = shop.studio.show(shop.order(barring))
+    expect picture_in(shown) == "jjjj...."
     expect shown.json_at("scope") == "\{{barring}}"
   })
 }
@@ -42,8 +39,10 @@ test "cells outside the region are listed, and aren't gaps" {
     drafted = shop.try_order(west_in_summer())
     expect drafted.int_at("gap_cells") == 1
 
-    shown = shop.show(drafted.text_at("id"))
-    expect row_in(shown) == "june june aug aug aug gap out out"
+    shown = shop.studio.show(drafted.text_at("id"))
+    expect picture_in(shown) == "jjaaa.--"
+    expect shown.json_at("plan.scenes")
+      == `[{"name":"june","taken":"2026-06-01"},{"name":"aug","taken":"2026-08-31"}]`
     expect shown.json_at("scope") == "\{{west_in_summer()}}"
   })
 }
@@ -52,8 +51,7 @@ test "a pin may ignore the dates, but not the region or a bar" {
   with_server(() => {
     shop = three_seasons()
     (at_5, at_5_and_6) = (pinning("dec", span(5, 5)), pinning("dec", span(5, 6)))
-    expect shop.row(shop.order(west_in_summer(), "{smooth},{at_5}"))
-      == "june june aug aug aug dec out out"
+    expect shop.studio.picture(shop.order(west_in_summer(), "{smooth},{at_5}")) == "jjaaad--"
 
     wide = shop.try_order(west_in_summer(), "{smooth},{at_5_and_6}")
     barred = shop.try_order(west_in_summer() + `,"barred":["dec"]`, "{smooth},{at_5}")
@@ -84,7 +82,7 @@ test "a bad scope gets 400, and saves nothing" {
       expect shop.replan(id, "{no_pins},{scope_of(scope)}").status() == 400
     }
 
-    expect shop.show(id).int_at("revision") == 1
+    expect shop.studio.show(id).int_at("revision") == 1
   })
 }
 
@@ -100,7 +98,7 @@ test "a customer reads their region and dates, but not which scenes were barred"
     }
 
     shown = shop.ann.get("/releases/{id}")
-    expect row_in(shown) == "june june out out out out out out" and shown.int_at("gap_cells") == 0
+    expect picture_in(shown) == "jj------" and shown.int_at("gap_cells") == 0
     expect shown.json_at("scope") == "\{{ordered}}" and not shown.contains(`"dec"`)
     expect shop.ann.get("/editions/{id}/gaps").status() == 403
   })
@@ -111,14 +109,14 @@ test "planning again keeps the scope, unless it gives one that replaces it whole
     shop = three_seasons()
     id = shop.order(west_in_summer())
     expect shop.replan(id, no_pins).status() == 200
-    expect shop.row(id) == "june june aug aug aug gap out out"
+    expect shop.studio.picture(id) == "jjaaa.--"
 
     expect shop.replan(id, no_pins + `,"scope":{"barred":["dec"]}`).status() == 200
-    expect shop.row(id) == "june june aug aug aug gap aug gap"
+    expect shop.studio.picture(id) == "jjaaa.a."
 
     expect shop.replan(id, no_pins + `,"scope":{}`).status() == 200
-    expect shop.row(id) == "dec dec dec dec dec dec dec dec"
-    expect shop.show(id).json_at("scope") == `{}`
+    expect shop.studio.picture(id) == "dddddddd"
+    expect shop.studio.show(id).json_at("scope") == `{}`
   })
 }
 
@@ -127,10 +125,10 @@ test "a null counts as left out, and any scene of the mosaic may be barred, or n
     shop = three_seasons()
     id = shop.order(`"region":null,"from":null,"barred":[]`)
     expect shop.replan(id, no_pins + `,"scope":null`).status() == 200
-    expect shop.show(id).json_at("scope") == `{"barred":[]}`
+    expect shop.studio.show(id).json_at("scope") == `{"barred":[]}`
 
     _ = shop.studio.withdraw("aug", 0)
-    expect shop.row(shop.order(`"barred":["aug","dec"]`)) == "june june june june gap gap gap gap"
+    expect shop.studio.picture(shop.order(`"barred":["aug","dec"]`)) == "jjjj...."
   })
 }
 
@@ -148,16 +146,17 @@ test "a repair chooses within its edition's scope, even if that leaves holes" {
     expect shop.studio.withdraw("aug", 2).json_at("repairing") == "[\"{id}\"]"
 
     repair = shop.studio.repair_of(id)
-    shown = shop.show(repair)
-    expect row_in(shown) == "june june june june gap gap out out"
-    expect shown.json_at("scope") == shop.show(id).json_at("scope")
-    expect cells_at(shown, "changes.cells") == [2, 3, 4] and cells_at(shown, "changes.holes") == [4]
+    shown = shop.studio.show(repair)
+    expect picture_in(shown) == "jjjj..--"
+    expect shown.json_at("scope") == shop.studio.show(id).json_at("scope")
+    expect columns_at(shown, "changes.cells") == [2, 3, 4]
+      and columns_at(shown, "changes.holes") == [4]
 
     widened = shop.replan(repair, no_pins + `,"scope":{}`)
     expect widened.status() == 409 and widened.text_at("error") == "scope_fixed"
     reworded = scope_of("{region([span(0, 5)])},{summer}")
     expect shop.replan(repair, "{reworded},{pinning("dec", span(4, 5))}").status() == 200
-    expect shop.row(repair) == "june june june june dec dec out out"
+    expect shop.studio.picture(repair) == "jjjjdd--"
   })
 }
 
@@ -183,7 +182,7 @@ test "a repair's scope may be reworded, but not changed in any part" {
 
     same = "{region([span(4, 7), span(0, 4)])},{summer}" + `,"barred":["june","dec","june"]`
     expect shop.replan(repair, "{no_pins},{scope_of(same)}").status() == 200
-    expect shop.show(repair).json_at("scope") == "\{{same}}"
+    expect shop.studio.show(repair).json_at("scope") == "\{{same}}"
     expect shop.studio.release(repair, 2).status() == 200
   })
 }
@@ -194,10 +193,10 @@ test "a draft that's repaired where it is keeps its scope, and can still be give
     id = shop.order(west_in_summer())
     _ = shop.studio.withdraw("aug", 2)
     shop.studio.wait_for_repairs()
-    expect shop.row(id) == "june june june june gap gap out out"
+    expect shop.studio.picture(id) == "jjjj..--"
 
     expect shop.replan(id, no_pins + `,"scope":{}`).status() == 200
-    expect shop.row(id) == "dec dec dec dec dec dec dec dec"
+    expect shop.studio.picture(id) == "dddddddd"
   })
 }
 
@@ -206,14 +205,14 @@ test "a strait makes no seam and joins no patch, but a margin counts across it" 
     shop = open_shop(5)
     shop.add("old", "06-01", "#####")
     shop.add("east", "07-01", "...##")
-    expect shop.row(shop.studio.draft(id_of(shop.ann), smooth)) == "old old old old old"
+    expect shop.studio.picture(shop.studio.draft(id_of(shop.ann), smooth)) == "ooooo"
     id = shop.publish(region([span(0, 1), span(3, 4)]), smooth)
-    expect shop.row(id) == "old old out east east"
+    expect shop.studio.picture(id) == "oo-ee"
 
     shop.add("west", "08-01", "##...")
     _ = shop.studio.withdraw("east", 3)
-    repair = shop.show(shop.studio.repair_of(id))
-    expect row_in(repair) == "west west out old old" and repair.json_at("changes.holes") == "[]"
+    repair = shop.studio.show(shop.studio.repair_of(id))
+    expect picture_in(repair) == "ww-oo" and repair.json_at("changes.holes") == "[]"
   })
 }
 
@@ -221,19 +220,19 @@ test "a repair keeps a scene from outside the dates where it's pinned, or beyond
   with_server(() => {
     shop = three_seasons()
     id = shop.publish(summer, "{plain},{pinning("dec", span(5, 7))}")
-    shop.add("july", "07-01", "..###...")
+    shop.add("mid", "07-01", "..###...")
     _ = shop.studio.withdraw("aug", 1)
     first = shop.studio.repair_of(id)
-    expect shop.row(first) == "june june july july july dec dec dec"
+    expect shop.studio.picture(first) == "jjmmmddd"
 
     expect shop.replan(first, no_pins).status() == 200
-    expect shop.row(first) == "june june july july july gap dec dec"
+    expect shop.studio.picture(first) == "jjmmm.dd"
     expect shop.studio.release(first, 2).status() == 200
 
     // The next margin reaches one more of the cells that are no longer pinned.
-    _ = shop.studio.withdraw("july", 2)
+    _ = shop.studio.withdraw("mid", 2)
     second = shop.studio.repair_of(first)
-    expect shop.row(second) == "june june june june gap gap gap dec"
+    expect shop.studio.picture(second) == "jjjj...d"
     expect shop.studio.release(second).status() == 200
   })
 }
@@ -251,8 +250,7 @@ test "when two editors plan one revision at once, the winner's scope comes with 
 
     expect statuses.sorted() == [200, 409]
     winner = if statuses[0] == 200 { 0 } else { 1 }
-    expect shop.show(id).json_at("scope") == "\{{scopes[winner]}}"
-    expect shop.row(id)
-      == ["june june aug aug aug gap aug gap", "dec dec out out out out out out"][winner]
+    expect shop.studio.show(id).json_at("scope") == "\{{scopes[winner]}}"
+    expect shop.studio.picture(id) == ["jjaaa.a.", "dd------"][winner]
   })
 }

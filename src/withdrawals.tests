@@ -5,7 +5,9 @@ import server/jobs
 import server/rules
 import server/saved_state
 import server/scenarios { TestClient }
-import ./clients { Studio, id_of, open_studio, pin, plan_in, root_settings, sign_up, with_server }
+import ./clients {
+  Studio, id_of, open_studio, pin, picture_in, root_settings, sign_up, with_server,
+}
 import ./drawing { today }
 import ./grid { Area }
 import ./main
@@ -43,7 +45,7 @@ test "a draft is repaired where it is, and says which pins it dropped" with scen
     studio.wait_for_repairs()
     expect studio.picture(id) == "aaacccc." and studio.picture(untouched) == "aaaaaaa."
 
-    shown = studio.editor.get("/editions/{id}")
+    shown = studio.show(id)
     expect shown.json_at("pins") == "[]" and shown.text_at("dropped_pins.0.scene") == "b"
     expect studio.release(id, 2).status() == 200
   })
@@ -68,7 +70,7 @@ test "a withdrawal has limits, and only a repeat with its key gets the same repl
     expect repeat.status() == 202 and repeat.body == first.body
     unkeyed = studio.withdraw("a", 511, longest)
     expect unkeyed.status() == 409 and unkeyed.text_at("error") == "withdrawn"
-    expect studio.analyst.get("/editions/{id}").int_at("revision") == 2
+    expect studio.show(id).int_at("revision") == 2
   })
 }
 
@@ -83,13 +85,13 @@ test "dropped pins add up, until an editor plans the draft again" with scenarios
       studio.wait_for_repairs()
     }
 
-    shown = studio.analyst.get("/editions/{id}")
-    expect shown.int_at("revision") == 3 and plan_in(shown) == "ccc"
+    shown = studio.show(id)
+    expect shown.int_at("revision") == 3 and picture_in(shown) == "ccc"
     expect shown.json_at("pins") == json.encode([pins[2]])
     expect shown.json_at("dropped_pins") == json.encode([pins[1], pins[0]])
 
     expect studio.redraft(id, 3).status() == 200
-    expect studio.analyst.get("/editions/{id}").json_at("dropped_pins") == "[]"
+    expect studio.show(id).json_at("dropped_pins") == "[]"
   })
 }
 
@@ -112,14 +114,14 @@ test "a withdrawal drafts a repair of a released edition, and lists its holes" w
     (studio, id) = release_strip(ann)
     _ = studio.withdraw("c", 1)
     repair = studio.repair_of(id)
-    drafted = studio.editor.get("/editions/{repair}")
-    expect plan_in(drafted) == "bbaaaaadd.." and drafted.text_at("repairs") == id
+    drafted = studio.show(repair)
+    expect picture_in(drafted) == "bbaaaaadd.." and drafted.text_at("repairs") == id
     expect drafted.json_at("changes.cells") == `[{"x":7,"y":0,"width":3,"height":1}]`
     expect drafted.json_at("changes.holes") == `[{"x":9,"y":0,"width":1,"height":1}]`
     expect studio.editor.delete("/editions/{repair}").text_at("error") == "is_repair"
 
     flagged = ann.get("/releases/{id}")
-    expect plan_in(flagged) == "bbaaaaaacc." and flagged.json_at("withdrawn_scenes") == `["c"]`
+    expect picture_in(flagged) == "bbaaaaaacc." and flagged.json_at("withdrawn_scenes") == `["c"]`
     expect not flagged.contains(repair) and ann.get("/releases/{repair}").status() == 404
 
     expect studio.release(repair).status() == 200
