@@ -1,5 +1,6 @@
 // Helpers for the tests that run the real server on a simulated network, disk and clock.
 import json
+import time
 import server/scenarios { Reply, TestClient, anonymous, as_user }
 import ./drawing { drawn, grid_of }
 import ./grid { Area }
@@ -41,11 +42,11 @@ pub fn open_studio(width: Int, height: Int, name: Str = "studio") -> Studio {
 pub fn Studio.scenes(self) -> Text { "/mosaics/{@mosaic}/scenes" }
 
 // Registers a scene that's drawn as in drawing.tests.
-pub fn Studio.add(self, name: Str, days_old: Int, picture: Str, exclusive: Exclusivity? = none) {
-  (grid, scene) = (grid_of(picture), drawn(name, days_old, picture))
+pub fn Studio.add(self, name: Str, taken: time.Date, picture: Str, exclusive: Exclusivity? = none) {
+  (grid, scene) = (grid_of(picture), drawn(name, 0, picture))
   body = json.object()
     .put("name", name)
-    .put("taken", scene.taken)
+    .put("taken", taken)
     .put("coverage", grid.areas(scene.clear) + grid.areas(scene.cloudy))
     .put("cloudy", grid.areas(scene.cloudy))
     .put("exclusive", exclusive)

@@ -15,6 +15,9 @@ pub fn grid_of(picture: Str) -> Grid {
 
 pub fn days_ago(days: Int) -> time.Date { today.plus_days(-days) else panic("that's a date") }
 
+// The day is written as "06-15".
+pub fn in_2026(day: Str) -> time.Date { time.Date.parse("2026-{day}") else panic("that's a date") }
+
 // In the picture, # is a clear cell, ~ is a cloudy one, and a dot isn't covered.
 pub fn drawn(name: Str, days_old: Int, picture: Str) -> Scene {
   (grid, cells) = (grid_of(picture), picture.replace(" ", ""))

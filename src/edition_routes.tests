@@ -1,15 +1,16 @@
 import tasks
 import server/scenarios
 import ./clients { id_of, logged_in, open_studio, pin, picture_in, sign_up, with_server }
+import ./drawing { days_ago }
 
 const unsmoothed = `"settings":{"seam_weight":0,"min_patch":1}`
 
 test "a draft names a scene for each cell, and lists its gaps" with scenarios {
   with_server(() => {
     (studio, ann) = (open_studio(4, 2), id_of(sign_up("ann")))
-    studio.add("x", 500, "#... ....")
-    studio.add("a", 90, "###~ ###.")
-    studio.add("b", 1, ".#~~ .##.")
+    studio.add("x", days_ago(500), "#... ....")
+    studio.add("a", days_ago(90), "###~ ###.")
+    studio.add("b", days_ago(1), ".#~~ .##.")
     drafted = studio.try_draft(ann, unsmoothed)
     expect drafted.status() == 201 and drafted.int_at("gap_cells") == 2
 
@@ -24,8 +25,8 @@ test "a draft names a scene for each cell, and lists its gaps" with scenarios {
 test "a draft honors its pins, or says which it can't" with scenarios {
   with_server(() => {
     (studio, ann) = (open_studio(4, 1), id_of(sign_up("ann")))
-    studio.add("a", 1, "####")
-    studio.add("b", 90, "##~.")
+    studio.add("a", days_ago(1), "####")
+    studio.add("b", days_ago(90), "##~.")
     id = studio.draft(ann, pin("b", 0, 0))
     expect studio.picture(id) == "baaa"
     expect studio.show(id).text_at("pins.0.scene") == "b"
@@ -40,9 +41,9 @@ test "a draft honors its pins, or says which it can't" with scenarios {
 test "a draft changes only when it's drafted again, and can be discarded" with scenarios {
   with_server(() => {
     (studio, ann) = (open_studio(5, 1), id_of(sign_up("ann")))
-    studio.add("a", 90, "#####")
+    studio.add("a", days_ago(90), "#####")
     id = studio.draft(ann)
-    studio.add("b", 1, "#####")
+    studio.add("b", days_ago(1), "#####")
     expect studio.picture(id) == "aaaaa"
 
     expect studio.redraft(id, 1, pin("a", 4, 0)).int_at("revision") == 2
@@ -84,7 +85,7 @@ test "editions are listed by when they were asked for, and a repair by its withd
     with scenarios {
   with_server(() => {
     (studio, ann) = (open_studio(1, 1), id_of(sign_up("ann")))
-    studio.add("a", 90, "#")
+    studio.add("a", days_ago(90), "#")
     released = studio.draft(ann)
     expect studio.release(released).status() == 200
     before = studio.draft(ann)
@@ -119,8 +120,8 @@ test "a repeated request gets its first response, though the revision has moved 
 test "when two editors pin one revision at once, one wins and the other is told" with scenarios {
   with_server(() => {
     studio = open_studio(5, 1)
-    studio.add("a", 1, "#####")
-    studio.add("b", 90, "#####")
+    studio.add("a", days_ago(1), "#####")
+    studio.add("b", days_ago(90), "#####")
     id = studio.draft(id_of(sign_up("ann")))
     statuses = simulate(only: [], () => {
       tasks.map_index(2, i => studio.redraft(id, 1, pin("b", i * 4, 0)).status())
@@ -135,8 +136,8 @@ test "a redraft that races with its editor's demotion is saved or refused, but b
     with scenarios {
   with_server(() => {
     (studio, root) = (open_studio(5, 1), logged_in("root"))
-    studio.add("a", 1, "#####")
-    studio.add("b", 90, "#####")
+    studio.add("a", days_ago(1), "#####")
+    studio.add("b", days_ago(90), "#####")
     (id, editor) = (studio.draft(id_of(sign_up("ann"))), id_of(studio.editor))
     (redrafted, _) = simulate(only: [], () => {
       tasks.all(

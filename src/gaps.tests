@@ -1,7 +1,7 @@
 import time
 import server/scenarios { move_clock }
 import ./clients { columns_at, id_of, sign_up, with_server }
-import ./drawing { brief_for, days_ago, drawn, plan_of, scoped, today, withdrawn }
+import ./drawing { brief_for, days_ago, drawn, in_2026, plan_of, scoped, today, withdrawn }
 import ./orders { Shop, open_shop, pinning, span, summer }
 import ./pins { Pin }
 import ./samples { Few, Order, Sample, area_at, size, width }
@@ -11,22 +11,22 @@ import ./scope { Scope }
 // Drafts an edition for summer, which then has a gap of each kind.
 fn with_every_reason(bobs_until: Moment) -> (Shop, Text) {
   shop = open_shop(7)
-  shop.add("may", "05-29", "##.....")
-  shop.add("sep", "09-03", ".#.....")
-  shop.add("oct", "10-01", "#......")
-  shop.add("hazy", "07-01", ".##....")
-  shop.add("bobs", "07-01", "..##...", Exclusivity {
+  shop.studio.add("may", in_2026("05-29"), "##.....")
+  shop.studio.add("sep", in_2026("09-03"), ".#.....")
+  shop.studio.add("oct", in_2026("10-01"), "#......")
+  shop.studio.add("hazy", in_2026("07-01"), ".##....")
+  shop.studio.add("bobs", in_2026("07-01"), "..##...", Exclusivity {
     customer: id_of(sign_up("bob")),
     until: bobs_until,
   })
 
-  shop.add("wet", "07-01", "...~~..")
-  shop.add("bad", "07-01", ".....#.")
+  shop.studio.add("wet", in_2026("07-01"), "...~~..")
+  shop.studio.add("bad", in_2026("07-01"), ".....#.")
   _ = shop.studio.withdraw("bad", 0)
   id = shop.order(summer + `,"barred":["hazy"]`)
   expect shop.studio.picture(id) == "......."
 
-  shop.add("late", "07-15", "......#")
+  shop.studio.add("late", in_2026("07-15"), "......#")
   (shop, id)
 }
 
@@ -64,8 +64,8 @@ test "a repair's pins under `dates` stop at its margin, so the one for its hole 
   margin = each(0, 1)
   with_server(() => {
     shop = open_shop(4)
-    shop.add("june", "06-15", "#...")
-    shop.add("dec", "12-01", "####")
+    shop.studio.add("june", in_2026("06-15"), "#...")
+    shop.studio.add("dec", in_2026("12-01"), "####")
     id = shop.order(summer)
     expect shop.studio.release(id).status() == 200
     _ = shop.studio.withdraw("june", margin)
@@ -83,9 +83,9 @@ test "a repair's pins under `dates` stop at its margin, so the one for its hole 
 test "a repair with two margins has a pin for each, and one for the cells between" with scenarios {
   with_server(() => {
     shop = open_shop(7)
-    shop.add("p", "06-15", "#......")
-    shop.add("q", "06-15", "......#")
-    shop.add("dec", "12-01", "#######")
+    shop.studio.add("p", in_2026("06-15"), "#......")
+    shop.studio.add("q", in_2026("06-15"), "......#")
+    shop.studio.add("dec", in_2026("12-01"), "#######")
     id = shop.studio.draft(id_of(shop.ann), orders.scope_of(summer))
     expect shop.studio.release(id).status() == 200
     for (name, margin) in [("p", 1), ("q", 0)] {

@@ -3,14 +3,15 @@ import server/access_test { Customer }
 import server/request_search
 import server/scenarios
 import ./clients { id_of, logged_in, open_studio, pin, sign_up, with_server }
+import ./drawing { days_ago }
 
 // Makes one customer, and sends each route that can't be guessed a request that works.
 fn set_up_customer(name: Str) -> Customer {
   (customer, spare) = (sign_up(name), logged_in(name))
   studio = open_studio(4, 1, name)
-  studio.add("a", 1, "##~.")
+  studio.add("a", days_ago(1), "##~.")
   _ = studio.release(studio.draft(id_of(customer), pin("a", 0, 0)))
-  studio.add("b", 9, "####")
+  studio.add("b", days_ago(9), "####")
   settings = `"settings":{"age_weight":1,"cloud_weight":1,"seam_weight":1,"min_patch":1}`
   pins = `"pins":[{"scene":"b","area":{"x":0,"y":0,"width":1,"height":1}}]`
   area = `{"x":0,"y":0,"width":3,"height":1}`

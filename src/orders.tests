@@ -1,12 +1,9 @@
-// Helpers for the tests of editions that are made to order, on mosaics of one row. Dates are in
-// 2026.
+// Helpers for the tests of editions that are made to order, on mosaics of one row.
 import json
-import time
 import server/scenarios { Reply, TestClient }
 import ./clients { Studio, id_of, open_studio, sign_up }
-import ./drawing { today }
+import ./drawing { in_2026 }
 import ./grid { Area }
-import ./scene { Exclusivity }
 
 pub const summer = `"from":"2026-06-01","to":"2026-08-31"`
 pub const plain = `"settings":{"seam_weight":0,"min_patch":1}`
@@ -28,16 +25,11 @@ pub data Shop { studio: Studio, ann: TestClient }
 
 pub fn open_shop(width: Int) -> Shop { Shop { studio: open_studio(width, 1), ann: sign_up("ann") } }
 
-pub fn Shop.add(self, name: Str, day: Str, picture: Str, exclusive: Exclusivity? = none) {
-  taken = time.Date.parse("2026-{day}") else panic("that's a date")
-  @studio.add(name, time.days_between(taken, today), picture, exclusive)
-}
-
 pub fn three_seasons() -> Shop {
   shop = open_shop(8)
-  shop.add("june", "06-01", "####....")
-  shop.add("aug", "08-31", "..###~#.")
-  shop.add("dec", "12-01", "########")
+  shop.studio.add("june", in_2026("06-01"), "####....")
+  shop.studio.add("aug", in_2026("08-31"), "..###~#.")
+  shop.studio.add("dec", in_2026("12-01"), "########")
   shop
 }
 

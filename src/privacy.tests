@@ -2,7 +2,7 @@
 import server/scenarios { Reply, TestClient, move_clock }
 import server/two_worlds
 import ./clients { Studio, id_of, open_studio, pin, sign_up, with_server }
-import ./drawing { today }
+import ./drawing { days_ago, in_2026, today }
 import ./orders { Shop, open_shop, summer }
 import ./scene { Exclusivity }
 
@@ -17,14 +17,14 @@ fn Studio.publish(self, customer: TestClient) -> Text {
 test "a customer can't tell that another has an exclusive scene" {
   two_worlds.run(with_server, worlds => {
     (studio, ann, bo) = (open_studio(4, 1), sign_up("ann"), sign_up("bo"))
-    studio.add("a", 90, "##..")
+    studio.add("a", days_ago(90), "##..")
     exclusive = Exclusivity { customer: id_of(bo), until: today.start_of_day() + 48h }
     _ = worlds.secretly(owner: studio.analyst, outsiders: [ann], () => {
-      studio.add("x", 1, "####", exclusive)
+      studio.add("x", days_ago(1), "####", exclusive)
       studio.analyst.get("{studio.scenes()}/x")
     })
 
-    studio.add("b", 9, ".##.")
+    studio.add("b", days_ago(9), ".##.")
     id = studio.publish(ann)
     _ = studio.withdraw("b", 1)
     expect studio.release(studio.repair_of(id)).status() == 200
@@ -36,14 +36,14 @@ test "a customer's reasons for gaps don't tell of another's exclusive scene, cle
   day = each("07-01", "12-01")
   two_worlds.run(with_server, worlds => {
     (shop, bo) = (open_shop(6), sign_up("bo"))
-    shop.add("wet", "07-01", "~.~...")
+    shop.studio.add("wet", in_2026("07-01"), "~.~...")
     exclusive = Exclusivity { customer: id_of(bo), until: today.start_of_day() + 48h }
     _ = worlds.secretly(owner: shop.studio.analyst, outsiders: [shop.ann], () => {
-      shop.add("x", day, "##~~#.", exclusive)
+      shop.studio.add("x", in_2026(day), "##~~#.", exclusive)
       shop.studio.analyst.get("{shop.studio.scenes()}/x")
     })
 
-    shop.add("oct", "10-01", "....##")
+    shop.studio.add("oct", in_2026("10-01"), "....##")
     id = shop.order(summer)
     expect shop.studio.release(id).status() == 200
     expect shop.ann.get("/releases/{id}/gaps").status() == 200
@@ -51,14 +51,14 @@ test "a customer's reasons for gaps don't tell of another's exclusive scene, cle
 }
 
 fn Shop.add_hazy(self, picture: Str) -> Reply {
-  @add("hazy", "07-01", picture)
+  @studio.add("hazy", in_2026("07-01"), picture)
   @studio.analyst.get("{@studio.scenes()}/hazy")
 }
 
 test "a customer can't tell what a barred scene shows" {
   two_worlds.run(with_server, worlds => {
     shop = open_shop(4)
-    shop.add("wet", "07-01", "~.~.")
+    shop.studio.add("wet", in_2026("07-01"), "~.~.")
     _ = worlds.secretly_either(
       owner: shop.studio.analyst,
       outsiders: [shop.ann],
@@ -76,7 +76,7 @@ test "a customer can't tell that another has an edition" {
   is_clock_set_back = each(false, true)
   two_worlds.run(with_server, worlds => {
     (studio, ann, bo) = (open_studio(4, 1), sign_up("ann"), sign_up("bo"))
-    studio.add("a", 90, "##..")
+    studio.add("a", days_ago(90), "##..")
     if is_clock_set_back { move_clock(24h) }
     first = studio.publish(ann)
     if is_clock_set_back { move_clock(-24h) }
@@ -92,9 +92,9 @@ test "a customer can't tell that another has an edition" {
 test "a customer can't tell what's in a repair until it's released" {
   two_worlds.run(with_server, worlds => {
     (studio, ann) = (open_studio(4, 1), sign_up("ann"))
-    studio.add("a", 1, "####")
-    studio.add("b", 9, "####")
-    studio.add("c", 90, "####")
+    studio.add("a", days_ago(1), "####")
+    studio.add("b", days_ago(9), "####")
+    studio.add("c", days_ago(90), "####")
     id = studio.publish(ann)
     _ = studio.withdraw("a", 0)
     repair = studio.repair_of(id)
@@ -109,7 +109,7 @@ test "a customer can't tell what's in a repair until it's released" {
 test "a customer can't tell why a scene was withdrawn" {
   two_worlds.run(with_server, worlds => {
     (studio, ann) = (open_studio(4, 1), sign_up("ann"))
-    studio.add("a", 1, "####")
+    studio.add("a", days_ago(1), "####")
     id = studio.publish(ann)
     path = "{studio.scenes()}/a/withdrawal"
     _ = worlds.secretly_either(

@@ -2,7 +2,7 @@ import json
 import tasks
 import server/scenarios { anonymous, kill, move_clock, start }
 import ./clients { columns_at, id_of, open_studio, pin, picture_in, sign_up, with_server }
-import ./drawing { today }
+import ./drawing { days_ago, in_2026, today }
 import ./grid { Area }
 import ./orders { Shop, open_shop, region, span, summer }
 import ./pins { NamedPin }
@@ -13,7 +13,7 @@ const midnight = today.start_of_day() + 24h
 test "a customer sees an edition once it's released, and nobody else does" with scenarios {
   with_server(() => {
     (studio, ann, bo) = (open_studio(4, 1), sign_up("ann"), sign_up("bo"))
-    studio.add("a", 1, "###~")
+    studio.add("a", days_ago(1), "###~")
     id = studio.draft(id_of(ann))
     expect ann.get("/releases/{id}").status() == 404
     expect ann.get("/releases").int_at("items.size") == 0
@@ -44,8 +44,8 @@ test "a release that races with a redraft has the plan that was approved, or is 
     with scenarios {
   with_server(() => {
     (studio, ann) = (open_studio(4, 1), sign_up("ann"))
-    studio.add("a", 1, "####")
-    studio.add("b", 90, "####")
+    studio.add("a", days_ago(1), "####")
+    studio.add("b", days_ago(90), "####")
     id = studio.draft(id_of(ann))
     (released, redrafted) = simulate(only: [], () => {
       tasks.all(() => studio.release(id), () => studio.redraft(id, 1, pin("b", 0, 0)))
@@ -62,8 +62,8 @@ test "a release that races with a redraft has the plan that was approved, or is 
 test "an exclusive scene reaches other customers only after its period" with scenarios {
   with_server(() => {
     (studio, ann, bo) = (open_studio(4, 1), sign_up("ann"), sign_up("bo"))
-    studio.add("a", 90, "##..")
-    studio.add("b", 1, "####", Exclusivity { customer: id_of(bo), until: midnight })
+    studio.add("a", days_ago(90), "##..")
+    studio.add("b", days_ago(1), "####", Exclusivity { customer: id_of(bo), until: midnight })
     (for_ann, for_bo) = (studio.draft(id_of(ann)), studio.draft(id_of(bo)))
     expect studio.picture(for_ann) == "aa.." and studio.picture(for_bo) == "bbbb"
     expect studio.redraft(for_ann, 1, pin("b", 0, 0)).text_at("error") == "unusable_pin"
@@ -79,7 +79,7 @@ test "an exclusive scene is held back again if the clock turns out to have been 
     with scenarios {
   with_server(() => {
     (studio, ann, bo) = (open_studio(4, 1), sign_up("ann"), sign_up("bo"))
-    studio.add("b", 1, "####", Exclusivity { customer: id_of(bo), until: midnight })
+    studio.add("b", days_ago(1), "####", Exclusivity { customer: id_of(bo), until: midnight })
     move_clock(24h)
     (released, drafted) = (studio.draft(id_of(ann)), studio.draft(id_of(ann)))
     expect studio.release(released).status() == 200
@@ -99,10 +99,10 @@ test "an exclusive scene is held back again if the clock turns out to have been 
 // Drafts an edition for Ann that has six gaps.
 fn with_gaps() -> (Shop, Text) {
   shop = open_shop(8)
-  shop.add("june", "06-15", "#~~.....")
-  shop.add("sep", "09-03", ".#......")
-  shop.add("wet", "12-01", "...~....")
-  shop.add("hazy", "07-01", "..#.#...")
+  shop.studio.add("june", in_2026("06-15"), "#~~.....")
+  shop.studio.add("sep", in_2026("09-03"), ".#......")
+  shop.studio.add("wet", in_2026("12-01"), "...~....")
+  shop.studio.add("hazy", in_2026("07-01"), "..#.#...")
   id = shop.order("{region([span(0, 6)])},{summer},\"barred\":[\"hazy\"]")
   expect shop.studio.picture(id) == "j......-"
   (shop, id)
@@ -158,7 +158,7 @@ test "a customer's reasons follow new imagery, withdrawals and repairs" with sce
     (shop, id) = with_gaps()
     expect shop.studio.release(id).status() == 200
     released = shop.ann.get("/releases/{id}")
-    shop.add("late", "07-15", "......##")
+    shop.studio.add("late", in_2026("07-15"), "......##")
     expect shop.reasons(id) == "available [6], dates [1], cloudy [2, 3], unavailable [4, 5]"
     expect shop.ann.get("/releases/{id}").body == released.body
     expect released.int_at("gap_cells") == 6
@@ -192,13 +192,17 @@ test "a customer's reasons count their own exclusive scene, and another's once i
     shop = open_shop(6)
     id = shop.order(summer)
     expect shop.studio.release(id).status() == 200
-    shop.add("wet", "07-01", "~.....")
-    shop.add("bobs", "07-01", "##~...", Exclusivity {
+    shop.studio.add("wet", in_2026("07-01"), "~.....")
+    shop.studio.add("bobs", in_2026("07-01"), "##~...", Exclusivity {
       customer: id_of(sign_up("bob")),
       until: midnight,
     })
 
-    shop.add("anns", "07-01", "...#~.", Exclusivity { customer: id_of(shop.ann), until: midnight })
+    shop.studio.add("anns", in_2026("07-01"), "...#~.", Exclusivity {
+      customer: id_of(shop.ann),
+      until: midnight,
+    })
+
     expect shop.reasons(id) == "available [3], dates [], cloudy [0, 4], unavailable [1, 2, 5]"
     move_clock(24h)
     expect shop.reasons(id) == "available [0, 1, 3], dates [], cloudy [2, 4], unavailable [5]"

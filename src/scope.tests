@@ -1,6 +1,7 @@
 import tasks
 import server/scenarios { kill, start }
 import ./clients { columns_at, id_of, picture_in, with_server }
+import ./drawing { in_2026 }
 import ./orders {
   Shop, no_pins, open_shop, pinning, plain, region, scope_of, smooth, span, summer, three_seasons,
 }
@@ -203,13 +204,13 @@ test "a draft that's repaired where it is keeps its scope, and can still be give
 test "a strait makes no seam and joins no patch, but a margin counts across it" {
   with_server(() => {
     shop = open_shop(5)
-    shop.add("old", "06-01", "#####")
-    shop.add("east", "07-01", "...##")
+    shop.studio.add("old", in_2026("06-01"), "#####")
+    shop.studio.add("east", in_2026("07-01"), "...##")
     expect shop.studio.picture(shop.studio.draft(id_of(shop.ann), smooth)) == "ooooo"
     id = shop.publish(region([span(0, 1), span(3, 4)]), smooth)
     expect shop.studio.picture(id) == "oo-ee"
 
-    shop.add("west", "08-01", "##...")
+    shop.studio.add("west", in_2026("08-01"), "##...")
     _ = shop.studio.withdraw("east", 3)
     repair = shop.studio.show(shop.studio.repair_of(id))
     expect picture_in(repair) == "ww-oo" and repair.json_at("changes.holes") == "[]"
@@ -220,7 +221,7 @@ test "a repair keeps a scene from outside the dates where it's pinned, or beyond
   with_server(() => {
     shop = three_seasons()
     id = shop.publish(summer, "{plain},{pinning("dec", span(5, 7))}")
-    shop.add("mid", "07-01", "..###...")
+    shop.studio.add("mid", in_2026("07-01"), "..###...")
     _ = shop.studio.withdraw("aug", 1)
     first = shop.studio.repair_of(id)
     expect shop.studio.picture(first) == "jjmmmddd"

@@ -8,7 +8,7 @@ import server/scenarios { TestClient }
 import ./clients {
   Studio, id_of, open_studio, pin, picture_in, root_settings, sign_up, with_server,
 }
-import ./drawing { today }
+import ./drawing { days_ago, in_2026, today }
 import ./grid { Area }
 import ./main
 import ./pins { NamedPin }
@@ -18,7 +18,7 @@ import ./state { database }
 test "a withdrawn scene says why, and is left out of new drafts and pins" with scenarios {
   with_server(() => {
     (studio, ann) = (open_studio(4, 1), id_of(sign_up("ann")))
-    studio.add("a", 1, "####")
+    studio.add("a", days_ago(1), "####")
     expect studio.withdraw("a", -1).status() == 400 and studio.withdraw("b", 0).status() == 404
     expect studio.withdraw("a", 0).status() == 202
     expect studio.withdraw("a", 5).text_at("error") == "withdrawn"
@@ -33,11 +33,11 @@ test "a withdrawn scene says why, and is left out of new drafts and pins" with s
 test "a draft is repaired where it is, and says which pins it dropped" with scenarios {
   with_server(() => {
     (studio, ann) = (open_studio(8, 1), id_of(sign_up("ann")))
-    studio.add("a", 90, "#######~")
+    studio.add("a", days_ago(90), "#######~")
     untouched = studio.draft(ann)
-    studio.add("b", 50, "......##")
+    studio.add("b", days_ago(50), "......##")
     id = studio.draft(ann, pin("b", 6, 0))
-    studio.add("c", 1, "#######.")
+    studio.add("c", days_ago(1), "#######.")
     expect studio.picture(id) == "aaaaaabb"
 
     expect studio.withdraw("b", 3).json_at("repairing") == "[\"{id}\"]"
@@ -54,7 +54,7 @@ test "a draft is repaired where it is, and says which pins it dropped" with scen
 test "a withdrawal has limits, and only a repeat with its key gets the same reply" with scenarios {
   with_server(() => {
     studio = open_studio(1, 1)
-    studio.add("a", 90, "#")
+    studio.add("a", days_ago(90), "#")
     id = studio.draft(id_of(sign_up("ann")))
     expect studio.withdraw("a", 0, "").status() == 400
     expect studio.withdraw("a", 0, "x".repeat(2_001)).status() == 400
@@ -77,7 +77,7 @@ test "a withdrawal has limits, and only a repeat with its key gets the same repl
 test "dropped pins add up, until an editor plans the draft again" with scenarios {
   with_server(() => {
     (studio, ann) = (open_studio(3, 1), id_of(sign_up("ann")))
-    for name in ["a", "b", "c"] { studio.add(name, 424, "###") }
+    for name in ["a", "b", "c"] { studio.add(name, in_2026("01-01"), "###") }
     pins = List.filled_by(3, x => NamedPin { scene: ["a", "b", "c"][x], area: Area { x, y: 0 } })
     id = studio.draft(ann, "\"pins\":{json.encode(pins)}")
     for name in ["b", "a"] {
@@ -99,12 +99,12 @@ test "dropped pins add up, until an editor plans the draft again" with scenarios
 // cells.
 fn release_strip(customer: TestClient) -> (Studio, Text) {
   studio = open_studio(11, 1)
-  studio.add("a", 300, ".########..")
-  studio.add("b", 100, "##.........")
-  studio.add("c", 100, "........##.")
+  studio.add("a", days_ago(300), ".########..")
+  studio.add("b", days_ago(100), "##.........")
+  studio.add("c", days_ago(100), "........##.")
   id = studio.draft(id_of(customer), `"settings":{"min_patch":1}`)
   expect studio.release(id).status() == 200 and studio.picture(id) == "bbaaaaaacc."
-  studio.add("d", 1, "#########..")
+  studio.add("d", days_ago(1), "#########..")
   (studio, id)
 }
 
@@ -134,14 +134,14 @@ test "a gap is filled only when its cell is planned, and only by a scene that's 
     with scenarios {
   with_server(() => {
     (studio, ann) = (open_studio(7, 1), id_of(sign_up("ann")))
-    studio.add("a", 9, "...#...")
+    studio.add("a", days_ago(9), "...#...")
     id = studio.draft(ann)
     expect studio.release(id).status() == 200
-    studio.add("b", 1, "####...")
+    studio.add("b", days_ago(1), "####...")
     _ = studio.withdraw("a", 1)
     repair = studio.repair_of(id)
 
-    studio.add("c", 1, "....###")
+    studio.add("c", days_ago(1), "....###")
     expect studio.picture(repair) == "..bb..."
     expect studio.redraft(repair, 1).status() == 200
     expect studio.picture(repair) == "..bbc.."
@@ -183,18 +183,22 @@ test "a repair uses an exclusive scene for its own customer, and does without it
   occasion = each(Occasion.all)
   with_server(() => {
     (studio, ann, bo) = (open_studio(4, 1), id_of(sign_up("ann")), id_of(sign_up("bo")))
-    studio.add("a", 90, "###.")
-    studio.add("b", 9, "..##")
+    studio.add("a", days_ago(90), "###.")
+    studio.add("b", days_ago(9), "..##")
     ids = [ann, bo].map(customer => studio.draft(customer, pin("b", 2, 0)))
     if occasion is not :draft {
       for id in ids { expect studio.release(id).status() == 200 }
     }
 
-    if occasion is :open_repair { studio.add("c", 5, "..##") }
+    if occasion is :open_repair { studio.add("c", days_ago(5), "..##") }
     if occasion is :open_repair | :editors_redraft { _ = studio.withdraw("b", 0) }
     studio.wait_for_repairs()
 
-    studio.add("x", 1, "####", Exclusivity { customer: bo, until: today.start_of_day() + 24h })
+    studio.add("x", days_ago(1), "####", Exclusivity {
+      customer: bo,
+      until: today.start_of_day() + 24h,
+    })
+
     if occasion is :editors_redraft {
       for id in ids {
         expect studio.redraft(studio.repair_of(id), 1).status() == 200
@@ -215,9 +219,13 @@ test "a repair uses an exclusive scene for its own customer, and does without it
 test "a repair may use another customer's scene once its period has ended" with scenarios {
   with_server(() => {
     (studio, ann, bo) = (open_studio(4, 1), id_of(sign_up("ann")), id_of(sign_up("bo")))
-    studio.add("a", 90, "##..")
-    studio.add("b", 9, "..##")
-    studio.add("x", 1, "####", Exclusivity { customer: bo, until: today.start_of_day() + 24h })
+    studio.add("a", days_ago(90), "##..")
+    studio.add("b", days_ago(9), "..##")
+    studio.add("x", days_ago(1), "####", Exclusivity {
+      customer: bo,
+      until: today.start_of_day() + 24h,
+    })
+
     id = studio.draft(ann)
     expect studio.release(id).status() == 200 and studio.picture(id) == "aabb"
 
@@ -231,9 +239,13 @@ test "a repair that has long been failing is drafted soon after a withdrawal cle
     with scenarios {
   with_server(() => {
     (studio, ann, bo) = (open_studio(4, 1), id_of(sign_up("ann")), id_of(sign_up("bo")))
-    studio.add("a", 90, "####")
-    studio.add("b", 1, "##..")
-    studio.add("x", 1, "..##", Exclusivity { customer: bo, until: today.start_of_day() + 24h })
+    studio.add("a", days_ago(90), "####")
+    studio.add("b", days_ago(1), "##..")
+    studio.add("x", days_ago(1), "..##", Exclusivity {
+      customer: bo,
+      until: today.start_of_day() + 24h,
+    })
+
     scenarios.move_clock(24h)
     id = studio.draft(ann)
 
@@ -269,8 +281,8 @@ test "a draft and a release that race with a withdrawal are refused or repaired"
   set_time_limit(2m)
   with_server(() => {
     (studio, ann) = (open_studio(4, 1), id_of(sign_up("ann")))
-    studio.add("a", 90, "####")
-    studio.add("b", 1, "####")
+    studio.add("a", days_ago(90), "####")
+    studio.add("b", days_ago(1), "####")
     id = studio.draft(ann)
     (drafted, released, _) = simulate(only: [], () => {
       tasks.all(
