@@ -1,9 +1,9 @@
 import tasks
 import server/scenarios
-import ./clients { id_of, logged_in, open_studio, pin, picture_in, sign_up, with_server }
+import ./bodies { SettingsBody, pin, unsmoothed }
+import ./clients { id_of, logged_in, sign_up, with_server }
 import ./drawing { days_ago }
-
-const unsmoothed = `"settings":{"seam_weight":0,"min_patch":1}`
+import ./studio { open_studio, picture_in }
 
 test "a draft names a scene for each cell, and lists its gaps" with scenarios {
   with_server(() => {
@@ -27,14 +27,14 @@ test "a draft honors its pins, or says which it can't" with scenarios {
     (studio, ann) = (open_studio(4, 1), id_of(sign_up("ann")))
     studio.add("a", days_ago(1), "####")
     studio.add("b", days_ago(90), "##~.")
-    id = studio.draft(ann, pin("b", 0, 0))
+    id = studio.draft(ann, pins: [pin("b", 0)])
     expect studio.picture(id) == "baaa"
     expect studio.show(id).text_at("pins.0.scene") == "b"
 
-    cloudy = studio.try_draft(ann, pin("b", 2, 0))
+    cloudy = studio.try_draft(ann, pins: [pin("b", 2)])
     expect cloudy.text_at("error") == "unusable_pin" and cloudy.contains("(2, 0)")
-    expect studio.try_draft(ann, pin("b", 4, 0)).status() == 400
-    expect studio.try_draft(ann, pin("c", 0, 0)).status() == 400
+    expect studio.try_draft(ann, pins: [pin("b", 4)]).status() == 400
+    expect studio.try_draft(ann, pins: [pin("c", 0)]).status() == 400
   })
 }
 
@@ -46,7 +46,7 @@ test "a draft changes only when it's drafted again, and can be discarded" with s
     studio.add("b", days_ago(1), "#####")
     expect studio.picture(id) == "aaaaa"
 
-    expect studio.redraft(id, 1, pin("a", 4, 0)).int_at("revision") == 2
+    expect studio.redraft(id, 1, pins: [pin("a", 4)]).int_at("revision") == 2
     expect studio.redraft(id, 1).text_at("error") == "wrong_revision"
     expect studio.picture(id) == "bbbba"
     expect studio.editions().text_at("items.0.id") == id
@@ -60,23 +60,28 @@ test "a draft changes only when it's drafted again, and can be discarded" with s
 test "settings have limits, and one that's left out goes back to its default" with scenarios {
   with_server(() => {
     (studio, ann) = (open_studio(1, 1), id_of(sign_up("ann")))
-    extremes = `"settings":{"age_weight":10000,"cloud_weight":0,"seam_weight":0,"min_patch":1000}`
+    extremes = SettingsBody {
+      age_weight: 10_000,
+      cloud_weight: 0,
+      seam_weight: 0,
+      min_patch: 1_000,
+    }
+
     drafted = studio.try_draft(ann, extremes)
     expect drafted.status() == 201
 
-    path = "/editions/{drafted.text_at("id")}"
-    for (name, value, status) in [
-      ("seam_weight", 10_001, 400),
-      ("age_weight", -1, 400),
-      ("min_patch", 0, 400),
-      ("min_patch", 1_001, 400),
-      ("age_weight", 5, 200),
+    id = drafted.text_at("id")
+    for settings in [
+      SettingsBody { seam_weight: 10_001 },
+      SettingsBody { age_weight: -1 },
+      SettingsBody { min_patch: 0 },
+      SettingsBody { min_patch: 1_001 },
     ] {
-      body = "\{\"revision\":1,\"settings\":\{\"{name}\":{value}},\"pins\":[]}"
-      expect studio.editor.put(path, body).status() == status
+      expect studio.redraft(id, 1, settings).status() == 400
     }
 
-    expect studio.analyst.get(path).json_at("settings")
+    expect studio.redraft(id, 1, SettingsBody { age_weight: 5 }).status() == 200
+    expect studio.show(id).json_at("settings")
       == `{"age_weight":5,"cloud_weight":1,"seam_weight":20,"min_patch":4}`
   })
 }
@@ -124,7 +129,7 @@ test "when two editors pin one revision at once, one wins and the other is told"
     studio.add("b", days_ago(90), "#####")
     id = studio.draft(id_of(sign_up("ann")))
     statuses = simulate(only: [], () => {
-      tasks.map_index(2, i => studio.redraft(id, 1, pin("b", i * 4, 0)).status())
+      tasks.map_index(2, i => studio.redraft(id, 1, pins: [pin("b", i * 4)]).status())
     })
 
     expect statuses.sorted() == [200, 409]
@@ -141,7 +146,7 @@ test "a redraft that races with its editor's demotion is saved or refused, but b
     (id, editor) = (studio.draft(id_of(sign_up("ann"))), id_of(studio.editor))
     (redrafted, _) = simulate(only: [], () => {
       tasks.all(
-        () => studio.redraft(id, 1, pin("b", 0, 0)),
+        () => studio.redraft(id, 1, pins: [pin("b", 0)]),
         () => root.put("/members/{editor}/role", `{"role":"analyst"}`),
       )
     })

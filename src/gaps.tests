@@ -1,60 +1,59 @@
 import time
 import server/scenarios { move_clock }
-import ./clients { columns_at, id_of, sign_up, with_server }
+import ./bodies { ScopeBody, pin, span, summer, unsmoothed }
+import ./clients { id_of, sign_up, with_server }
 import ./drawing { brief_for, days_ago, drawn, in_2026, plan_of, scoped, today, withdrawn }
-import ./orders { Shop, open_shop, pinning, span, summer }
 import ./pins { Pin }
 import ./samples { Few, Order, Sample, area_at, size, width }
 import ./scene { Exclusivity }
 import ./scope { Scope }
+import ./studio { Studio, columns_at, open_studio }
 
 // Drafts an edition for summer, which then has a gap of each kind.
-fn with_every_reason(bobs_until: Moment) -> (Shop, Text) {
-  shop = open_shop(7)
-  shop.studio.add("may", in_2026("05-29"), "##.....")
-  shop.studio.add("sep", in_2026("09-03"), ".#.....")
-  shop.studio.add("oct", in_2026("10-01"), "#......")
-  shop.studio.add("hazy", in_2026("07-01"), ".##....")
-  shop.studio.add("bobs", in_2026("07-01"), "..##...", Exclusivity {
+fn with_every_reason(bobs_until: Moment) -> (Studio, Text) {
+  (studio, ann) = (open_studio(7, 1), id_of(sign_up("ann")))
+  studio.add("may", in_2026("05-29"), "##.....")
+  studio.add("sep", in_2026("09-03"), ".#.....")
+  studio.add("oct", in_2026("10-01"), "#......")
+  studio.add("hazy", in_2026("07-01"), ".##....")
+  studio.add("bobs", in_2026("07-01"), "..##...", Exclusivity {
     customer: id_of(sign_up("bob")),
     until: bobs_until,
   })
 
-  shop.studio.add("wet", in_2026("07-01"), "...~~..")
-  shop.studio.add("bad", in_2026("07-01"), ".....#.")
-  _ = shop.studio.withdraw("bad", 0)
-  id = shop.order(summer + `,"barred":["hazy"]`)
-  expect shop.studio.picture(id) == "......."
+  studio.add("wet", in_2026("07-01"), "...~~..")
+  studio.add("bad", in_2026("07-01"), ".....#.")
+  _ = studio.withdraw("bad", 0)
+  id = studio.draft(ann, unsmoothed, ScopeBody { ..summer, barred: ["hazy"] })
+  expect studio.picture(id) == "......."
 
-  shop.studio.add("late", in_2026("07-15"), "......#")
-  (shop, id)
+  studio.add("late", in_2026("07-15"), "......#")
+  (studio, id)
 }
 
 test "each gap has its reason, and the pins under `dates` fill theirs" with scenarios {
   with_server(() => {
-    (shop, id) = with_every_reason(time.Date { year: 2099, month: 1, day: 1 }.start_of_day())
-    shown = shop.studio.gaps(id)
+    (studio, id) = with_every_reason(time.Date { year: 2099, month: 1, day: 1 }.start_of_day())
+    shown = studio.gaps(id)
     expect columns_at(shown, "available") == [6] and columns_at(shown, "barred") == [2]
     expect columns_at(shown, "exclusive") == [3] and columns_at(shown, "cloudy") == [4]
     expect columns_at(shown, "uncovered") == [5]
-    expect shown.json_at("dates") == json.encode([
-      NamedPin { scene: "may", area: span(0, 0) },
-      NamedPin { scene: "sep", area: span(1, 1) },
-    ])
 
-    expect shop.replan(id, "\"pins\":{shown.json_at("dates")}").status() == 200
-    expect shop.studio.picture(id) == "ms....l"
-    expect shop.studio.gaps("nope").status() == 404
+    offered = [pin("may", 0), pin("sep", 1)]
+    expect shown.json_at("dates") == json.encode(offered)
+    expect studio.redraft(id, 1, unsmoothed, pins: offered).status() == 200
+    expect studio.picture(id) == "ms....l"
+    expect studio.gaps("nope").status() == 404
   })
 }
 
 test "a release's reasons follow the periods and withdrawals as they are now" with scenarios {
   with_server(() => {
-    (shop, id) = with_every_reason(today.start_of_day() + 24h)
-    expect shop.studio.release(id).status() == 200
+    (studio, id) = with_every_reason(today.start_of_day() + 24h)
+    expect studio.release(id).status() == 200
     move_clock(24h)
-    _ = shop.studio.withdraw("wet", 0)
-    shown = shop.studio.gaps(id)
+    _ = studio.withdraw("wet", 0)
+    shown = studio.gaps(id)
     expect columns_at(shown, "available") == [2, 3, 6] and columns_at(shown, "uncovered") == [4, 5]
   })
 }
@@ -63,41 +62,41 @@ test "a repair's pins under `dates` stop at its margin, so the one for its hole 
     with scenarios {
   margin = each(0, 1)
   with_server(() => {
-    shop = open_shop(4)
-    shop.studio.add("june", in_2026("06-15"), "#...")
-    shop.studio.add("dec", in_2026("12-01"), "####")
-    id = shop.order(summer)
-    expect shop.studio.release(id).status() == 200
-    _ = shop.studio.withdraw("june", margin)
-    repair = shop.studio.repair_of(id)
+    (studio, ann) = (open_studio(4, 1), id_of(sign_up("ann")))
+    studio.add("june", in_2026("06-15"), "#...")
+    studio.add("dec", in_2026("12-01"), "####")
+    id = studio.draft(ann, unsmoothed, summer)
+    expect studio.release(id).status() == 200
+    _ = studio.withdraw("june", margin)
+    repair = studio.repair_of(id)
 
-    (within, beyond) = (span(0, margin), span(margin + 1, 3))
-    expect shop.studio.gaps(repair).json_at("dates")
-      == json.encode([within, beyond].map(area => NamedPin { scene: "dec", area }))
-    expect shop.replan(repair, pinning("dec", beyond)).text_at("error") == "outside_repair"
-    expect shop.replan(repair, pinning("dec", within)).status() == 200
-    expect shop.studio.picture(repair) == if margin == 0 { "d..." } else { "dd.." }
+    (within, beyond) = (pin("dec", 0, through: margin), pin("dec", margin + 1, through: 3))
+    expect studio.gaps(repair).json_at("dates") == json.encode([within, beyond])
+    expect studio.redraft(repair, 1, unsmoothed, pins: [beyond]).text_at("error")
+      == "outside_repair"
+    expect studio.redraft(repair, 1, unsmoothed, pins: [within]).status() == 200
+    expect studio.picture(repair) == if margin == 0 { "d..." } else { "dd.." }
   })
 }
 
 test "a repair with two margins has a pin for each, and one for the cells between" with scenarios {
   with_server(() => {
-    shop = open_shop(7)
-    shop.studio.add("p", in_2026("06-15"), "#......")
-    shop.studio.add("q", in_2026("06-15"), "......#")
-    shop.studio.add("dec", in_2026("12-01"), "#######")
-    id = shop.studio.draft(id_of(shop.ann), orders.scope_of(summer))
-    expect shop.studio.release(id).status() == 200
+    (studio, ann) = (open_studio(7, 1), id_of(sign_up("ann")))
+    studio.add("p", in_2026("06-15"), "#......")
+    studio.add("q", in_2026("06-15"), "......#")
+    studio.add("dec", in_2026("12-01"), "#######")
+    id = studio.draft(ann, scope: summer)
+    expect studio.release(id).status() == 200
     for (name, margin) in [("p", 1), ("q", 0)] {
-      _ = shop.studio.withdraw(name, margin)
-      shop.studio.wait_for_repairs()
+      _ = studio.withdraw(name, margin)
+      studio.wait_for_repairs()
     }
 
-    repair = shop.studio.repair_of(id)
-    pins = [span(0, 1), span(6, 6), span(2, 5)].map(area => NamedPin { scene: "dec", area })
-    expect shop.studio.gaps(repair).json_at("dates") == json.encode(pins)
-    expect shop.studio.redraft(repair, 2, "\"pins\":{json.encode(pins[..2])}").status() == 200
-    expect shop.studio.picture(repair) == "dd....d"
+    repair = studio.repair_of(id)
+    offered = [pin("dec", 0, through: 1), pin("dec", 6), pin("dec", 2, through: 5)]
+    expect studio.gaps(repair).json_at("dates") == json.encode(offered)
+    expect studio.redraft(repair, 2, pins: offered[..2]).status() == 200
+    expect studio.picture(repair) == "dd....d"
   })
 }
 
@@ -184,8 +183,8 @@ type Narrow = Int where 0 <= it <= 2
 // Whether an editor could plan a repair again with just this pin. A sample's scenes are named by
 // their numbers.
 fn accepts(brief: Brief, released: Plan, scene: Str, area: Area) -> Bool {
-  pin = Pin { area, scene: u16(scene.to_int() else panic("that's a number")) }
-  _ = repair.mend(brief, released, released, [pin]) catch _ { return false }
+  chosen = Pin { area, scene: u16(scene.to_int() else panic("that's a number")) }
+  _ = repair.mend(brief, released, released, [chosen]) catch _ { return false }
   true
 }
 

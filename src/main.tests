@@ -2,23 +2,22 @@
 import server/access_test { Customer }
 import server/request_search
 import server/scenarios
-import ./clients { id_of, logged_in, open_studio, pin, sign_up, with_server }
+import ./bodies { ScopeBody, SettingsBody, pin, span }
+import ./clients { id_of, logged_in, sign_up, with_server }
 import ./drawing { days_ago }
+import ./studio { open_studio }
 
 // Makes one customer, and sends each route that can't be guessed a request that works.
 fn set_up_customer(name: Str) -> Customer {
   (customer, spare) = (sign_up(name), logged_in(name))
   studio = open_studio(4, 1, name)
   studio.add("a", days_ago(1), "##~.")
-  _ = studio.release(studio.draft(id_of(customer), pin("a", 0, 0)))
+  _ = studio.release(studio.draft(id_of(customer), pins: [pin("a", 0)]))
   studio.add("b", days_ago(9), "####")
-  settings = `"settings":{"age_weight":1,"cloud_weight":1,"seam_weight":1,"min_patch":1}`
-  pins = `"pins":[{"scene":"b","area":{"x":0,"y":0,"width":1,"height":1}}]`
-  area = `{"x":0,"y":0,"width":3,"height":1}`
-  limits = `"from":"2027-02-25","to":"2027-03-01","barred":["a"]`
-  fields = "{settings},{pins},\"scope\":\{\"region\":[{area}],{limits}}"
-  draft = studio.draft(id_of(customer), fields)
-  _ = studio.editor.put("/editions/{draft}", "\{\"revision\":1,{fields}}")
+  settings = SettingsBody { age_weight: 1, cloud_weight: 1, seam_weight: 1, min_patch: 1 }
+  scope = ScopeBody { region: [span(0, 2)], from: "2027-02-25", to: "2027-03-01", barred: ["a"] }
+  draft = studio.draft(id_of(customer), settings, scope, [pin("b", 0)])
+  _ = studio.redraft(draft, 1, settings, scope, [pin("b", 0)])
   _ = studio.withdraw("a", 1)
   studio.wait_for_repairs()
 

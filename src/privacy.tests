@@ -1,18 +1,13 @@
 // Each test plays a scene with a secret and without it, and Ann mustn't be able to tell which.
 import server/scenarios { Reply, TestClient, move_clock }
 import server/two_worlds
-import ./clients { Studio, id_of, open_studio, pin, sign_up, with_server }
+import ./bodies { ScopeBody, pin, summer, unsmoothed }
+import ./clients { id_of, sign_up, with_server }
 import ./drawing { days_ago, in_2026, today }
-import ./orders { Shop, open_shop, summer }
 import ./scene { Exclusivity }
+import ./studio { Studio, open_studio }
 
 with scenarios
-
-fn Studio.publish(self, customer: TestClient) -> Text {
-  id = @draft(id_of(customer))
-  expect @release(id).status() == 200
-  id
-}
 
 test "a customer can't tell that another has an exclusive scene" {
   two_worlds.run(with_server, worlds => {
@@ -25,7 +20,7 @@ test "a customer can't tell that another has an exclusive scene" {
     })
 
     studio.add("b", days_ago(9), ".##.")
-    id = studio.publish(ann)
+    id = studio.publish(id_of(ann))
     _ = studio.withdraw("b", 1)
     expect studio.release(studio.repair_of(id)).status() == 200
     worlds.also_get(["/releases?limit=1"])
@@ -35,40 +30,40 @@ test "a customer can't tell that another has an exclusive scene" {
 test "a customer's reasons for gaps don't tell of another's exclusive scene, clear or cloudy" {
   day = each("07-01", "12-01")
   two_worlds.run(with_server, worlds => {
-    (shop, bo) = (open_shop(6), sign_up("bo"))
-    shop.studio.add("wet", in_2026("07-01"), "~.~...")
+    (studio, ann, bo) = (open_studio(6, 1), sign_up("ann"), sign_up("bo"))
+    studio.add("wet", in_2026("07-01"), "~.~...")
     exclusive = Exclusivity { customer: id_of(bo), until: today.start_of_day() + 48h }
-    _ = worlds.secretly(owner: shop.studio.analyst, outsiders: [shop.ann], () => {
-      shop.studio.add("x", in_2026(day), "##~~#.", exclusive)
-      shop.studio.analyst.get("{shop.studio.scenes()}/x")
+    _ = worlds.secretly(owner: studio.analyst, outsiders: [ann], () => {
+      studio.add("x", in_2026(day), "##~~#.", exclusive)
+      studio.analyst.get("{studio.scenes()}/x")
     })
 
-    shop.studio.add("oct", in_2026("10-01"), "....##")
-    id = shop.order(summer)
-    expect shop.studio.release(id).status() == 200
-    expect shop.ann.get("/releases/{id}/gaps").status() == 200
+    studio.add("oct", in_2026("10-01"), "....##")
+    id = studio.draft(id_of(ann), unsmoothed, summer)
+    expect studio.release(id).status() == 200
+    expect ann.get("/releases/{id}/gaps").status() == 200
   })
 }
 
-fn Shop.add_hazy(self, picture: Str) -> Reply {
-  @studio.add("hazy", in_2026("07-01"), picture)
-  @studio.analyst.get("{@studio.scenes()}/hazy")
+fn Studio.add_hazy(self, picture: Str) -> Reply {
+  @add("hazy", in_2026("07-01"), picture)
+  @analyst.get("{@scenes()}/hazy")
 }
 
 test "a customer can't tell what a barred scene shows" {
   two_worlds.run(with_server, worlds => {
-    shop = open_shop(4)
-    shop.studio.add("wet", in_2026("07-01"), "~.~.")
+    (studio, ann) = (open_studio(4, 1), sign_up("ann"))
+    studio.add("wet", in_2026("07-01"), "~.~.")
     _ = worlds.secretly_either(
-      owner: shop.studio.analyst,
-      outsiders: [shop.ann],
-      () => shop.add_hazy("##~~"),
-      () => shop.add_hazy("~..#"),
+      owner: studio.analyst,
+      outsiders: [ann],
+      () => studio.add_hazy("##~~"),
+      () => studio.add_hazy("~..#"),
     )
 
-    id = shop.order(`"barred":["hazy"]`)
-    expect shop.studio.release(id).status() == 200
-    expect shop.ann.get("/releases/{id}/gaps").status() == 200
+    id = studio.draft(id_of(ann), unsmoothed, ScopeBody { barred: ["hazy"] })
+    expect studio.release(id).status() == 200
+    expect ann.get("/releases/{id}/gaps").status() == 200
   })
 }
 
@@ -78,11 +73,15 @@ test "a customer can't tell that another has an edition" {
     (studio, ann, bo) = (open_studio(4, 1), sign_up("ann"), sign_up("bo"))
     studio.add("a", days_ago(90), "##..")
     if is_clock_set_back { move_clock(24h) }
-    first = studio.publish(ann)
+    first = studio.publish(id_of(ann))
     if is_clock_set_back { move_clock(-24h) }
-    _ = worlds.secretly(owner: bo, outsiders: [ann], () => bo.get("/releases/{studio.publish(bo)}"))
+    _ = worlds.secretly(
+      owner: bo,
+      outsiders: [ann],
+      () => bo.get("/releases/{studio.publish(id_of(bo))}"),
+    )
 
-    _ = studio.publish(ann)
+    _ = studio.publish(id_of(ann))
     _ = studio.withdraw("a", 1)
     expect studio.release(studio.repair_of(first)).status() == 200
     worlds.also_get(["/releases?limit=1", "/releases?limit=2"])
@@ -95,13 +94,13 @@ test "a customer can't tell what's in a repair until it's released" {
     studio.add("a", days_ago(1), "####")
     studio.add("b", days_ago(9), "####")
     studio.add("c", days_ago(90), "####")
-    id = studio.publish(ann)
+    id = studio.publish(id_of(ann))
     _ = studio.withdraw("a", 0)
     repair = studio.repair_of(id)
     _ = worlds.secretly(
       owner: studio.editor,
       outsiders: [ann],
-      () => studio.redraft(repair, 1, pin("c", 0, 0)),
+      () => studio.redraft(repair, 1, pins: [pin("c", 0)]),
     )
   })
 }
@@ -110,7 +109,7 @@ test "a customer can't tell why a scene was withdrawn" {
   two_worlds.run(with_server, worlds => {
     (studio, ann) = (open_studio(4, 1), sign_up("ann"))
     studio.add("a", days_ago(1), "####")
-    id = studio.publish(ann)
+    id = studio.publish(id_of(ann))
     path = "{studio.scenes()}/a/withdrawal"
     _ = worlds.secretly_either(
       owner: studio.analyst,

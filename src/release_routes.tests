@@ -1,12 +1,12 @@
 import json
 import tasks
-import server/scenarios { anonymous, kill, move_clock, start }
-import ./clients { columns_at, id_of, open_studio, pin, picture_in, sign_up, with_server }
+import server/scenarios { TestClient, anonymous, kill, move_clock, start }
+import ./bodies { ScopeBody, pin, span, summer, unsmoothed }
+import ./clients { id_of, sign_up, with_server }
 import ./drawing { days_ago, in_2026, today }
 import ./grid { Area }
-import ./orders { Shop, open_shop, region, span, summer }
-import ./pins { NamedPin }
 import ./scene { Exclusivity }
+import ./studio { Studio, columns_at, open_studio, picture_in }
 
 const midnight = today.start_of_day() + 24h
 
@@ -48,7 +48,7 @@ test "a release that races with a redraft has the plan that was approved, or is 
     studio.add("b", days_ago(90), "####")
     id = studio.draft(id_of(ann))
     (released, redrafted) = simulate(only: [], () => {
-      tasks.all(() => studio.release(id), () => studio.redraft(id, 1, pin("b", 0, 0)))
+      tasks.all(() => studio.release(id), () => studio.redraft(id, 1, pins: [pin("b", 0)]))
     })
 
     if released.status() == 200 {
@@ -66,7 +66,7 @@ test "an exclusive scene reaches other customers only after its period" with sce
     studio.add("b", days_ago(1), "####", Exclusivity { customer: id_of(bo), until: midnight })
     (for_ann, for_bo) = (studio.draft(id_of(ann)), studio.draft(id_of(bo)))
     expect studio.picture(for_ann) == "aa.." and studio.picture(for_bo) == "bbbb"
-    expect studio.redraft(for_ann, 1, pin("b", 0, 0)).text_at("error") == "unusable_pin"
+    expect studio.redraft(for_ann, 1, pins: [pin("b", 0)]).text_at("error") == "unusable_pin"
 
     move_clock(24h)
     _ = studio.redraft(for_ann, 1)
@@ -97,20 +97,21 @@ test "an exclusive scene is held back again if the clock turns out to have been 
 }
 
 // Drafts an edition for Ann that has six gaps.
-fn with_gaps() -> (Shop, Text) {
-  shop = open_shop(8)
-  shop.studio.add("june", in_2026("06-15"), "#~~.....")
-  shop.studio.add("sep", in_2026("09-03"), ".#......")
-  shop.studio.add("wet", in_2026("12-01"), "...~....")
-  shop.studio.add("hazy", in_2026("07-01"), "..#.#...")
-  id = shop.order("{region([span(0, 6)])},{summer},\"barred\":[\"hazy\"]")
-  expect shop.studio.picture(id) == "j......-"
-  (shop, id)
+fn with_gaps() -> (Studio, TestClient, Text) {
+  (studio, ann) = (open_studio(8, 1), sign_up("ann"))
+  studio.add("june", in_2026("06-15"), "#~~.....")
+  studio.add("sep", in_2026("09-03"), ".#......")
+  studio.add("wet", in_2026("12-01"), "...~....")
+  studio.add("hazy", in_2026("07-01"), "..#.#...")
+  scope = ScopeBody { ..summer, region: [span(0, 6)], barred: ["hazy"] }
+  id = studio.draft(id_of(ann), unsmoothed, scope)
+  expect studio.picture(id) == "j......-"
+  (studio, ann, id)
 }
 
-// The x of each cell in each list that Ann is given.
-fn Shop.reasons(self, id: Str) -> Text {
-  shown = @ann.get("/releases/{id}/gaps")
+// The x of each cell in each list that a customer is given.
+fn reasons(customer: TestClient, id: Str) -> Text {
+  shown = customer.get("/releases/{id}/gaps")
   ["available", "dates", "cloudy", "unavailable"]
     .map(name => "{name} {columns_at(shown, name)}")
     .join(", ")
@@ -118,13 +119,13 @@ fn Shop.reasons(self, id: Str) -> Text {
 
 test "a release's gaps are refused just as the release is" with scenarios {
   with_server(() => {
-    (shop, id) = with_gaps()
-    expect shop.ann.get("/releases/{id}/gaps").status() == 404
-    expect shop.studio.release(id).status() == 200
+    (studio, ann, id) = with_gaps()
+    expect ann.get("/releases/{id}/gaps").status() == 404
+    expect studio.release(id).status() == 200
     for (caller, wanted, status) in [
       (sign_up("bob"), id, 404),
-      (shop.studio.editor, id, 404),
-      (shop.ann, "nope", 404),
+      (studio.editor, id, 404),
+      (ann, "nope", 404),
       (anonymous(), id, 401),
     ] {
       refusal = caller.get("/releases/{wanted}/gaps")
@@ -135,9 +136,9 @@ test "a release's gaps are refused just as the release is" with scenarios {
 
 test "a customer gets four lists of areas, and an analyst still gets six" with scenarios {
   with_server(() => {
-    (shop, id) = with_gaps()
-    expect shop.studio.release(id).status() == 200
-    expect shop.ann.get("/releases/{id}/gaps").body
+    (studio, ann, id) = with_gaps()
+    expect studio.release(id).status() == 200
+    expect ann.get("/releases/{id}/gaps").body
       == json.object()
         .put("available", List<Area>())
         .put("dates", [span(1, 1)])
@@ -145,8 +146,8 @@ test "a customer gets four lists of areas, and an analyst still gets six" with s
         .put("unavailable", [span(4, 6)])
         .finish()
 
-    full = shop.studio.gaps(id)
-    expect full.json_at("dates") == json.encode([NamedPin { scene: "sep", area: span(1, 1) }])
+    full = studio.gaps(id)
+    expect full.json_at("dates") == json.encode([pin("sep", 1)])
     expect columns_at(full, "barred") == [2, 4] and columns_at(full, "cloudy") == [3]
     expect columns_at(full, "uncovered") == [5, 6]
     expect full.json_at("available") == "[]" and full.json_at("exclusive") == "[]"
@@ -155,56 +156,56 @@ test "a customer gets four lists of areas, and an analyst still gets six" with s
 
 test "a customer's reasons follow new imagery, withdrawals and repairs" with scenarios {
   with_server(() => {
-    (shop, id) = with_gaps()
-    expect shop.studio.release(id).status() == 200
-    released = shop.ann.get("/releases/{id}")
-    shop.studio.add("late", in_2026("07-15"), "......##")
-    expect shop.reasons(id) == "available [6], dates [1], cloudy [2, 3], unavailable [4, 5]"
-    expect shop.ann.get("/releases/{id}").body == released.body
+    (studio, ann, id) = with_gaps()
+    expect studio.release(id).status() == 200
+    released = ann.get("/releases/{id}")
+    studio.add("late", in_2026("07-15"), "......##")
+    expect reasons(ann, id) == "available [6], dates [1], cloudy [2, 3], unavailable [4, 5]"
+    expect ann.get("/releases/{id}").body == released.body
     expect released.int_at("gap_cells") == 6
 
-    _ = shop.studio.withdraw("sep", 0)
-    expect shop.reasons(id) == "available [6], dates [], cloudy [1, 2, 3], unavailable [4, 5]"
+    _ = studio.withdraw("sep", 0)
+    expect reasons(ann, id) == "available [6], dates [], cloudy [1, 2, 3], unavailable [4, 5]"
 
-    _ = shop.studio.withdraw("june", 0)
+    _ = studio.withdraw("june", 0)
     of_original = "available [6], dates [], cloudy [3], unavailable [1, 2, 4, 5]"
-    expect shop.reasons(id) == of_original
+    expect reasons(ann, id) == of_original
 
-    repair = shop.studio.repair_of(id)
-    expect shop.ann.get("/releases/{repair}/gaps").status() == 404
-    expect shop.studio.release(repair).status() == 200
+    repair = studio.repair_of(id)
+    expect ann.get("/releases/{repair}/gaps").status() == 404
+    expect studio.release(repair).status() == 200
     of_repair = "available [6], dates [], cloudy [3], unavailable [0, 1, 2, 4, 5]"
-    expect shop.reasons(repair) == of_repair
+    expect reasons(ann, repair) == of_repair
 
     kill()
     start([])
-    expect shop.reasons(id) == of_original and shop.reasons(repair) == of_repair
+    expect reasons(ann, id) == of_original and reasons(ann, repair) == of_repair
 
-    whole = shop.order(region([span(6, 7)]))
-    expect shop.studio.release(whole).status() == 200
-    expect shop.reasons(whole) == "available [], dates [], cloudy [], unavailable []"
+    whole = studio.draft(id_of(ann), unsmoothed, ScopeBody { region: [span(6, 7)] })
+    expect studio.release(whole).status() == 200
+    expect reasons(ann, whole) == "available [], dates [], cloudy [], unavailable []"
   })
 }
 
 test "a customer's reasons count their own exclusive scene, and another's once its period ends"
     with scenarios {
   with_server(() => {
-    shop = open_shop(6)
-    id = shop.order(summer)
-    expect shop.studio.release(id).status() == 200
-    shop.studio.add("wet", in_2026("07-01"), "~.....")
-    shop.studio.add("bobs", in_2026("07-01"), "##~...", Exclusivity {
+    (studio, ann) = (open_studio(6, 1), sign_up("ann"))
+    id = studio.draft(id_of(ann), unsmoothed, summer)
+    expect studio.release(id).status() == 200
+    studio.add("wet", in_2026("07-01"), "~.....")
+    studio.add("bobs", in_2026("07-01"), "##~...", Exclusivity {
       customer: id_of(sign_up("bob")),
       until: midnight,
     })
 
-    shop.studio.add("anns", in_2026("07-01"), "...#~.", Exclusivity {
-      customer: id_of(shop.ann),
+    studio.add("anns", in_2026("07-01"), "...#~.", Exclusivity {
+      customer: id_of(ann),
       until: midnight,
     })
 
-    expect shop.reasons(id) == "available [3], dates [], cloudy [0, 4], unavailable [1, 2, 5]"
+    expect reasons(ann, id) == "available [3], dates [], cloudy [0, 4], unavailable [1, 2, 5]"
     move_clock(24h)
-    expect shop.reasons(id) == "available [0, 1, 3], dates [], cloudy [2, 4], unavailable [5]"
+    expect reasons(ann, id) == "available [0, 1, 3], dates [], cloudy [2, 4], unavailable [5]"
   })
 }

@@ -1,5 +1,6 @@
 import server/scenarios { kill, start }
-import ./clients { open_studio, sign_up, with_server }
+import ./clients { sign_up, with_server }
+import ./studio { open_studio }
 
 const cloudy_corner = """
   \{"name":"a","taken":"2027-02-01","coverage":[\{"x":1,"y":0,"width":2,"height":2}],

@@ -5,15 +5,13 @@ import server/jobs
 import server/rules
 import server/saved_state
 import server/scenarios { TestClient }
-import ./clients {
-  Studio, id_of, open_studio, pin, picture_in, root_settings, sign_up, with_server,
-}
+import ./bodies { SettingsBody, pin }
+import ./clients { id_of, root_settings, sign_up, with_server }
 import ./drawing { days_ago, in_2026, today }
-import ./grid { Area }
 import ./main
-import ./pins { NamedPin }
 import ./scene { Exclusivity }
 import ./state { database }
+import ./studio { Studio, open_studio, picture_in }
 
 test "a withdrawn scene says why, and is left out of new drafts and pins" with scenarios {
   with_server(() => {
@@ -26,7 +24,7 @@ test "a withdrawn scene says why, and is left out of new drafts and pins" with s
       == `{"reason":"striped","margin":0}`
 
     expect studio.picture(studio.draft(ann)) == "...."
-    expect studio.try_draft(ann, pin("a", 0, 0)).text_at("error") == "unusable_pin"
+    expect studio.try_draft(ann, pins: [pin("a", 0)]).text_at("error") == "unusable_pin"
   })
 }
 
@@ -36,7 +34,7 @@ test "a draft is repaired where it is, and says which pins it dropped" with scen
     studio.add("a", days_ago(90), "#######~")
     untouched = studio.draft(ann)
     studio.add("b", days_ago(50), "......##")
-    id = studio.draft(ann, pin("b", 6, 0))
+    id = studio.draft(ann, pins: [pin("b", 6)])
     studio.add("c", days_ago(1), "#######.")
     expect studio.picture(id) == "aaaaaabb"
 
@@ -78,8 +76,8 @@ test "dropped pins add up, until an editor plans the draft again" with scenarios
   with_server(() => {
     (studio, ann) = (open_studio(3, 1), id_of(sign_up("ann")))
     for name in ["a", "b", "c"] { studio.add(name, in_2026("01-01"), "###") }
-    pins = List.filled_by(3, x => NamedPin { scene: ["a", "b", "c"][x], area: Area { x, y: 0 } })
-    id = studio.draft(ann, "\"pins\":{json.encode(pins)}")
+    pins = [pin("a", 0), pin("b", 1), pin("c", 2)]
+    id = studio.draft(ann, pins: pins)
     for name in ["b", "a"] {
       _ = studio.withdraw(name, 0)
       studio.wait_for_repairs()
@@ -102,7 +100,7 @@ fn release_strip(customer: TestClient) -> (Studio, Text) {
   studio.add("a", days_ago(300), ".########..")
   studio.add("b", days_ago(100), "##.........")
   studio.add("c", days_ago(100), "........##.")
-  id = studio.draft(id_of(customer), `"settings":{"min_patch":1}`)
+  id = studio.draft(id_of(customer), SettingsBody { min_patch: 1 })
   expect studio.release(id).status() == 200 and studio.picture(id) == "bbaaaaaacc."
   studio.add("d", days_ago(1), "#########..")
   (studio, id)
@@ -169,8 +167,8 @@ test "an editor can pin a repair only within its margin" with scenarios {
     (studio, id) = release_strip(sign_up("ann"))
     _ = studio.withdraw("c", 1)
     repair = studio.repair_of(id)
-    expect studio.redraft(repair, 1, pin("d", 6, 0)).text_at("error") == "outside_repair"
-    expect studio.redraft(repair, 1, pin("a", 7, 0)).status() == 200
+    expect studio.redraft(repair, 1, pins: [pin("d", 6)]).text_at("error") == "outside_repair"
+    expect studio.redraft(repair, 1, pins: [pin("a", 7)]).status() == 200
     expect studio.picture(repair) == "bbaaaaaaa.."
   })
 }
@@ -185,7 +183,7 @@ test "a repair uses an exclusive scene for its own customer, and does without it
     (studio, ann, bo) = (open_studio(4, 1), id_of(sign_up("ann")), id_of(sign_up("bo")))
     studio.add("a", days_ago(90), "###.")
     studio.add("b", days_ago(9), "..##")
-    ids = [ann, bo].map(customer => studio.draft(customer, pin("b", 2, 0)))
+    ids = [ann, bo].map(customer => studio.draft(customer, pins: [pin("b", 2)]))
     if occasion is not :draft {
       for id in ids { expect studio.release(id).status() == 200 }
     }
