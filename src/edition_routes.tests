@@ -91,8 +91,7 @@ test "editions are listed by when they were asked for, and a repair by its withd
   with_server(() => {
     (studio, ann) = (open_studio(1, 1), id_of(sign_up("ann")))
     studio.add("a", days_ago(90), "#")
-    released = studio.draft(ann)
-    expect studio.release(released).status() == 200
+    released = studio.publish(ann)
     before = studio.draft(ann)
     _ = studio.withdraw("a", 0)
     after = studio.draft(ann)

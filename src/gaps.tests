@@ -65,8 +65,7 @@ test "a repair's pins under `dates` stop at its margin, so the one for its hole 
     (studio, ann) = (open_studio(4, 1), id_of(sign_up("ann")))
     studio.add("june", in_2026("06-15"), "#...")
     studio.add("dec", in_2026("12-01"), "####")
-    id = studio.draft(ann, unsmoothed, summer)
-    expect studio.release(id).status() == 200
+    id = studio.publish(ann, unsmoothed, summer)
     _ = studio.withdraw("june", margin)
     repair = studio.repair_of(id)
 
@@ -85,8 +84,7 @@ test "a repair with two margins has a pin for each, and one for the cells betwee
     studio.add("p", in_2026("06-15"), "#......")
     studio.add("q", in_2026("06-15"), "......#")
     studio.add("dec", in_2026("12-01"), "#######")
-    id = studio.draft(ann, scope: summer)
-    expect studio.release(id).status() == 200
+    id = studio.publish(ann, scope: summer)
     for (name, margin) in [("p", 1), ("q", 0)] {
       _ = studio.withdraw(name, margin)
       studio.wait_for_repairs()

@@ -12,7 +12,7 @@ fn set_up_customer(name: Str) -> Customer {
   (customer, spare) = (sign_up(name), logged_in(name))
   studio = open_studio(4, 1, name)
   studio.add("a", days_ago(1), "##~.")
-  _ = studio.release(studio.draft(id_of(customer), pins: [pin("a", 0)]))
+  _ = studio.publish(id_of(customer), pins: [pin("a", 0)])
   studio.add("b", days_ago(9), "####")
   settings = SettingsBody { age_weight: 1, cloud_weight: 1, seam_weight: 1, min_patch: 1 }
   scope = ScopeBody { region: [span(0, 2)], from: "2027-02-25", to: "2027-03-01", barred: ["a"] }

@@ -39,8 +39,7 @@ test "a customer's reasons for gaps don't tell of another's exclusive scene, cle
     })
 
     studio.add("oct", in_2026("10-01"), "....##")
-    id = studio.draft(id_of(ann), unsmoothed, summer)
-    expect studio.release(id).status() == 200
+    id = studio.publish(id_of(ann), unsmoothed, summer)
     expect ann.get("/releases/{id}/gaps").status() == 200
   })
 }
@@ -61,8 +60,7 @@ test "a customer can't tell what a barred scene shows" {
       () => studio.add_hazy("~..#"),
     )
 
-    id = studio.draft(id_of(ann), unsmoothed, ScopeBody { barred: ["hazy"] })
-    expect studio.release(id).status() == 200
+    id = studio.publish(id_of(ann), unsmoothed, ScopeBody { barred: ["hazy"] })
     expect ann.get("/releases/{id}/gaps").status() == 200
   })
 }

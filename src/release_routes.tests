@@ -32,8 +32,7 @@ test "a customer sees an edition once it's released, and nobody else does" with 
 test "a released edition can't be redrafted, discarded or released again" with scenarios {
   with_server(() => {
     studio = open_studio(4, 1)
-    id = studio.draft(id_of(sign_up("ann")))
-    expect studio.release(id).status() == 200
+    id = studio.publish(id_of(sign_up("ann")))
     expect studio.redraft(id, 1).text_at("error") == "released"
     expect studio.editor.delete("/editions/{id}").text_at("error") == "released"
     expect studio.release(id).text_at("error") == "released"
@@ -81,8 +80,7 @@ test "an exclusive scene is held back again if the clock turns out to have been 
     (studio, ann, bo) = (open_studio(4, 1), sign_up("ann"), sign_up("bo"))
     studio.add("b", days_ago(1), "####", Exclusivity { customer: id_of(bo), until: midnight })
     move_clock(24h)
-    (released, drafted) = (studio.draft(id_of(ann)), studio.draft(id_of(ann)))
-    expect studio.release(released).status() == 200
+    (released, drafted) = (studio.publish(id_of(ann)), studio.draft(id_of(ann)))
 
     move_clock(-24h)
     expect studio.release(drafted).text_at("error") == "stale_plan"
@@ -181,8 +179,7 @@ test "a customer's reasons follow new imagery, withdrawals and repairs" with sce
     start([])
     expect reasons(ann, id) == of_original and reasons(ann, repair) == of_repair
 
-    whole = studio.draft(id_of(ann), unsmoothed, ScopeBody { region: [span(6, 7)] })
-    expect studio.release(whole).status() == 200
+    whole = studio.publish(id_of(ann), unsmoothed, ScopeBody { region: [span(6, 7)] })
     expect reasons(ann, whole) == "available [], dates [], cloudy [], unavailable []"
   })
 }
@@ -191,8 +188,7 @@ test "a customer's reasons count their own exclusive scene, and another's once i
     with scenarios {
   with_server(() => {
     (studio, ann) = (open_studio(6, 1), sign_up("ann"))
-    id = studio.draft(id_of(ann), unsmoothed, summer)
-    expect studio.release(id).status() == 200
+    id = studio.publish(id_of(ann), unsmoothed, summer)
     studio.add("wet", in_2026("07-01"), "~.....")
     studio.add("bobs", in_2026("07-01"), "##~...", Exclusivity {
       customer: id_of(sign_up("bob")),

@@ -105,8 +105,7 @@ test "a customer reads their region and dates, but not which scenes were barred"
   with_server(() => {
     (studio, ann) = three_seasons()
     ordered = ScopeBody { ..summer, region: [span(0, 1)] }
-    id = studio.draft(id_of(ann), unsmoothed, ScopeBody { ..ordered, barred: ["dec"] })
-    expect studio.release(id).status() == 200
+    id = studio.publish(id_of(ann), unsmoothed, ScopeBody { ..ordered, barred: ["dec"] })
     if each(false, true) {
       kill()
       start([])

@@ -100,8 +100,8 @@ fn release_strip(customer: TestClient) -> (Studio, Text) {
   studio.add("a", days_ago(300), ".########..")
   studio.add("b", days_ago(100), "##.........")
   studio.add("c", days_ago(100), "........##.")
-  id = studio.draft(id_of(customer), SettingsBody { min_patch: 1 })
-  expect studio.release(id).status() == 200 and studio.picture(id) == "bbaaaaaacc."
+  id = studio.publish(id_of(customer), SettingsBody { min_patch: 1 })
+  expect studio.picture(id) == "bbaaaaaacc."
   studio.add("d", days_ago(1), "#########..")
   (studio, id)
 }
@@ -133,8 +133,7 @@ test "a gap is filled only when its cell is planned, and only by a scene that's 
   with_server(() => {
     (studio, ann) = (open_studio(7, 1), id_of(sign_up("ann")))
     studio.add("a", days_ago(9), "...#...")
-    id = studio.draft(ann)
-    expect studio.release(id).status() == 200
+    id = studio.publish(ann)
     studio.add("b", days_ago(1), "####...")
     _ = studio.withdraw("a", 1)
     repair = studio.repair_of(id)
@@ -224,8 +223,8 @@ test "a repair may use another customer's scene once its period has ended" with 
       until: today.start_of_day() + 24h,
     })
 
-    id = studio.draft(ann)
-    expect studio.release(id).status() == 200 and studio.picture(id) == "aabb"
+    id = studio.publish(ann)
+    expect studio.picture(id) == "aabb"
 
     scenarios.move_clock(24h)
     _ = studio.withdraw("b", 0)
