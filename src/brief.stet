@@ -27,29 +27,68 @@ pub data Brief {
   bounds: Bounds,
 } where bounds.grid == grid
 
-// The rule for a cell, as the spec words it, whatever the scope is. This and the next two call none
-// of the code that they judge.
-pub spec fn Brief.could_supply(self, number: Int, cell: Int) -> Bool {
+// Each of the next four rules is written twice. The half whose name ends in `_spec` is the rule as
+// claims use it, and the other is the code, which is proved to agree. A spec calls none of the code
+// that it judges, so that one slip can't change both.
+
+// Whether a scene is clear at a cell, and open to the customer, whatever the scope is.
+pub spec fn Brief.is_usable_spec(self, number: Int, cell: Int) -> Bool {
   scene = @scenes.get(number) else return false
   is_reserved = scene.exclusive is some(held) and held.customer != @customer and @now < held.until
   scene.withdrawal is none and not is_reserved and any clear in scene.clear.cells { clear == cell }
 }
 
+pub fn Brief.is_usable(self, number: u16, cell: Int) -> Bool {
+  claim result == @is_usable_spec(number, cell)
+
+  @scenes.get(number) is some(scene)
+    and scene.is_available(@customer, @now)
+    and scene.clear.has(cell)
+}
+
 // A pin may ignore the scope's dates, but not its region or its bars.
-pub spec fn Brief.supplies_if_pinned(self, number: Int, cell: Int) -> Bool {
-  @could_supply(number, cell)
+pub spec fn Brief.may_pin_spec(self, number: Int, cell: Int) -> Bool {
+  @is_usable_spec(number, cell)
     and @bounds.scope.has_cell(@grid, cell)
     and not @bounds.scope.bars(@scenes[number].name)
 }
 
-pub spec fn Brief.supplies(self, number: Int, cell: Int) -> Bool {
-  @supplies_if_pinned(number, cell) and @bounds.scope.has_date(@scenes[number].taken)
+pub fn Brief.may_pin(self, number: u16, cell: Int) -> Bool {
+  claim result == @may_pin_spec(number, cell)
+
+  @is_usable(number, cell) and @bounds.has_cell(cell) and not @bounds.bars(@scenes[number])
+}
+
+// Whether a scene can supply a cell without a pin.
+pub spec fn Brief.may_use_spec(self, number: Int, cell: Int) -> Bool {
+  @may_pin_spec(number, cell) and @bounds.scope.has_date(@scenes[number].taken)
+}
+
+pub fn Brief.may_use(self, number: u16, cell: Int) -> Bool {
+  claim result == @may_use_spec(number, cell)
+
+  @may_pin(number, cell) and @bounds.has_date(@scenes[number].taken)
 }
 
 // Whether a scene is on offer to the customer, whatever its date.
-pub spec fn Brief.is_offered(self, scene: Scene) -> Bool {
+pub spec fn Brief.is_offered_spec(self, scene: Scene) -> Bool {
   is_reserved = scene.exclusive is some(held) and held.customer != @customer and @now < held.until
   scene.withdrawal is none and not is_reserved and not @bounds.scope.bars(scene.name)
+}
+
+fn Brief.is_offered(self, scene: Scene) -> Bool {
+  claim result == @is_offered_spec(scene)
+
+  scene.is_available(@customer, @now) and not @bounds.bars(scene)
+}
+
+// The same brief with just the scenes that are on offer to its customer, whatever their dates. That
+// renumbers them, so a plan's or a pin's numbers mean nothing in it.
+pub fn Brief.on_offer(self) -> Brief {
+  claim identical(result, Brief { ..self, scenes: result.scenes })
+  claim result.scenes == @scenes.filter(scene => @is_offered_spec(scene))
+
+  Brief { ..self, scenes: @scenes.filter(scene => @is_offered(scene)) }
 }
 
 pub spec fn Brief.are_inside(self, is_free: [Bool]) -> Bool {
@@ -62,48 +101,13 @@ pub spec fn Brief.are_inside(self, is_free: [Bool]) -> Bool {
 pub spec fn Brief.allows(self, is_free: [Bool], before: [Source], after: [Source]) -> Bool {
   before.size == after.size == is_free.size and every cell in 0..after.size {
     after[cell] == before[cell]
-      or (is_free[cell] and after[cell] is some(number) and @supplies(number, cell))
+      or (is_free[cell] and after[cell] is some(number) and @may_use_spec(number, cell))
   }
-}
-
-pub fn Brief.is_usable(self, number: u16, cell: Int) -> Bool {
-  claim result == @could_supply(number, cell)
-
-  @scenes.get(number) is some(scene)
-    and scene.is_available(@customer, @now)
-    and scene.clear.has(cell)
-}
-
-pub fn Brief.may_pin(self, number: u16, cell: Int) -> Bool {
-  claim result == @supplies_if_pinned(number, cell)
-
-  @is_usable(number, cell) and @bounds.has_cell(cell) and not @bounds.bars(@scenes[number])
-}
-
-pub fn Brief.may_use(self, number: u16, cell: Int) -> Bool {
-  claim result == @supplies(number, cell)
-
-  @may_pin(number, cell) and @bounds.has_date(@scenes[number].taken)
 }
 
 // Whether a scene may be chosen for cells that aren't pinned to it.
 pub fn Brief.is_candidate(self, scene: Scene) -> Bool {
   scene.is_available(@customer, @now) and @bounds.has_date(scene.taken) and not @bounds.bars(scene)
-}
-
-// The same brief with just the scenes that are on offer to its customer, whatever their dates. That
-// renumbers them, so a plan's or a pin's numbers mean nothing in it.
-pub fn Brief.on_offer(self) -> Brief {
-  claim identical(result, Brief { ..self, scenes: result.scenes })
-  claim result.scenes == @scenes.filter(scene => @is_offered(scene))
-
-  Brief { ..self, scenes: @scenes.filter(scene => @offers(scene)) }
-}
-
-fn Brief.offers(self, scene: Scene) -> Bool {
-  claim result == @is_offered(scene)
-
-  scene.is_available(@customer, @now) and not @bounds.bars(scene)
 }
 
 // What one cell of each scene costs.

@@ -39,9 +39,9 @@ spec fn is_pinned(grid: Grid, named: [NamedPin], cell: Int) -> Bool {
 // A gap's reason, as the ticket words it.
 spec fn true_reason(brief: Brief, cell: Int) -> Reason {
   count = brief.scenes.size
-  if any number in 0..count { brief.supplies(number, cell) } { return :available }
-  if any number in 0..count { brief.supplies_if_pinned(number, cell) } { return :dates }
-  if any number in 0..count { brief.could_supply(number, cell) } { return :barred }
+  if any number in 0..count { brief.may_use_spec(number, cell) } { return :available }
+  if any number in 0..count { brief.may_pin_spec(number, cell) } { return :dates }
+  if any number in 0..count { brief.is_usable_spec(number, cell) } { return :barred }
   if any number in 0..count { is_clear(brief, number, cell) } { return :exclusive }
   if is_under_cloud(brief.scenes, cell) { :cloudy } else { :uncovered }
 }
@@ -62,7 +62,7 @@ spec fn would_fill(brief: Brief, pin: NamedPin) -> Bool {
   any number, scene in brief.scenes {
     scene.name == pin.scene and every cell in 0..brief.grid.size() {
       if pin.area.has(cell % brief.grid.width, cell / brief.grid.width) {
-        brief.supplies_if_pinned(number, cell)
+        brief.may_pin_spec(number, cell)
       }
     }
   }
@@ -137,10 +137,10 @@ type CustomerReason = available | dates | cloudy | unavailable
 // What a customer is told of a gap, as the ticket words it.
 spec fn true_customer_reason(brief: Brief, cell: Int) -> CustomerReason {
   count = brief.scenes.size
-  if any number in 0..count { brief.supplies(number, cell) } { return :available }
-  if any number in 0..count { brief.supplies_if_pinned(number, cell) } { return :dates }
+  if any number in 0..count { brief.may_use_spec(number, cell) } { return :available }
+  if any number in 0..count { brief.may_pin_spec(number, cell) } { return :dates }
   is_clouded = any scene in brief.scenes {
-    brief.is_offered(scene) and any cloudy in scene.cloudy.cells { cloudy == cell }
+    brief.is_offered_spec(scene) and any cloudy in scene.cloudy.cells { cloudy == cell }
   }
 
   if is_clouded { :cloudy } else { :unavailable }
@@ -221,7 +221,7 @@ fn areas_with(brief: Brief, reasons: [Reason?], wanted: Reason) -> List<Area> {
 fn date_pins(brief: Brief, reasons: [Reason?], best: [Source], original: Plan?) -> List<NamedPin> {
   proved require reasons.size == best.size == brief.grid.size() and every cell in 0..reasons.size {
     if reasons[cell] == :dates {
-      best[cell] is some(number) and brief.supplies_if_pinned(number, cell)
+      best[cell] is some(number) and brief.may_pin_spec(number, cell)
     }
   }
 

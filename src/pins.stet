@@ -35,7 +35,7 @@ pub spec fn are_usable(brief: Brief, pins: [Pin]) -> Bool {
   are_apart(brief.grid, pins) and every pin in pins {
     every cell in 0..brief.grid.size() {
       if pin.area.has(cell % brief.grid.width, cell / brief.grid.width) {
-        brief.supplies_if_pinned(pin.scene, cell)
+        brief.may_pin_spec(pin.scene, cell)
       }
     }
   }

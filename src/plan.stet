@@ -47,7 +47,7 @@ pub spec fn is_gap(bounds: Bounds, cells: [Source], cell: Int) -> Bool {
 pub fn Plan.is_valid(self, brief: Brief) -> Bool {
   claim result
     == (@cells.size == brief.grid.size() and every cell in 0..@cells.size {
-      if @cells[cell] is some(number) { brief.could_supply(number, cell) }
+      if @cells[cell] is some(number) { brief.is_usable_spec(number, cell) }
     })
 
   for cell, source in @cells.value {

@@ -10,7 +10,7 @@ pub fn arrange(brief: Brief, start: [Source], zone: [Bool], pinned: [Source]) ->
   require start.size == zone.size == pinned.size
   claim succeeds == every cell in 0..start.size {
     if pinned[cell] is some(number) {
-      if zone[cell] { brief.supplies_if_pinned(number, cell) } else { start[cell] == pinned[cell] }
+      if zone[cell] { brief.may_pin_spec(number, cell) } else { start[cell] == pinned[cell] }
     }
   }
 
@@ -47,13 +47,13 @@ pub spec fn is_sound(
 ) -> Bool {
   if pin is not none and chosen != pin { return false }
   if not is_in_zone { return chosen == was }
-  if pin is some(number) { return brief.supplies_if_pinned(number, cell) }
+  if pin is some(number) { return brief.may_pin_spec(number, cell) }
   is_supplied(brief, cell, chosen)
 }
 
 // A cell names a scene that can supply it, or names none because none can.
 pub spec fn is_supplied(brief: Brief, cell: Int, chosen: Source) -> Bool {
-  if chosen is some(number) { brief.supplies(number, cell) } else { is_bare(brief, cell) }
+  if chosen is some(number) { brief.may_use_spec(number, cell) } else { is_bare(brief, cell) }
 }
 
 // The same, or else the cell is pinned to a scene that only the dates might rule out.
@@ -61,11 +61,11 @@ pub spec fn is_planned(brief: Brief, kept_pins: [Pin], cell: Int, chosen: Source
   is_supplied(brief, cell, chosen)
     or (chosen is some(number)
       and pins.is_pinned(brief.grid, kept_pins, cell, number)
-      and brief.supplies_if_pinned(number, cell))
+      and brief.may_pin_spec(number, cell))
 }
 
 spec fn is_bare(brief: Brief, cell: Int) -> Bool {
-  every number in 0..brief.scenes.size { not brief.supplies(number, cell) }
+  every number in 0..brief.scenes.size { not brief.may_use_spec(number, cell) }
 }
 
 fn check_pins(brief: Brief, start: [Source], zone: [Bool], pinned: [Source]) {
@@ -99,7 +99,7 @@ fn fill_gaps(brief: Brief, is_free: [Bool], edit cells: List<Source>) {
   for done, number in ranking {
     invariant every cell in 0..cells.size {
       if is_free[cell] and cells[cell] is none {
-        every tried in ranking[..done] { not brief.supplies(tried, cell) }
+        every tried in ranking[..done] { not brief.may_use_spec(tried, cell) }
       }
     }
 
@@ -114,7 +114,7 @@ fn fill_from(brief: Brief, number: u16, is_free: [Bool], edit cells: List<Source
     and brief.is_candidate(brief.scenes[number])
   claim brief.allows(is_free, old cells, cells)
   claim every cell in 0..cells.size {
-    if is_free[cell] and cells[cell] is none { not brief.supplies(number, cell) }
+    if is_free[cell] and cells[cell] is none { not brief.may_use_spec(number, cell) }
   }
 
   for cell in brief.scenes[number].clear.cells {

@@ -161,8 +161,8 @@ pub fn gaps_depend_on_offer_alone(brief: Brief, scenes: [Scene], stored: Plan) -
 spec fn offer_alike(brief: Brief, these: [Scene], those: [Scene]) -> Bool {
   every at in 0..max(these.size, those.size) {
     identical(these.get(at), those.get(at))
-      or (not (these.get(at) is some(this) and brief.is_offered(this))
-        and not (those.get(at) is some(that) and brief.is_offered(that)))
+      or (not (these.get(at) is some(this) and brief.is_offered_spec(this))
+        and not (those.get(at) is some(that) and brief.is_offered_spec(that)))
   }
 }
 
@@ -180,8 +180,8 @@ proof fn same_offer(brief: Brief, other: Brief) {
 proof fn same_scenes_offered(brief: Brief, these: [Scene], those: [Scene]) {
   require offer_alike(brief, these, those)
   claim identical(
-    these.filter(scene => brief.is_offered(scene)),
-    those.filter(scene => brief.is_offered(scene)),
+    these.filter(scene => brief.is_offered_spec(scene)),
+    those.filter(scene => brief.is_offered_spec(scene)),
   )
   decreases these.size + those.size
 

@@ -37,7 +37,7 @@ pub fn reduce(brief: Brief, is_free: [Bool], edit cells: List<Source>) {
 // An offer marks a cell that a scene could take, and that it hasn't weighed yet.
 spec fn are_fair(brief: Brief, is_free: [Bool], offers: [Source]) -> Bool {
   offers.size == is_free.size and every cell in 0..offers.size {
-    if offers[cell] is some(number) { is_free[cell] and brief.supplies(number, cell) }
+    if offers[cell] is some(number) { is_free[cell] and brief.may_use_spec(number, cell) }
   }
 }
 

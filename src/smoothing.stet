@@ -42,7 +42,7 @@ fn best_heir(
   edit ruled_out: List<List<u16>>,
 ) -> u16? {
   claim if result is some(heir) {
-    every cell in patch.cells { brief.supplies(heir, cell) }
+    every cell in patch.cells { brief.may_use_spec(heir, cell) }
   }
 
   var shared_edges = Map<u16, Int>()
