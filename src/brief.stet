@@ -119,8 +119,13 @@ pub fn Brief.prices(self) -> List<Int> {
   })
 }
 
-// The candidates, cheapest first. Ties go to the newer one, and then to the one that was registered
-// first.
+// A key that orders scenes which are otherwise equal: the newer, and then the first registered. No
+// two scenes have the same one.
+pub fn Brief.tie_break(self, number: Int) -> (Int, Int) {
+  (-@scenes[number].taken.day_number(), number)
+}
+
+// The candidates, cheapest first.
 pub fn Brief.ranking(self) -> List<u16> {
   claim every number in result { number < @scenes.size and @is_candidate(@scenes[number]) }
 
@@ -132,5 +137,5 @@ pub fn Brief.ranking(self) -> List<u16> {
   List
     .filled_by(@scenes.size, number => u16(number))
     .filter(number => @is_candidate(@scenes[number]))
-    .sorted_by(number => (prices[number], -@scenes[number].taken.day_number()))
+    .sorted_by(number => (prices[number], @tie_break(number)))
 }

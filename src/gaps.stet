@@ -282,21 +282,22 @@ spec fn is_best(brief: Brief, cell: Int, best: Source) -> Bool {
 }
 
 // For each cell, the clear scene that gives the earliest reason. Ties go to the one that's fewest
-// days outside the dates, then to the newer one, and then to the one that was registered first.
+// days outside the dates.
 fn best_scenes(brief: Brief) -> List<Source> {
   claim result.size == brief.grid.size()
   claim every cell in 0..result.size { is_best(brief, cell, result[cell]) }
 
-  ranks = brief.scenes.map(scene => {
+  ranks = List.filled_by(brief.scenes.size, number => {
+    scene = brief.scenes[number]
     days_outside = brief.bounds.scope.days_outside(scene.taken)
-    (Int(reason_if_clear(brief, scene)), days_outside, -scene.taken.day_number())
+    (Int(reason_if_clear(brief, scene)), days_outside, brief.tie_break(number))
   })
 
   var best = List<Source>.filled(brief.grid.size(), none)
   for number, scene in brief.scenes {
     if scene.withdrawal is not none { continue }
     for cell in scene.clear.cells {
-      if best[cell] is some(rival) and ranks[rival] <= ranks[number] { continue }
+      if best[cell] is some(rival) and ranks[rival] < ranks[number] { continue }
       best[cell] = u16(number)
     }
   }

@@ -29,8 +29,7 @@ pub fn absorb_small_patches(brief: Brief, is_free: [Bool], edit cells: List<Sour
   }
 }
 
-// The scene beside a patch that can take all of it at the least cost. Ties go to the newer one, and
-// then to the one that was registered first.
+// The scene beside a patch that can take all of it at the least cost.
 //
 // `ruled_out` has the scenes that each cell has turned away. A patch only grows, so one that can't
 // take it now never will, and is never tried on it again.
@@ -53,7 +52,7 @@ fn best_heir(
 
   bids = shared_edges.map((number, edges) => {
     cost = patch.cells.size * prices[number] - brief.settings.seam_weight * edges
-    (cost, -brief.scenes[number].taken.day_number(), number)
+    (cost, brief.tie_break(number), number)
   })
 
   for (_, _, heir) in bids.sorted() {
