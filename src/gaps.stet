@@ -70,21 +70,16 @@ spec fn would_fill(brief: Brief, pin: NamedPin) -> Bool {
 
 // Whether the pin is wholly within the margins of the `original` plan, or wholly beyond them.
 spec fn is_on_one_side(brief: Brief, original: Plan?, pin: NamedPin) -> Bool {
-  lies_where(brief, original, pin, true) or lies_where(brief, original, pin, false)
+  released = original else return true
+  lies_where(brief, released, pin, true) or lies_where(brief, released, pin, false)
 }
 
-spec fn lies_where(brief: Brief, original: Plan?, pin: NamedPin, is_within: Bool) -> Bool {
+spec fn lies_where(brief: Brief, released: Plan, pin: NamedPin, in_margin: Bool) -> Bool {
   every cell in 0..brief.grid.size() {
     if pin.area.has(cell % brief.grid.width, cell / brief.grid.width) {
-      may_change(brief, original, cell) == is_within
+      repair.is_in_margin(brief, released.cells, cell) == in_margin
     }
   }
-}
-
-// Whether an editor who plans the edition again may change this cell.
-spec fn may_change(brief: Brief, original: Plan?, cell: Int) -> Bool {
-  released = original else return true
-  repair.is_near_loss(brief, released.cells, cell)
 }
 
 // `original` is the released plan that `stored` is a repair of, if it's a repair.
@@ -233,7 +228,11 @@ fn date_pins(brief: Brief, reasons: [Reason?], best: [Source], original: Plan?) 
     would_fill(brief, pin) and is_on_one_side(brief, original, pin)
   }
 
-  is_open = open_cells(brief, original)
+  in_margin = match original {
+    some(released) => repair.margin_mask(brief, released.cells)
+    none => List.filled(brief.grid.size(), false)
+  }
+
   var found = List<NamedPin>()
   for number, scene in brief.scenes {
     invariant every pin in found {
@@ -246,20 +245,12 @@ fn date_pins(brief: Brief, reasons: [Reason?], best: [Source], original: Plan?) 
     }
 
     own = scene.clear.filter(cell => reasons[cell] == :dates and best[cell] == u16(number))
-    within = brief.grid.areas(own.filter(cell => is_open[cell]))
-    beyond = brief.grid.areas(own.filter(cell => not is_open[cell]))
+    within = brief.grid.areas(own.filter(cell => in_margin[cell]))
+    beyond = brief.grid.areas(own.filter(cell => not in_margin[cell]))
     found += (within + beyond).map(area => NamedPin { scene: scene.name, area })
   }
 
   found
-}
-
-fn open_cells(brief: Brief, original: Plan?) -> List<Bool> {
-  claim result.size == brief.grid.size()
-  claim every cell in 0..result.size { result[cell] == may_change(brief, original, cell) }
-
-  released = original else return List.filled(brief.grid.size(), true)
-  repair.zone(brief, released.cells)
 }
 
 // The reason that a gap would have if just this scene were clear there.

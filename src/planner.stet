@@ -4,29 +4,29 @@ import ./pins { BadPin, Pin }
 import ./seams
 import ./smoothing
 
-// Chooses sources for the cells of `zone`, and leaves the others as they are in `start`. Nothing
-// supplies a cell outside the region. Fails with a BadPin if it can't honor a pin.
-pub fn arrange(brief: Brief, start: [Source], zone: [Bool], pinned: [Source]) -> List<Source> {
-  require start.size == zone.size == pinned.size
+// Chooses sources for the cells that `to_plan` marks, and leaves the others as they are in `start`.
+// Nothing supplies a cell outside the region. Fails with a BadPin if it can't honor a pin.
+pub fn arrange(brief: Brief, start: [Source], to_plan: [Bool], pinned: [Source]) -> List<Source> {
+  require start.size == to_plan.size == pinned.size
   claim succeeds == every cell in 0..start.size {
     if pinned[cell] is some(number) {
-      if zone[cell] { brief.may_pin_spec(number, cell) } else { start[cell] == pinned[cell] }
+      if to_plan[cell] { brief.may_pin_spec(number, cell) } else { start[cell] == pinned[cell] }
     }
   }
 
   claim if succeeds {
     result.size == start.size and every cell in 0..start.size {
-      is_sound(brief, cell, result[cell], start[cell], zone[cell], pinned[cell])
+      is_sound(brief, cell, result[cell], start[cell], to_plan[cell], pinned[cell])
     }
   }
 
-  check_pins(brief, start, zone, pinned)
+  check_pins(brief, start, to_plan, pinned)
   is_free = List.filled_by(
     start.size,
-    cell => zone[cell] and pinned[cell] is none and brief.bounds.has_cell(cell),
+    cell => to_plan[cell] and pinned[cell] is none and brief.bounds.has_cell(cell),
   )
   var cells = List.filled_by(start.size, cell => {
-    is_lost = zone[cell] and start[cell] is some(number) and not brief.may_use(number, cell)
+    is_lost = to_plan[cell] and start[cell] is some(number) and not brief.may_use(number, cell)
     if is_lost { pinned[cell] } else { pinned[cell] else start[cell] }
   })
 
@@ -42,11 +42,11 @@ pub spec fn is_sound(
   cell: Int,
   chosen: Source,
   was: Source,
-  is_in_zone: Bool,
+  is_to_plan: Bool,
   pin: Source,
 ) -> Bool {
   if pin is not none and chosen != pin { return false }
-  if not is_in_zone { return chosen == was }
+  if not is_to_plan { return chosen == was }
   if pin is some(number) { return brief.may_pin_spec(number, cell) }
   is_supplied(brief, cell, chosen)
 }
@@ -68,18 +68,21 @@ spec fn is_bare(brief: Brief, cell: Int) -> Bool {
   every number in 0..brief.scenes.size { not brief.may_use_spec(number, cell) }
 }
 
-fn check_pins(brief: Brief, start: [Source], zone: [Bool], pinned: [Source]) {
+fn check_pins(brief: Brief, start: [Source], to_plan: [Bool], pinned: [Source]) {
   for cell, pin in pinned {
     number = pin else continue
     (x, y) = brief.grid.position(cell)
-    if zone[cell] and not brief.is_usable(number, cell) { fail BadPin { fault: :unusable, x, y } }
-    if not zone[cell] and start[cell] != pin { fail BadPin { fault: :outside_repair, x, y } }
+    if to_plan[cell] and not brief.is_usable(number, cell) {
+      fail BadPin { fault: :unusable, x, y }
+    }
+
+    if not to_plan[cell] and start[cell] != pin { fail BadPin { fault: :outside_repair, x, y } }
   }
 
   // The scope is blamed only for pins that are otherwise good, so it comes after all of their
   // cells.
   for cell, pin in pinned {
-    if zone[cell] and pin is some(number) and not brief.may_pin(number, cell) {
+    if to_plan[cell] and pin is some(number) and not brief.may_pin(number, cell) {
       (x, y) = brief.grid.position(cell)
       fail BadPin { fault: :outside_scope, x, y }
     }

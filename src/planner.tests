@@ -61,7 +61,7 @@ test "a pin beats a cheaper scene, but not a cloud or another customer's period"
   expect drafted(brief, "c..") fails BadPin { fault: :unusable, x: 0, y: 0 }
 }
 
-test "a pin outside the zone has to agree with what's there" {
+test "a pin on a cell that isn't being planned has to agree with what's there" {
   brief = brief_for(2, 1, [drawn("a", 1, "##"), drawn("b", 9, "##")])
   expect arrange(brief, cells_of("b."), [false, true], cells_of("bb")) == cells_of("bb")
   expect arrange(brief, cells_of("b."), [false, true], cells_of("a.")) fails BadPin {
@@ -153,10 +153,10 @@ test "the order of registration plays no part in a draft or a repair, unless dat
 
   // A repair plans just some cells, and begins with what the others have.
   blank = List<Source>.filled(size, none)
-  zone = List.filled_by(size, cell => not is_repair or cell % 5 > 0)
+  to_plan = List.filled_by(size, cell => not is_repair or cell % 5 > 0)
   start = if is_repair { sample.first_fit() } else { copy blank }
   mirror = Brief { ..brief, scenes: brief.scenes.reversed() }
   mirrored_start = start.map(source => source.map(number => 3 - number))
-  expect picture_of(brief, arrange(brief, start, zone, blank))
-    == picture_of(mirror, arrange(mirror, mirrored_start, zone, blank))
+  expect picture_of(brief, arrange(brief, start, to_plan, blank))
+    == picture_of(mirror, arrange(mirror, mirrored_start, to_plan, blank))
 }

@@ -1,4 +1,6 @@
-// Local repairs of a plan that names withdrawn scenes.
+// Local repairs of a plan that names withdrawn scenes. A plan's margins are the cells of those
+// scenes, and all that are within each one's margin of them. `margin_mask` finds them, and
+// `is_in_margin` is its spec.
 part proofs/sweeps
 
 import ./brief { Brief, Source }
@@ -35,10 +37,12 @@ pub fn mend(brief: Brief, original: Plan, current: Plan, kept_pins: [Pin]) -> Pl
     every pin in kept_pins { pin.is_held(brief.grid, result.cells) }
   }
 
-  (near_current, near_original) = (zone(brief, current.cells), zone(brief, original.cells))
-  open = List.filled_by(current.cells.size, cell => {
+  // A later withdrawal's margin is cut short at the edge of the original's.
+  in_current_margin = margin_mask(brief, current.cells)
+  in_original_margin = margin_mask(brief, original.cells)
+  to_plan = List.filled_by(current.cells.size, cell => {
     margin_of(brief, current.cells[cell]) is not none
-      or (near_current[cell] and near_original[cell])
+      or (in_current_margin[cell] and in_original_margin[cell])
   })
 
   pinned = pins.by_cell(brief.grid, kept_pins)
@@ -51,15 +55,15 @@ pub fn mend(brief: Brief, original: Plan, current: Plan, kept_pins: [Pin]) -> Pl
     pins.held_at(brief.grid, kept_pins, current.cells, cell, pinned[cell] else 0)
   }
 
-  Plan(planner.arrange(brief, current.cells, open, pinned), brief.bounds)
+  Plan(planner.arrange(brief, current.cells, to_plan, pinned), brief.bounds)
 }
 
 pub fn stays_local(brief: Brief, original: Plan, repaired: Plan) -> Bool {
   claim if result { is_local(brief, original.cells, repaired.cells) }
 
   if repaired.cells.size != original.cells.size { return false }
-  for cell, is_near in zone(brief, original.cells) {
-    if not is_near and repaired.cells[cell] != original.cells[cell] { return false }
+  for cell, in_margin in margin_mask(brief, original.cells) {
+    if not in_margin and repaired.cells[cell] != original.cells[cell] { return false }
   }
 
   true
@@ -77,7 +81,7 @@ pub spec fn is_repair(
 ) -> Bool {
   before.size == after.size and every cell in 0..before.size {
     if is_lost(brief, before[cell])
-        or (is_near_loss(brief, before, cell) and is_near_loss(brief, original, cell)) {
+        or (is_in_margin(brief, before, cell) and is_in_margin(brief, original, cell)) {
       planner.is_planned(brief, kept_pins, cell, after[cell])
     } else {
       after[cell] == before[cell]
@@ -99,21 +103,21 @@ spec fn reaches(brief: Brief, cells: [Source], origin: Int, cell: Int) -> Bool {
     and (origin / width - cell / width).abs() <= withdrawal.margin
 }
 
-pub spec fn is_near_loss(brief: Brief, cells: [Source], cell: Int) -> Bool {
+pub spec fn is_in_margin(brief: Brief, cells: [Source], cell: Int) -> Bool {
   any origin in 0..cells.size { reaches(brief, cells, origin, cell) }
 }
 
 pub spec fn is_local(brief: Brief, before: [Source], after: [Source]) -> Bool {
   before.size == after.size and every cell in 0..before.size {
-    after[cell] == before[cell] or is_near_loss(brief, before, cell)
+    after[cell] == before[cell] or is_in_margin(brief, before, cell)
   }
 }
 
-// Returns whether each cell names a withdrawn scene, or is within the margin of one that does.
-pub fn zone(brief: Brief, cells: [Source]) -> List<Bool> {
+// Returns whether each cell is in the plan's margins.
+pub fn margin_mask(brief: Brief, cells: [Source]) -> List<Bool> {
   require cells.size == brief.grid.size()
   claim result.size == cells.size
-  claim every cell in 0..cells.size { result[cell] == is_near_loss(brief, cells, cell) }
+  claim every cell in 0..cells.size { result[cell] == is_in_margin(brief, cells, cell) }
 
   // For each cell, the affected cell whose margin reaches furthest past it. A sweep down the grid
   // and one back up pass these between neighbors, so a wide margin takes no longer than a narrow

@@ -46,7 +46,7 @@ test "withdrawing a replacement doesn't spread the repair past the first margin"
 type Spot = Int where 0 <= it < 63
 type Reach = Int where 0 <= it <= 9
 
-test "the zone is exactly the squares around the affected cells" (
+test "the margins are exactly the squares around the affected cells" (
   spots: [(Spot, Bool); 4],
   margins: [Reach; 2],
 ) {
@@ -64,5 +64,5 @@ test "the zone is exactly the squares around the affected cells" (
     }
   }
 
-  expect zone(brief_for(9, 7, scenes), cells) == expected
+  expect margin_mask(brief_for(9, 7, scenes), cells) == expected
 }
