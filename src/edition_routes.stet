@@ -5,9 +5,9 @@ import json { Json }
 import server/http { Created, Reply, Request, Response }
 import server/verbs { Verbs }
 import ./access { Analyst, Editor }
+import ./analyst_gaps { AnalystReasons }
 import ./brief { Settings }
 import ./edition { Edition, fresh_plan }
-import ./gaps { Reasons }
 import ./ids
 import ./paging { Page, Wanted }
 import ./pins { BadPin, NamedPin, Pin }
@@ -249,10 +249,10 @@ fn show(_: Analyst, request: Request, id: Str) -> Details {
   })
 }
 
-fn show_gaps(_: Analyst, request: Request, id: Str) -> Reasons {
+fn show_gaps(_: Analyst, request: Request, id: Str) -> AnalystReasons {
   now = Clock.now()
   database.read(request, state => {
     edition = state.edition(id)
-    gaps.explain(state.brief_for(edition, now), edition.plan, state.original_plan(edition))
+    analyst_gaps.explain(state.brief_for(edition, now), edition.plan, state.original_plan(edition))
   })
 }

@@ -4,8 +4,8 @@
 // A new route that shows a customer a scene or an edition needs a proof of its own here.
 import error
 import ./brief { Brief }
+import ./customer_gaps { CustomerReasons }
 import ./edition { Edition }
-import ./gaps { CustomerReasons }
 import ./paging { Wanted }
 import ./plan { Plan }
 import ./release_routes { Release }
@@ -151,8 +151,8 @@ pub fn gaps_depend_on_offer_alone(brief: Brief, scenes: [Scene], stored: Plan) -
   claim result
 
   other = Brief { ..brief, scenes }
-  before = gaps.explain_to_customer(brief, stored)
-  after = gaps.explain_to_customer(other, stored)
+  before = customer_gaps.explain(brief, stored)
+  after = customer_gaps.explain(other, stored)
   proof same_offer(brief, other)
   proof_only(if offer_alike(brief, brief.scenes, scenes) { identical(before, after) })
 }

@@ -6,8 +6,8 @@ import server/http { Request, SignedIn }
 import server/store
 import server/verbs { Verbs }
 import ./access
+import ./customer_gaps { CustomerReasons }
 import ./edition { Edition }
-import ./gaps { CustomerReasons }
 import ./paging { Page, Wanted }
 import ./scope { Scope }
 import ./state { database, EditionIndexes, State }
@@ -98,5 +98,5 @@ pub fn release_gaps(state: State, customer: Str, id: Str, now: Moment) -> Custom
   }
 
   edition = access.release_for(state, customer, id, now)
-  gaps.explain_to_customer(state.brief_for(edition, now), edition.plan)
+  customer_gaps.explain(state.brief_for(edition, now), edition.plan)
 }

@@ -4,7 +4,7 @@ import ./drawing { brief_for, drawn, plan_of, scoped, today }
 import ./edition { fresh_plan }
 import ./grid { Area }
 import ./pins { Pin }
-import ./samples { Order, Sample, size, width }
+import ./samples { Narrow, Number, Order, Sample, size, width }
 import ./scene { Withdrawal }
 import ./state { Mosaic }
 import ./withdrawals { withdraw }
@@ -43,8 +43,6 @@ test "the repairs of 1,000 releases leave room for 1,000 more editions" {
   state.add_draft("extra", blank, tx.now)
 }
 
-type Number = Int where 0 <= it < 4
-type Narrow = Int where 0 <= it <= 2
 type Step = withdraw(Number, Narrow) | add_jobs(u8) | start_job(u8) | finish_job(u8) | release
 
 // A job that has started has its plan, which other steps may make stale before it's saved.

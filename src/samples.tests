@@ -1,7 +1,7 @@
 // Small generated drafting problems, and slow, plain ways to judge their plans.
 import random
 import ./brief { Brief, Settings, Source }
-import ./drawing { brief_for, days_ago, drawn, today }
+import ./drawing { brief_for, days_ago, drawn, scoped, today, withdrawn }
 import ./grid { Area }
 import ./scene { Exclusivity, Scene }
 import ./scope { Scope }
@@ -11,6 +11,8 @@ pub const size = 20
 
 pub type Sky = clear | also_clear | cloudy | uncovered
 pub type Few = Int where 0 <= it <= 12
+pub type Number = Int where 0 <= it < 4   // one of a sample's scenes
+pub type Narrow = Int where 0 <= it <= 2  // a margin
 
 // Whose exclusive period a scene is in. Plans are for Ann, as today begins.
 pub type Holder = nobody | ann | bo | bo_until_today
@@ -162,4 +164,23 @@ pub fn Order.may_pin(self, sample: Sample, number: Int, cell: Int) -> Bool {
 
 pub fn Order.may_use(self, sample: Sample, number: Int, cell: Int) -> Bool {
   @may_pin(sample, number, cell) and @days_outside(sample.scenes[number]) == 0
+}
+
+// The label of each area that has the cell.
+pub fn labels_at(listed: [(Text, Area)], cell: Int) -> List<Text> {
+  listed
+    .filter(((_, area)) => {
+      area.x <= cell % width < area.x + area.width and area.y <= cell / width < area.y + area.height
+    })
+    .map(found => copy found.0)
+}
+
+// The brief for an order, once some of the sample's scenes have been withdrawn.
+pub fn brief_now(sample: Sample, order: Order, is_withdrawn: [Bool; 4]) -> Brief {
+  var brief = scoped(sample.brief(), order.scope())
+  for number, edit scene in brief.scenes {
+    if is_withdrawn[number] { scene = withdrawn(scene, 0) }
+  }
+
+  brief
 }

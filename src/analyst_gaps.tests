@@ -1,10 +1,13 @@
 import time
 import server/scenarios { move_clock }
-import ./bodies { ScopeBody, pin, span, summer, unsmoothed }
+import ./bodies { ScopeBody, pin, summer, unsmoothed }
+import ./brief { Source }
 import ./clients { id_of, sign_up, with_server }
 import ./drawing { brief_for, days_ago, drawn, in_2026, plan_of, scoped, today, withdrawn }
+import ./edition { fresh_plan }
 import ./pins { Pin }
-import ./samples { Few, Order, Sample, area_at, size, width }
+import ./repair
+import ./samples { Few, Narrow, Number, Order, Sample, area_at, brief_now, labels_at, size }
 import ./scene { Exclusivity }
 import ./scope { Scope }
 import ./studio { Studio, columns_at, open_studio }
@@ -112,7 +115,7 @@ test "a gap's pin is the scene fewest days outside the dates, then the newer, th
     == "a0 b1 c3 d2"
 }
 
-// What the ticket says of a gap, given the scenes that haven't been withdrawn.
+// What README.md says of a gap, given the scenes that haven't been withdrawn.
 fn plain_reason(sample: Sample, order: Order, live: [Int], cell: Int) -> Text {
   if live.any(number => order.may_use(sample, number, cell)) { return "available" }
   nearest = live.filter(number => order.may_pin(sample, number, cell)).min_by(number => {
@@ -130,7 +133,7 @@ fn plain_reason(sample: Sample, order: Order, live: [Int], cell: Int) -> Text {
 }
 
 // A reason for each area that has the cell.
-fn Reasons.listing(self, cell: Int) -> List<Text> {
+fn AnalystReasons.listing(self, cell: Int) -> List<Text> {
   listed: List<(Text, Area)> = @available.map(area => ("available", area))
     + @dates.map(pin => ("dates {pin.scene}", pin.area))
     + @barred.map(area => ("barred", area))
@@ -138,23 +141,6 @@ fn Reasons.listing(self, cell: Int) -> List<Text> {
     + @cloudy.map(area => ("cloudy", area))
     + @uncovered.map(area => ("uncovered", area))
   labels_at(listed, cell)
-}
-
-fn labels_at(listed: [(Text, Area)], cell: Int) -> List<Text> {
-  listed
-    .filter(((_, area)) => {
-      area.x <= cell % width < area.x + area.width and area.y <= cell / width < area.y + area.height
-    })
-    .map(found => copy found.0)
-}
-
-fn brief_now(sample: Sample, order: Order, is_withdrawn: [Bool; 4]) -> Brief {
-  var brief = scoped(sample.brief(), order.scope())
-  for number, edit scene in brief.scenes {
-    if is_withdrawn[number] { scene = withdrawn(scene, 0) }
-  }
-
-  brief
 }
 
 test "every gap is listed once, with its true reason, and no other cell is" (
@@ -174,9 +160,6 @@ test "every gap is listed once, with its true reason, and no other cell is" (
       == if is_gap { [plain_reason(sample, order, live, cell)] } else { [] }
   }
 }
-
-type Number = Int where 0 <= it < 4
-type Narrow = Int where 0 <= it <= 2
 
 // Whether an editor could plan a repair again with just this pin. A sample's scenes are named by
 // their numbers.
@@ -207,49 +190,4 @@ test "a repair takes each pin under `dates` whole or in no part, and takes any t
       if released.cells[cell] is not none { expect is_accepted }
     }
   }
-}
-
-// What a customer is to be told of a gap, given the scenes that haven't been withdrawn.
-fn plain_customer_reason(sample: Sample, order: Order, live: [Int], cell: Int) -> Text {
-  if live.any(number => order.may_use(sample, number, cell)) { return "available" }
-  if live.any(number => order.may_pin(sample, number, cell)) { return "dates" }
-  skies = live
-    .filter(number => order.barred != number and sample.scenes[number].holder is not :bo)
-    .map(number => sample.scenes[number].sky[cell])
-    .filter(sky => sky is not :uncovered)
-  if not skies.is_empty() and skies.all(sky => sky is :cloudy) { "cloudy" } else { "unavailable" }
-}
-
-fn CustomerReasons.listing(self, cell: Int) -> List<Text> {
-  listed: List<(Text, Area)> = @available.map(area => ("available", area))
-    + @dates.map(area => ("dates", area))
-    + @cloudy.map(area => ("cloudy", area))
-    + @unavailable.map(area => ("unavailable", area))
-  labels_at(listed, cell)
-}
-
-test "a customer finds every gap listed once, and `available` just if a new edition would fill it" (
-  sample: Sample,
-  order_seed: u64,
-  is_withdrawn: [Bool; 4],
-  is_supplied: [Bool; size],
-) {
-  order = Order(order_seed)
-  brief = brief_now(sample, order, is_withdrawn)
-  cells = List<Source>.filled_by(size, cell => if is_supplied[cell] { 0 } else { none })
-  reasons = explain_to_customer(brief, Plan(cells, brief.bounds))
-  live = [0, 1, 2, 3].filter(number => not is_withdrawn[number])
-  fresh = fresh_plan(brief, [])
-  for cell in 0..size {
-    is_gap = not is_supplied[cell] and not order.is_cut[cell]
-    listed = reasons.listing(cell)
-    expect listed == if is_gap { [plain_customer_reason(sample, order, live, cell)] } else { [] }
-    expect listed.has("available") == (is_gap and fresh.cells[cell] is not none)
-  }
-}
-
-test "a customer's `dates` doesn't show where one scene ends and the next begins" {
-  scenes = [drawn("a", 1, "##.."), drawn("b", 2, "..##")]
-  brief = scoped(brief_for(4, 1, scenes), Scope { to: days_ago(10) })
-  expect explain_to_customer(brief, plan_of("....")).dates == [span(0, 3)]
 }
