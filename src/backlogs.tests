@@ -1,21 +1,16 @@
 import server/jobs { Queue }
-import ./drawing { brief_for, drawn, plan_of, today }
-import ./edition { Edition, fresh_plan }
+import ./drawing { drawn, today }
 import ./scene { Withdrawal }
-import ./state { Mosaic }
+import ./stored { edition_of, state_with }
 import ./withdrawals { withdraw }
 
 test "an edition that loses several scenes in a row waits on just one job" {
-  var state = State {}, tx = saved_state.fake_tx("eve", today.start_of_day())
-  brief = brief_for(3, 1, [drawn("a", 1, "#.."), drawn("b", 1, ".#."), drawn("c", 1, "..#")])
-  state.mosaics.insert("m", Mosaic { name: "Strip", grid: brief.grid })
-  for scene in brief.scenes { state.add_scene("m", scene) }
-  plan = fresh_plan(brief, [])
-  draft = Edition { mosaic: "m", customer: "ann", settings: brief.settings, pins: [], plan }
-  state.add_draft("e", draft, tx.now)
+  scenes = [drawn("a", 1, "#.."), drawn("b", 1, ".#."), drawn("c", 1, "..#")]
+  var state = state_with(3, 1, scenes), tx = saved_state.fake_tx("eve", today.start_of_day())
+  state.add_draft("e", edition_of("abc"), tx.now)
 
   faulty = Withdrawal { reason: "x", margin: 0 }
-  for number, scene in brief.scenes {
+  for number, scene in scenes {
     expect withdraw(edit state, "m", scene.name, faulty, tx.now) == ["e"]
     add_jobs(edit state, edit tx, "m", number)
     expect RepairQueue {}.count_for(tx, "m") == 1
@@ -29,21 +24,17 @@ test "however two backlogs take turns, each edition gets a job, dated by its fir
   count: Count,
   turns: [Half; 6],
 ) {
-  var state = State {}, tx = saved_state.fake_tx("eve", today.start_of_day())
-  brief = brief_for(2, 1, [drawn("a", 1, "#."), drawn("b", 1, ".#")])
-  state.mosaics.insert("m", Mosaic { name: "Pair", grid: brief.grid })
-  for scene in brief.scenes { state.add_scene("m", scene) }
+  scenes = [drawn("a", 1, "#."), drawn("b", 1, ".#")]
+  var state = state_with(2, 1, scenes), tx = saved_state.fake_tx("eve", today.start_of_day())
   for number in 0..count {
-    plan = plan_of(["ab", "a.", ".b", ".."][number % 4])
-    draft = Edition { mosaic: "m", customer: "ann", settings: brief.settings, pins: [], plan }
-    state.add_draft(number.zero_pad(3), draft, tx.now)
+    state.add_draft(number.zero_pad(3), edition_of(["ab", "a.", ".b", ".."][number % 4]), tx.now)
   }
 
   // A scene's first turn withdraws it, and each of its others adds a batch of jobs.
   var wanted = Map<Text, Moment?>()
   for at, number in copy turns[..] + List.filled_by(10, turn => turn % 2) {
     if state.scene("m", number).withdrawal is none {
-      (name, now) = (brief.scenes[number].name, tx.now + 1h * at)
+      (name, now) = (scenes[number].name, tx.now + 1h * at)
       affected = withdraw(edit state, "m", name, Withdrawal { reason: "x", margin: 0 }, now)
       for id in affected { _ = wanted.get_or_insert(id, now) }
     } else {

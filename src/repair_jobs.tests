@@ -1,29 +1,19 @@
 // Runs the jobs a step at a time on a State, with no server, and checks them against a model.
 import ./backlogs { add_jobs }
-import ./drawing { brief_for, drawn, plan_of, scoped, today }
+import ./drawing { drawn, scoped, today }
 import ./edition { fresh_plan }
 import ./grid { Area }
 import ./pins { Pin }
 import ./samples { Narrow, Number, Order, Sample, size, width }
 import ./scene { Withdrawal }
-import ./state { Mosaic }
+import ./stored { edition_of, state_with }
 import ./withdrawals { withdraw }
 
 test "the repairs of 1,000 releases leave room for 1,000 more editions" {
-  var state = State {}, tx = saved_state.fake_tx("eve", today.start_of_day())
-  brief = brief_for(1, 1, [drawn("a", 1, "#")])
-  state.mosaics.insert("m", Mosaic { name: "Dot", grid: brief.grid })
-  state.add_scene("m", brief.scenes[0])
-  draft = Edition {
-    mosaic: "m",
-    customer: "ann",
-    settings: brief.settings,
-    pins: [],
-    plan: plan_of("a"),
-  }
-
+  var state = state_with(1, 1, [drawn("a", 1, "#")])
+  var tx = saved_state.fake_tx("eve", today.start_of_day())
   for number in 0..1_000 {
-    state.add_draft("release {number}", draft, tx.now)
+    state.add_draft("release {number}", edition_of("a"), tx.now)
     state.release("release {number}", 1, tx.now)
   }
 
@@ -36,7 +26,7 @@ test "the repairs of 1,000 releases leave room for 1,000 more editions" {
   state.release(repair, 1, tx.now)
   expect state.editions.size() == 2_000
 
-  blank = Edition { ..draft, plan: plan_of(".") }
+  blank = edition_of(".")
   for number in 0..1_000 { state.add_draft("draft {number}", blank, tx.now) }
   expect state.add_draft("extra", blank, tx.now) fails error.Error { status: 409, .. }
   state.discard_draft("draft 0")
@@ -100,9 +90,8 @@ test "in any order of withdrawals, jobs and releases, repairs are local, complet
 ) {
   order = order_seed.map(seed => Order(seed)) else Order {}
   brief = scoped(sample.brief(), order.scope())
-  var state = State {}, tx = saved_state.fake_tx("eve", brief.now)
-  state.mosaics.insert("m", Mosaic { name: "Sample", grid: brief.grid })
-  for scene in brief.scenes { state.add_scene("m", scene) }
+  var state = state_with(brief.grid.width, brief.grid.height, brief.scenes)
+  var tx = saved_state.fake_tx("eve", brief.now)
 
   chosen: List<Pin> = if order.may_pin(sample, pinned, 7) {
     [Pin { area: Area { x: 2, y: 1 }, scene: u16(pinned) }]

@@ -4,6 +4,7 @@ import ./drawing { days_ago, drawn, plan_of, region_of, withdrawn }
 import ./grid { Area, Coordinate, Side }
 import ./pins { Pin }
 import ./scene { Exclusivity }
+import ./stored { edition_of, state_with }
 
 const job = 0  // the role that a background job's change has
 
@@ -19,14 +20,8 @@ fn allows(before: State, make_edit: fn(edit State), role: Int = Role.editor.leve
   broken_by(before, make_edit, role) is none
 }
 
-fn with_mosaic() -> State {
-  var state = State {}
-  state.mosaics.insert("m", Mosaic { name: "Strip", grid: Grid { width: 6, height: 1 } })
-  state
-}
-
 test "a mosaic keeps its grid" {
-  before = with_mosaic()
+  before = state_with(6, 1, [])
   expect allows(before, state => {
     _ = state.mosaics.update("m", it => { it.name = "Band" })
   })
@@ -39,8 +34,7 @@ test "a mosaic keeps its grid" {
 }
 
 test "a scene only changes by being withdrawn" {
-  var before = with_mosaic()
-  before.add_scene("m", drawn("a", 1, "###~~~"))
+  var before = state_with(6, 1, [drawn("a", 1, "###~~~")])
   expect allows(before, state => state.scenes.put(("m", 1), drawn("b", 1, "######")))
   expect not allows(before, state => state.scenes.put(("m", 0), drawn("a", 1, "######")))
   expect not allows(before, state => state.scenes.remove(("m", 0)))
@@ -60,7 +54,7 @@ test "a mosaic's scenes are numbered from 0" {
 }
 
 test "a mosaic has at most 5,000 scenes" {
-  var state = with_mosaic()
+  var state = state_with(6, 1, [])
   for number in 0..4_999 {
     state.scenes.put(("m", number), drawn("s{number}", 1, "#....."))
   }
@@ -71,16 +65,12 @@ test "a mosaic has at most 5,000 scenes" {
 
 // Scene c is Bo's for an hour.
 fn with_scenes() -> State {
-  var state = with_mosaic()
   exclusive = Exclusivity { customer: "bo", until: Moment.epoch() + 1h }
-  state.add_scene("m", drawn("a", 1, "####~."))
-  state.add_scene("m", drawn("b", 1, "######"))
-  state.add_scene("m", Scene { ..drawn("c", 1, "######"), exclusive })
-  state
-}
-
-fn edition_of(picture: Str, customer: Str = "ann") -> Edition {
-  Edition { mosaic: "m", customer, settings: Settings {}, pins: [], plan: plan_of(picture) }
+  state_with(6, 1, [
+    drawn("a", 1, "####~."),
+    drawn("b", 1, "######"),
+    Scene { ..drawn("c", 1, "######"), exclusive },
+  ])
 }
 
 test "every cell names a clear, permitted scene or is a gap" {
