@@ -1,37 +1,13 @@
 // Runs the jobs a step at a time on a State, with no server, and checks them against a model.
 import ./backlogs { add_jobs }
-import ./drawing { drawn, scoped, today }
+import ./drawing { scoped }
 import ./edition { fresh_plan }
 import ./grid { Area }
 import ./pins { Pin }
 import ./samples { Narrow, Number, Order, Sample, size, width }
 import ./scene { Withdrawal }
-import ./stored { edition_of, state_with }
+import ./stored { state_with }
 import ./withdrawals { withdraw }
-
-test "the repairs of 1,000 releases leave room for 1,000 more editions" {
-  var state = state_with(1, 1, [drawn("a", 1, "#")])
-  var tx = saved_state.fake_tx("eve", today.start_of_day())
-  for number in 0..1_000 {
-    state.add_draft("release {number}", edition_of("a"), tx.now)
-    state.release("release {number}", 1, tx.now)
-  }
-
-  for id in withdraw(edit state, "m", "a", Withdrawal { reason: "x", margin: 0 }, tx.now) {
-    var job = Pending { id }
-    expect job.finish(edit state, edit tx)
-  }
-
-  (repair, _) = state.repair_of("release 0") else panic("it has been repaired")
-  state.release(repair, 1, tx.now)
-  expect state.editions.size() == 2_000
-
-  blank = edition_of(".")
-  for number in 0..1_000 { state.add_draft("draft {number}", blank, tx.now) }
-  expect state.add_draft("extra", blank, tx.now) fails error.Error { status: 409, .. }
-  state.discard_draft("draft 0")
-  state.add_draft("extra", blank, tx.now)
-}
 
 type Step = withdraw(Number, Narrow) | add_jobs(u8) | start_job(u8) | finish_job(u8) | release
 
@@ -54,6 +30,12 @@ fn Pending.finish(edit self, edit state: State, edit tx: Tx) -> Bool {
   }
 
   true
+}
+
+// Plans and saves an edition's repair, with nothing in between.
+pub fn run_job(edit state: State, edit tx: Tx, id: Str) {
+  var job = Pending { id }
+  expect job.finish(edit state, edit tx)
 }
 
 // Adds a batch of jobs from a backlog, if there is one, and takes them out of the queue.

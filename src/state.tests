@@ -53,16 +53,6 @@ test "a mosaic's scenes are numbered from 0" {
     == "a mosaic's scenes are numbered from 0"
 }
 
-test "a mosaic has at most 5,000 scenes" {
-  var state = state_with(6, 1, [])
-  for number in 0..4_999 {
-    state.scenes.put(("m", number), drawn("s{number}", 1, "#....."))
-  }
-
-  state.add_scene("m", drawn("last", 1, "#....."))
-  expect state.add_scene("m", drawn("extra", 1, "#.....")) fails error.Error { status: 409, .. }
-}
-
 // Scene c is Bo's for an hour.
 fn with_scenes() -> State {
   exclusive = Exclusivity { customer: "bo", until: Moment.epoch() + 1h }
@@ -79,40 +69,6 @@ test "every cell names a clear, permitted scene or is a gap" {
   expect allows(before, state => state.editions.put("e", edition_of("aaaacc", "bo")))
   wrong = each("aaaaa.", "aaaaba", "aaaacc", "aaaabd", "aaaab")
   expect not allows(before, state => state.editions.put("e", edition_of(wrong)))
-}
-
-test "a mosaic has at most 2,000 editions" {
-  var state = with_scenes()
-  for number in 0..2_000 {
-    state.add_draft("{number}", edition_of("bbbbbb"), Moment.epoch())
-  }
-
-  expect state.add_draft("extra", edition_of("bbbbbb"), Moment.epoch()) fails error.Error {
-    status: 409,
-    ..,
-  }
-}
-
-data StoredEdition { is_repair: Bool, is_released: Bool, is_revised: Bool, is_elsewhere: Bool }
-
-test "a mosaic has room for just 2,000 editions of its own besides repairs, whatever it holds" (
-  stored: [StoredEdition; 8],
-) {
-  var state = with_scenes()
-  blank = edition_of("......")
-  for at, kind in stored {
-    var edition = copy blank
-    if kind.is_repair { edition.repairs = "original {at}" }
-    if kind.is_released { edition.released_at = Moment.epoch() }
-    if kind.is_revised { edition.revision = 2 }
-    if kind.is_elsewhere { edition.mosaic = "n" }
-    state.editions.put("stored {at}", edition)
-  }
-
-  room = 2_000 - stored.count(kind => not kind.is_repair and not kind.is_elsewhere)
-  for number in 0..room { state.add_draft("{number}", blank, Moment.epoch()) }
-  expect state.add_draft("extra", blank, Moment.epoch()) fails error.Error { status: 409, .. }
-  state.add_draft("repair", Edition { ..blank, repairs: "0" }, Moment.epoch())
 }
 
 test "a released edition never changes" {

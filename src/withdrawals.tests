@@ -1,16 +1,11 @@
 // Withdrawals and their repairs, as callers see them.
 import json
 import tasks
-import server/jobs
-import server/rules
-import server/saved_state
 import server/scenarios { TestClient }
 import ./bodies { SettingsBody, pin }
-import ./clients { id_of, root_settings, sign_up, with_server }
+import ./clients { id_of, sign_up, with_server }
 import ./drawing { days_ago, in_2026, today }
-import ./main
 import ./scene { Exclusivity }
-import ./state { database }
 import ./studio { Studio, open_studio, picture_in }
 
 test "a withdrawn scene says why, and is left out of new drafts and pins" with scenarios {
@@ -95,7 +90,7 @@ test "dropped pins add up, until an editor plans the draft again" with scenarios
 
 // Releases "bbaaaaaacc." to a customer, and then registers a better scene for all but its last two
 // cells.
-fn release_strip(customer: TestClient) -> (Studio, Text) {
+pub fn release_strip(customer: TestClient) -> (Studio, Text) {
   studio = open_studio(11, 1)
   studio.add("a", days_ago(300), ".########..")
   studio.add("b", days_ago(100), "##.........")
@@ -320,43 +315,5 @@ test "whatever fails, an acknowledged withdrawal is kept and gets one repair" wi
 
     expect studio.picture(studio.repair_of(id)) == "bbaaaaadd.."
     expect studio.editions().int_at("items.size") == 2
-  })
-}
-
-// The queue as older builds had it.
-data OlderQueue {}
-OlderQueue is jobs.Queue { name = "repairs" }
-
-// Withdraws scene c while the server is stopped, so that its repairs are waiting when it starts.
-fn withdraw_offline(is_older_build: Bool) {
-  with saved_state.Store = database.open() {
-    database.change(rules.no_caller(), (state, tx) => {
-      mosaic = state.mosaics.all().keys()[0]
-      faulty = Withdrawal { reason: "x", margin: 1 }
-      affected = withdraw(edit state, mosaic, "c", faulty, tx.now)
-      if is_older_build {
-        state.backlogs.clear()
-        for id in affected { OlderQueue {}.add(edit tx, mosaic, id) }
-      }
-    })
-
-    database.close()
-  }
-}
-
-fn main_with_waiting_repairs() -> u8 {
-  if Env.get("WITHDRAW") is some(build) {
-    withdraw_offline(build == "older") catch _ { return 1 }
-  }
-
-  main.main()
-}
-
-test "repairs that are waiting at a start are drafted, whichever build left them" with scenarios {
-  build = each("older", "this")
-  scenarios.run(main_with_waiting_repairs, settings: root_settings, () => {
-    (studio, id) = release_strip(sign_up("ann"))
-    scenarios.start(["WITHDRAW={build}"])
-    expect studio.picture(studio.repair_of(id)) == "bbaaaaadd.."
   })
 }
