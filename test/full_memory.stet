@@ -1,45 +1,10 @@
 // Withdraws scenes of many editions while the built server's memory is full, or nearly so, which a
-// simulated server's never is. It runs as run.stet does.
-import exec
-import json { Json }
-import settings
+// simulated server's never is.
+import json
 import tasks
 import web
-
-data Area is Json { x: Int, y: Int, width: Int, height: Int }
-data NewMosaic is Json { name: Text = "Square", width: Int, height: Int }
-data Session is Json { token: Text }
-data Made is Json { id: Text }
-data Withdrawn is Json { repairing: List<Text> }
-data Summary is Json { id: Text, revision: Int, gap_cells: Int }
-data Page is Json { items: List<Summary>, next: Text? }
-
-// Starts the server on a folder with this much memory, and waits until it says that it's ready.
-fn start(folder: Setting, memory: Setting) -> exec.Child {
-  program = settings.program("PROGRAM") else panic("PROGRAM isn't set")
-  options = exec.Start {
-    output: :pipe,
-    error: :inherit,
-    overrides: exec.any_environment(),
-    settings: [
-      exec.EnvVar { name: "ADMIN_NAME", value: "root" },
-      exec.EnvVar { name: "ADMIN_PASSWORD", value: "a long password" },
-      exec.EnvVar { name: "DATA", value: folder },
-      exec.EnvVar { name: "STET_MEMORY", value: memory },
-    ],
-  }
-
-  :started(server) = exec.start(program, options) else panic("the server didn't start")
-  if Exec.stream(server, :output)?.next() is none { panic("the server didn't start") }
-  server
-}
-
-fn signed_in(route: Url, name: Str) -> web.Client {
-  url = settings.url("URL") else panic("URL isn't set")
-  var api = web.Client { site: web.site(url), timeout: 2m }
-  login = json.object().put("name", name).put("password", "a long password").finish()
-  api.auth = web.bearer_from_secret(api.post_json<Session>(route, login).token, url)
-  api
+import ./harness {
+  Area, Made, NewMosaic, NewScene, Page, Summary, Withdrawn, kill, posting, signed_in, start, stop,
 }
 
 // An admin's small changes would use up the reserve that a full store keeps.
@@ -50,18 +15,14 @@ fn hire_editor() -> web.Client {
   editor
 }
 
-fn posting(body: json.Whole) -> web.Request { web.Request { method: "POST", body: :json(body) } }
-
 // A square mosaic whose one scene, `bad`, is clear everywhere.
 data Mosaic { id: Text, side: Int }
 
 fn Mosaic.new(api: web.Client, side: Int) -> Mosaic {
   id = api.post_json<Made>("/mosaics", json.encode(NewMosaic { width: side, height: side })).id
-  scene = json.object()
-    .put("name", "bad")
-    .put("taken", "2026-01-02")
-    .put("coverage", [Area { x: 0, y: 0, width: side, height: side }])
-  _ = api.post("/mosaics/{id}/scenes", :json(scene.finish()))
+  coverage: List<Area> = [Area { x: 0, y: 0, width: side, height: side }]
+  scene = NewScene { name: "bad", taken: "2026-01-02", coverage }
+  _ = api.post("/mosaics/{id}/scenes", :json(json.encode(scene)))
   Mosaic { id, side }
 }
 
@@ -104,13 +65,13 @@ fn Mosaic.wait_for_repairs(self, api: web.Client) {
 
 // Starts the server again with enough memory, and waits for the repairs without asking for them.
 fn repair_with_room(folder: Setting, api: web.Client, mosaics: [Mosaic]) {
-  var server = start(folder, "2G")
+  server = start(folder, "2G")
   for mosaic in mosaics { mosaic.wait_for_repairs(api) }
-  if exec.stop(server, :term, 10s) is not :exited(0) { panic("the server didn't stop cleanly") }
+  stop(server)
 }
 
 fn withdraw_from_large_drafts() {
-  var server = start("large", "1G")
+  server = start("large", "1G")
   api = hire_editor()
   mosaic = Mosaic(api, 512)
 
@@ -126,7 +87,7 @@ fn withdraw_from_large_drafts() {
     }
   }
 
-  _ = exec.stop(server, :kill, 0s)
+  kill(server)
   repair_with_room("large", api, [mosaic])
 }
 
@@ -143,7 +104,7 @@ fn fill_store(api: web.Client) {
 // A full store takes only a change that adds about 2 KB, and keeps a reply for a repeat only up to
 // about that size. So this tries counts on each side of those limits, up to the whole quota.
 fn withdraw_from_any_number() {
-  var server = start("small", "64M")
+  server = start("small", "64M")
   api = hire_editor()
   var mosaics = List<Mosaic>()
   for count in [0, 1, 10, 30, 40, 50, 60, 100, 300, 2_000] {
@@ -161,7 +122,7 @@ fn withdraw_from_any_number() {
     mosaic.withdraw(api, drafts[at], has_key: at % 2 == 1)
   }
 
-  _ = exec.stop(server, :kill, 0s)
+  kill(server)
   repair_with_room("small", api, mosaics)
 }
 

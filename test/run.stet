@@ -1,44 +1,18 @@
-// Tries the built server at its largest sizes, on real sockets and files. It runs in an empty
-// folder, with the program's path in PROGRAM and its address in URL.
-import exec
+// Tries the built server at its largest sizes, on real sockets and files.
 import json { Json }
 import random
-import settings
 import tasks
 import web
+import ./harness {
+  AnalystReasons, Area, CustomerReasons, Edition, Made, NewMosaic, NewScene, Pin, kill, posting,
+  signed_in, start, stop,
+}
 
 const side = 512
 
-data Area is Json { x: Int, y: Int, width: Int = 1, height: Int = 1 }
-data NewScene is Json { name: Text, taken: Text, coverage: List<Area>, cloudy: List<Area> }
-data Session is Json { token: Text }
-data Made is Json { id: Text }
-data Named is Json { name: Text }
-data Plan is Json { scenes: List<Named>, rows: List<List<Int?>> }
-data Pin is Json { scene: Text, area: Area }
-data Edition is Json { plan: Plan, revision: Int, gap_cells: Int, repaired_by: Text? = none }
+// A cell without its size, so that more of them fit in a request.
 data Speck is Json { x: Int, y: Int }
 data Scope is Json { region: List<Speck>, to: Text, barred: List<Text> }
-data Reasons is Json { dates: List<Pin> }
-data CustomerReasons is Json { dates: List<Area> }
-
-// Starts the server, and waits until it says that it's ready.
-fn start() -> exec.Child {
-  program = settings.program("PROGRAM") else panic("PROGRAM isn't set")
-  options = exec.Start {
-    output: :pipe,
-    error: :inherit,
-    overrides: exec.any_environment(),
-    settings: [
-      exec.EnvVar { name: "ADMIN_NAME", value: "root" },
-      exec.EnvVar { name: "ADMIN_PASSWORD", value: "a long password" },
-    ],
-  }
-
-  :started(server) = exec.start(program, options) else panic("the server didn't start")
-  if Exec.stream(server, :output)?.next() is none { panic("the server didn't start") }
-  server
-}
 
 // Fills a mosaic's quota with scenes of the whole grid, and checks that one more is refused. The
 // first lists each cell by itself, which is the largest request.
@@ -56,8 +30,7 @@ fn register_scenes(api: web.Client, mosaic: Str) {
     })
 
     scene = NewScene { name: "s{number}", taken: "2020-01-{10 + number % 20}", coverage, cloudy }
-    post = web.Request { method: "POST", body: :json(json.encode(scene)) }
-    status = api.send("/mosaics/{mosaic}/scenes", post).status()
+    status = api.send("/mosaics/{mosaic}/scenes", posting(json.encode(scene))).status()
     if status != if number < 76 { 201 } else { 409 } {
       panic("scene {number} got the wrong status")
     }
@@ -72,10 +45,6 @@ fn wait_for<T: Owned>(api: web.Client, id: Str, answer: fn(Edition) -> T?) -> T 
   }
 
   panic("no repair was drafted")
-}
-
-fn Plan.names(self) -> List<Text> {
-  @rows.flat_map(row => row.map(cell => copy @scenes[cell else panic("there's a gap")].name))
 }
 
 fn withdraw(api: web.Client, mosaic: Str, scene: Str) {
@@ -118,7 +87,7 @@ fn order_specks(api: web.Client, mosaic: Str, customer: Str) {
     panic("the region's cells aren't all gaps")
   }
 
-  pins = api.get_json<Reasons>("/editions/{id}/gaps").dates
+  pins = api.get_json<AnalystReasons>("/editions/{id}/gaps").dates
   cells = pins.map(pin => pin.area.y * side + pin.area.x).sorted()
   if cells != List.filled_by(region.size, at => at * 5) or pins.any(pin => pin.scene == "s0") {
     panic("the gaps have the wrong pins")
@@ -131,11 +100,9 @@ fn order_specks(api: web.Client, mosaic: Str, customer: Str) {
 }
 
 fn main() {
-  url = settings.url("URL") else panic("URL isn't set")
-  var api = web.Client { site: web.site(url), timeout: 2m }, server = start()
-  token = api.post_json<Session>("/login", `{"name":"root","password":"a long password"}`).token
-  api.auth = web.bearer_from_secret(copy token, url)
-  mosaic = api.post_json<Made>("/mosaics", `{"name":"Large","width":512,"height":512}`).id
+  var server = start()
+  api = signed_in("/login", "root")
+  mosaic = api.post_json<Made>("/mosaics", json.encode(NewMosaic { width: side, height: side })).id
   register_scenes(api, mosaic)
 
   customer = api.get_json<Made>("/me").id
@@ -149,12 +116,12 @@ fn main() {
   withdraw(api, mosaic, faulty)
 
   // The release and the withdrawal are really on the disk, and the repair goes on after a crash.
-  _ = exec.stop(server, :kill, 0s)
+  kill(server)
   server = start()
   repair = wait_for(api, id, it => copy it.repaired_by)
   repaired = api.get_json<Edition>("/editions/{repair}").plan.names()
   check_repair(released, repaired, faulty)
   mend_pinned_repair(api, mosaic, repair, repaired)
 
-  if exec.stop(server, :term, 10s) is not :exited(0) { panic("the server didn't stop cleanly") }
+  stop(server)
 }
