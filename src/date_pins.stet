@@ -2,7 +2,7 @@
 // dates leave. The spec functions come first.
 import ./brief { Brief, Source }
 import ./gaps { GapReason }
-import ./grid { Grid }
+import ./grid { CellSet, Grid }
 import ./pins { NamedPin }
 import ./plan { Plan }
 import ./repair
@@ -37,6 +37,14 @@ spec fn lies_where(brief: Brief, released: Plan, pin: NamedPin, in_margin: Bool)
   }
 }
 
+// Whether `in_margin` marks just the margins of the `original` plan, if there is one.
+spec fn marks_margins(brief: Brief, original: Plan?, in_margin: [Bool]) -> Bool {
+  released = original else return true
+  every cell in 0..in_margin.size {
+    in_margin[cell] == repair.is_in_margin(brief, released.cells, cell)
+  }
+}
+
 // An editor can't pin a change beyond a repair's margins, so each pin stops at their edge.
 pub fn suggest(
   brief: Brief,
@@ -63,6 +71,7 @@ pub fn suggest(
     none => List.filled(brief.grid.size(), false)
   }
 
+  prove marks_margins(brief, original, in_margin)
   var found = List<NamedPin>()
   for number, scene in brief.scenes {
     invariant every pin in found {
@@ -75,10 +84,28 @@ pub fn suggest(
     }
 
     own = scene.clear.filter(cell => reasons[cell] == :dates and best[cell] == u16(number))
-    within = brief.grid.areas(own.filter(cell => in_margin[cell]))
-    beyond = brief.grid.areas(own.filter(cell => not in_margin[cell]))
-    found += (within + beyond).map(area => NamedPin { scene: scene.name, area })
+    found += pins_over(brief, number, own, in_margin)
   }
 
   found
+}
+
+// Pins of one scene that have just these cells, with those in the margins first.
+fn pins_over(brief: Brief, number: Int, set: CellSet, in_margin: [Bool]) -> List<NamedPin> {
+  proved require in_margin.size == brief.grid.size()
+    and every cell in set.cells { brief.may_pin_spec(number, cell) }
+  claim every cell in 0..brief.grid.size() {
+    covers(brief.grid, result, cell) == set.cells.has(u32(cell))
+  }
+
+  claim every pin in result { would_fill(brief, pin) }
+  claim every original: Plan? {
+    if marks_margins(brief, original, in_margin) {
+      every pin in result { is_on_one_side(brief, original, pin) }
+    }
+  }
+
+  within = brief.grid.areas(set.filter(cell => in_margin[cell]))
+  beyond = brief.grid.areas(set.filter(cell => not in_margin[cell]))
+  (within + beyond).map(area => NamedPin { scene: brief.scenes[number].name, area })
 }
