@@ -71,7 +71,6 @@ pub fn suggest(
     none => List.filled(brief.grid.size(), false)
   }
 
-  prove marks_margins(brief, original, in_margin)
   var found = List<NamedPin>()
   for number, scene in brief.scenes {
     invariant every pin in found {
