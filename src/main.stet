@@ -1,5 +1,5 @@
 // A server that drafts and publishes editions of satellite mosaics. NOTES.md lists the rules that
-// must always hold, and README.md says what checks each of them.
+// must always hold, and README.md says what's proved and what's tested.
 
 import cores
 import settings
