@@ -33,61 +33,52 @@
     without a scope, and for repairs.
 
 ## Other rules
-- A scene can't be edited, and a withdrawal can't be undone. To correct a scene, withdraw it and
-  register it under a new name. A withdrawn scene still counts toward its mosaic's quotas.
+
+### Scenes
+- A scene can't be edited. To correct one, withdraw it and register it under a new name. A withdrawn scene
+  still counts toward its mosaic's quotas.
 - A scene is refused if it's dated after today in UTC, or has a cloudy cell outside its coverage.
 - A scene is exclusive from when it's registered, and open to everyone from the very moment `until`.
 - Analysts and editors see every scene and edition, including exclusive ones.
+- If the clock is set back into an exclusive period, other customers' editions with that scene can't
+  be released, repaired or read by them until it ends. Their lists still have those editions, but
+  don't name the scene.
+
+### Drafts
 - A draft doesn't pick up new scenes, or ones whose period has ended, until it's planned again.
 - Planning a draft again replaces all of its settings and pins, so a setting that's left out goes back
-  to its default. The request may be up to 1 MiB, which limits the pins and the region.
+  to its default.
 - A `scope` that's null counts as left out, and so does a null part of one. A scope is shown with each
   area's `width` and `height` filled in.
 - A withdrawn or exclusive scene may be barred, and a scene may be barred twice.
-- A plan needn't be the cheapest. A scene takes a whole stretch or none of it, so a seam can stay if the
-  scene that would heal it also lies over much fresher imagery, and a small patch stays if it could only
-  be split between neighbors. An editor can pin either away.
-- Cells touch side by side for seams and patches. A margin counts diagonal steps too.
-- Weights go from 0 to 10,000, `min_patch` from 1 to 1,000, and a margin from 0 to 511.
-- Pins can't overlap. A draft with a pin that can't be honored is refused, and the reply names the cell.
-- A pin that's outside the scope and has another fault gets `unusable_pin` or `outside_repair`, whichever
-  cell or pin that's about, and not `outside_scope`.
-- Whoever withdraws a scene chooses the margin, once for all its editions.
-- A released plan stays readable when its scene is withdrawn, with the scene flagged. Its repair is a
-  new edition, which an editor has to release.
-- Repairs are drafted in the background, just after the withdrawal, or once there's room if memory or the
-  disk is full. Meanwhile an edition shows the scene in `withdrawn_scenes`, and can't be released.
+- Cells touch side by side for seams and patches. A scene takes a whole stretch or none of it, so a seam can
+  stay if the scene that would heal it also lies over much fresher imagery, and a small patch stays if it
+  could only be split between neighbors. An editor can pin either away.
+- Pins can't overlap, and the refusal of a pin names a cell. One that's outside the scope and has another
+  fault gets `unusable_pin` or `outside_repair`, whichever cell or pin that's about, and not `outside_scope`.
+- If a scene is withdrawn while a draft is being planned with it, the request gets 409 `stale_plan`
+  and saves nothing.
+- A customer sees their edition's `revision`, and so how many times it was planned.
+- An edition's id shows when it was asked for, or for a repair, when the scene was withdrawn. Lists of
+  editions are in that order.
+
+### Withdrawals and repairs
+- A withdrawal's one margin applies to all of its editions, and a release has at most one repair.
+- Repairs wait for room if the disk is full, as they do for memory.
 - When memory is so full that other writes get 507, a withdrawal uses a small reserve, which may not hold
   a `reason` of much over 1,000 bytes. Its reply may not be kept either, and then a repeat with the same
   `Idempotency-Key` gets 409 `already_done` or `withdrawn`.
-- A draft is repaired where it is, as its next revision, and its holes are among its `gaps`. Pins on
-  the withdrawn scene move to `dropped_pins`, until an editor plans it again.
-- A released edition has at most one repair, which can't be discarded. A later withdrawal mends that
-  repair if it's still a draft, and otherwise drafts a repair of it.
-- Within its margin, a repair may take newer scenes and fill old gaps. An editor who plans it again
-  starts from the released edition, and can't pin a change outside the margin.
 - If an editor leaves out a repair's pin of a scene outside the dates, its cells beyond the margins stay as
   released. When a later margin reaches them, they're planned within the scope, and may become holes.
 - A release's repair may be given its scope in other words, and then shows those. No region is the same
   as one of the whole grid, and no `barred` is the same as an empty one.
+
+### Reasons for gaps
 - For an analyst, a gap's reason may be `exclusive` or `cloudy` because of a scene that's barred or outside
-  the dates. For a customer, only the scenes on offer count: those that aren't withdrawn, barred or in
-  another customer's period.
-- Until another customer's period ends, its scene plays no part in a customer's reasons, whether it's clear
-  or cloudy. So a gap that only it covers is `unavailable`, and one where it's clear and the rest are under
-  cloud is `cloudy`.
-- A customer's reasons are just what they'd be if a barred scene didn't exist. If they know that scene from
-  another of their editions, they may work out the bar, since hiding that would break rule 11.
+  the dates.
+- A customer's reasons are just what they'd be if the scenes that aren't on offer didn't exist, whether those
+  are clear or cloudy. So a gap that only such a scene covers is `unavailable`, and one where it's clear and
+  the rest are under cloud is `cloudy`. Hiding a bar any better would break rule 11.
 - A cell whose scene has been withdrawn has no reason until a repair leaves it as a gap.
-- A repair's reasons may list a gap beyond its margins as `available` or under `dates`, though only a new
-  edition could fill it.
-- A gap is `available` even if its mosaic has no room for another edition.
-- A customer sees which of their scenes were withdrawn, and hears of a repair once it's released. They
-  see their edition's `revision` too, and so how many times it was planned.
-- An edition's id shows when it was asked for, or for a repair, when the scene was withdrawn. Lists of
-  editions are in that order.
-- If a scene is withdrawn while a draft is being planned with it, the request gets 409 `stale_plan`
-  and saves nothing.
-- If the clock is set back into an exclusive period, other customers' editions with that scene can't
-  be released, repaired or read by them until it ends. Their lists still have those editions, but
-  don't name the scene.
+- A gap is `available` even if its mosaic has no room for another edition. A repair's reasons may list one
+  beyond its margins as `available` or under `dates`, though only a new edition could fill it.
